@@ -1,0 +1,3 @@
+# branches
+
+A Stet package that grows trees, roots and veins toward scattered points, by space colonization.
