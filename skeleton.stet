@@ -1,0 +1,110 @@
+// The branches that have grown so far, and how thick each one is.
+
+import ./geometry { Point }
+
+// What's fixed about a node when it's born.
+pub data Joint { position: Point, parent: Size?, root: Size, round: Size }
+
+// A root, or the far end of a segment that starts at the node's parent. Nodes are numbered in order
+// of birth, and the roots come first.
+pub data Node {
+  position: Point,
+  parent: Size?,  // This is none for a root.
+  root: Size,     // The root that the node's parents lead back to.
+  round: Size,    // The round of growth in which it was born, which is 0 for a root.
+  tips: Size,     // How many tips it carries. A node with no children is one tip.
+  radius: F64,
+}
+
+pub type Radius = F64 where 0.0 < it <= 1e50
+pub type Exponent = F64 where it >= 1.0
+
+// A branch's radius to the power `exponent` is the sum of the same over its children. At 2, a fork
+// keeps its cross-section, as in Leonardo's rule for trees. 3 is Murray's law for veins.
+pub data Thickness { tip_radius: Radius, exponent: Exponent = 2.0 }
+
+fn Thickness.radius(self, tips: Size) -> F64 { @tip_radius * F64(tips).pow(1.0 / @exponent) }
+
+pub type Skeleton { pub readonly joints: List<Joint>, pub readonly root_count: Size }
+  claim @root_count <= @joints.size
+  claim every at, joint in @joints {
+    if joint.parent is some(parent) {
+      at >= @root_count and parent < at and joint.root == @joints[parent].root
+    } else {
+      at < @root_count and joint.root == at
+    }
+  }
+
+pub fn Skeleton.new(roots: [Point]) -> Skeleton {
+  claim result.root_count == roots.size and result.joints.size == roots.size
+  claim every at, root in roots { identical(result.joints[at].position, root) }
+
+  var joints = List<Joint>()
+  for at, position in roots {
+    joints.push(Joint { position, parent: none, root: at, round: 0 })
+  }
+
+  Skeleton { joints, root_count: roots.size }
+}
+
+pub fn Skeleton.sprout(edit self, parent: Size, position: Point, round: Size) {
+  require parent < @joints.size
+
+  @joints.push(Joint { position, parent, root: @joints[parent].root, round })
+}
+
+pub fn Skeleton.nodes(self, thickness: Thickness) -> List<Node> {
+  claim describes(result, @joints)
+  claim tips_add_up(result)
+
+  var nodes = @joints.map(joint => Node {
+    position: joint.position,
+    parent: joint.parent,
+    root: joint.root,
+    round: joint.round,
+    tips: 0,
+    radius: 0.0,
+  })
+
+  // Children come after their parents, so going backward finishes each count before it's passed on.
+  for at in reverse 0..nodes.size {
+    invariant describes(nodes, @joints)
+    invariant every done in at..nodes.size {
+      nodes[done].tips == max(1, tips_under(done, nodes[at..]))
+    }
+
+    invariant every left in 0..at { nodes[left].tips == tips_under(left, nodes[at..]) }
+
+    spec done = nodes[at + 1..]
+    tips = max(1, nodes[at].tips)
+    nodes[at].tips = tips
+    nodes[at].radius = thickness.radius(tips)
+    if nodes[at].parent is some(parent) { nodes[parent].tips += tips }
+    prove identical(nodes[at..], [nodes[at]] + done)
+    prove every other in 0..nodes.size {
+      tips_under(other, nodes[at..])
+        == tips_under(other, done) + if nodes[at].parent == other { tips } else { 0 }
+    }
+  }
+
+  nodes
+}
+
+pub spec fn describes(nodes: [Node], joints: [Joint]) -> Bool {
+  nodes.size == joints.size and every at, node in nodes {
+    identical(node.position, joints[at].position)
+      and node.parent == joints[at].parent
+      and node.root == joints[at].root
+      and node.round == joints[at].round
+  }
+}
+
+// Every node carries at least one tip, so only one with no children has a sum of 0.
+pub spec fn tips_add_up(nodes: [Node]) -> Bool {
+  every at, node in nodes { node.tips == max(1, tips_under(at, nodes)) }
+}
+
+// The sum of the tips of those nodes that are children of `parent`.
+pub spec fn tips_under(parent: Int, nodes: [Node]) -> Int {
+  nodes.sum(node => if node.parent == parent { node.tips } else { 0 })
+}
