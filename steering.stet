@@ -1,0 +1,41 @@
+// Chooses where a node grows, given the points that pull on it.
+//
+// The usual rule is to step along the average of the pulls. By itself that can go on forever: two
+// points on opposite sides make a node sprout between them, no closer to either, in every round. So
+// a step is only taken if it's a real gain for some point, and otherwise the node heads straight
+// for one of them.
+
+import ./geometry { Point, distance, distance_squared, point }
+import ./settings { Settings }
+
+// The part of a step by which a new node has to be closer to some point. This bounds how many nodes
+// a point can cause.
+const least_gain = 0.25
+
+// Returns none if no step gets anywhere. The pullers all have to be out of reach of `from`.
+pub fn next_position(from: Point, pullers: [Point], settings: Settings) -> Point? {
+  var pull = point(0.0, 0.0), length = settings.step
+  for puller in pullers {
+    away = distance(from, puller)
+    pull += (puller - from) / away
+    length = min(length, away)  // A longer step could overshoot the point.
+  }
+
+  if pull.normalize() is some(direction) {
+    to = from + direction * length
+    if pullers.any(puller => is_gain(from, to, puller, settings)) { return to }
+  }
+
+  for puller in pullers.sorted_by(puller => distance_squared(from, puller)) {
+    away = distance(from, puller)
+    to = if away <= settings.step { puller } else { from + (puller - from) / away * settings.step }
+    if is_gain(from, to, puller, settings) { return to }
+  }
+
+  none
+}
+
+fn is_gain(from: Point, to: Point, puller: Point, settings: Settings) -> Bool {
+  settings.is_in_reach(distance_squared(to, puller))
+    or distance(from, puller) - distance(to, puller) >= least_gain * settings.step
+}
