@@ -1,0 +1,98 @@
+const origin = point(0.0, 0.0)
+const unit = Settings { step: 1.0, reach: 0.5 }
+const thin = Thickness { tip_radius: 0.1 }
+
+fn grown(roots: [Point], points: [Point], settings: Settings = unit) -> Growth {
+  var growth = Growth(roots, settings)
+  growth.add_points(points)
+  growth.grow()
+  growth
+}
+
+fn Growth.positions(self) -> List<Point> { @nodes(thin).map(node => node.position) }
+
+fn Growth.reasons(self) -> List<(Size, Reason)> {
+  @unreached().map(listed => (listed.index, listed.reason))
+}
+
+test "a branch grows straight to a lone point, a step in each round" {
+  growth = grown([origin], [point(0.0, 0.0, 3.0)])
+  expect growth.positions() == [0.0, 1.0, 2.0, 3.0].map(z => point(0.0, 0.0, z))
+  expect growth.nodes(thin).map(node => node.round) == [0, 1, 2, 3]
+  expect growth.rounds == 3 and growth.reached_by(0) == 3 and growth.unreached().is_empty()
+}
+
+test "two points share a trunk, and then it forks" {
+  growth = grown([origin], [point(-5.0, 20.0), point(5.0, 20.0)])
+  nodes = growth.nodes(thin)
+  expect nodes[10].position == point(0.0, 10.0) and nodes[10].tips == 2
+  expect nodes[0].radius.is_near(0.1 * F64(2.0).sqrt(), 1e-15)
+  expect growth.unreached().is_empty()
+}
+
+test "points whose pulls cancel are all reached, with no wasted nodes" {
+  growth = grown([origin], [point(-3.0, 0.0), point(3.0, 0.0)])
+  expect growth.unreached().is_empty() and growth.nodes(thin).size == 7
+}
+
+test "a point pulls on the nearest root, and on the older of two that tie" {
+  growth = grown([origin, point(10.0, 0.0)], [point(8.0, 0.0), point(5.0, 30.0)])
+  nodes = growth.nodes(thin)
+  expect (nodes[2].root, nodes[3].root) == (0, 1)
+  expect nodes[3].position == point(9.0, 0.0)
+}
+
+test "a point that's already in reach causes no growth" {
+  growth = grown([origin], [origin, point(0.5, 0.0)])
+  expect growth.rounds == 0 and growth.reached_by(0) == 0 and growth.reached_by(1) == 0
+}
+
+test "with no roots every point is listed, and with no points nothing grows" {
+  expect grown([], [origin, origin]).reasons() == [(0, :unseen), (1, :unseen)]
+  expect grown([origin], []).positions() == [origin]
+}
+
+test "a point that's out of sight is listed, until later points lead a branch to it" {
+  var growth = grown([origin], [point(8.0, 0.0)], Settings { ..unit, sight: 4.0 })
+  expect growth.unreached() == [Unreached { index: 0, position: point(8.0, 0.0), reason: :unseen }]
+  growth.add_points([point(4.0, 0.0)])
+  expect growth.reasons() == [(0, :unseen), (1, :pulling)]
+  growth.grow()
+  expect growth.reached_by(0) == 8 and growth.reached_by(1) == 4
+}
+
+test "a later point can make an old node sprout" {
+  var growth = grown([origin], [point(0.0, 6.0)])
+  growth.add_points([point(1.0, 2.0)])
+  growth.grow()
+  newest = growth.nodes(thin)[7]
+  expect newest.parent == 2 and newest.round == 7 and growth.nodes(thin)[0].tips == 2
+}
+
+test "growth that's stalled by rounding stops, and lists its point" {
+  var growth = grown([point(1e20, 0.0)], [point(2e20, 0.0)])
+  expect growth.reasons() == [(0, :pulling)]
+  expect not growth.grow_round() and growth.nodes(thin).size == 1
+}
+
+test "growth works at the smallest and the largest scale" {
+  scale = each(1e-50, 1e48)
+  points = [point(-5.0, 20.0) * scale, point(5.0, 20.0, 7.0) * scale]
+  expect grown([origin], points, Settings { step: scale, reach: scale }).unreached().is_empty()
+}
+
+test "a bad coordinate is refused, and its batch with it" {
+  bad = each(F64.nan(), F64.infinity(), -1e51)
+  position = each(point(bad, 0.0), point(0.0, bad), point(0.0, 0.0, bad))
+  expect Growth([origin, position], unit) fails BadInput.root_out_of_range(1)
+  var growth = Growth([origin], unit)
+  expect growth.add_points([origin, position]) fails :point_out_of_range(1)
+  expect growth.point_count() == 0
+}
+
+test "a bad setting is refused" {
+  bad = each(0.0, -1.0, F64.nan(), F64.infinity(), 1e-51)
+  expect Growth([], Settings { ..unit, step: bad }) fails BadSetting.step
+  expect Growth([], Settings { ..unit, reach: bad }) fails BadSetting.reach
+  expect Growth([], Settings { ..unit, sight: each(0.4, F64.nan()) }) fails BadSetting.sight
+}
