@@ -21,3 +21,42 @@ pub fn is_in_range(position: Point) -> Bool {
 pub fn distance_squared(a: Point, b: Point) -> F64 { (b - a).length_squared() }
 
 pub fn distance(a: Point, b: Point) -> F64 { distance_squared(a, b).sqrt() }
+
+// A relative error that's well over what the few operations in one test can add up to.
+pub const rounding = 1e-14
+
+// An absolute error that covers results which are too small for an F64 to hold in full.
+pub const underflow = 1e-290
+
+pub data Segment { from: Point, to: Point }
+
+// A box whose sides follow the axes.
+pub data Bounds { low: Point, high: Point }
+
+pub fn Bounds.between(a: Point, b: Point) -> Bounds { Bounds { low: a.min(b), high: a.max(b) } }
+
+pub fn Bounds.join(self, other: Bounds) -> Bounds {
+  Bounds { low: @low.min(other.low), high: @high.max(other.high) }
+}
+
+// Returns true if the segment touches the box, and also if rounding leaves that in doubt.
+pub fn Bounds.may_touch(self, segment: Segment) -> Bool {
+  span = Bounds.between(segment.from, segment.to)
+  if span.high.x < @low.x or span.low.x > @high.x { return false }
+  if span.high.y < @low.y or span.low.y > @high.y { return false }
+  if span.high.z < @low.z or span.low.z > @high.z { return false }
+
+  // Narrow down the part of the segment that's between each pair of sides.
+  var enter = 0.0, leave = 1.0
+  for axis in 0..3 {
+    start = segment.from.component(axis)
+    run = segment.to.component(axis) - start
+    if run == 0.0 { continue }
+    a = (@low.component(axis) - start) / run
+    b = (@high.component(axis) - start) / run
+    enter = max(enter, min(a, b))
+    leave = min(leave, max(a, b))
+  }
+
+  enter <= leave + rounding
+}

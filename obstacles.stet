@@ -1,0 +1,82 @@
+// The shapes that stop a branch, and hide one from a point.
+//
+// Each shape is convex, so a segment misses it just when some plane lies between them. The code
+// proposes a few planes, and `is_apart` accepts one only if it has room to spare for rounding. So a
+// badly computed plane can block a segment that's clear, but can't let one through.
+
+import ./geometry { Bounds, Point, Segment, is_in_range, max_length, rounding, underflow }
+
+// Every shape is solid, and includes its surface.
+pub type Obstacle =
+  | ball(Point, F64)  // A center and a radius. In a flat drawing it's a disc.
+  | rod(Point, Point, F64)  // Two ends and a radius, which may be 0. In a flat drawing it's a wall.
+  | box(Point, Point)  // Two opposite corners of a box whose sides follow the axes.
+  | triangle(Point, Point, Point)  // Such as one face of a mesh.
+
+pub fn Obstacle.is_valid(self) -> Bool {
+  match self {
+    :ball(center, radius) => is_in_range(center) and 0.0 <= radius <= max_length
+    :rod(a, b, radius) => is_in_range(a) and is_in_range(b) and 0.0 <= radius <= max_length
+    :box(a, b) => is_in_range(a) and is_in_range(b)
+    :triangle(a, b, c) => is_in_range(a) and is_in_range(b) and is_in_range(c)
+  }
+}
+
+// Returns true if the segment touches the obstacle, and also if rounding leaves that in doubt.
+pub fn Obstacle.blocks(self, segment: Segment) -> Bool {
+  match self {
+    :ball(center, radius) => not is_apart(segment, [center], radius, way_to(center, segment))
+    :rod(a, b, radius) => not misses_rod(segment, Segment { from: a, to: b }, radius)
+    :box(a, b) => Bounds.between(a, b).may_touch(segment)
+    :triangle(a, b, c) => not misses_triangle(segment, a, b, c)
+  }
+}
+
+// Whether a plane that faces along `normal` has the segment on one side, and on the other
+// everything within `radius` of the corners. A normal of 0 makes NaNs, which fail every comparison.
+inline fn is_apart(segment: Segment, corners: [Point], radius: F64, normal: Point) -> Bool {
+  axis = normal / normal.max_abs_component()
+  margin = radius * axis.length() * (1.0 + rounding) + underflow
+  var is_ahead = true, is_behind = true
+  for corner in corners {
+    for offset in [corner - segment.from, corner - segment.to] {
+      gap = axis.dot(offset)
+      needed = margin + rounding * axis.abs().dot(offset.abs())
+      is_ahead = is_ahead & (gap > needed)
+      is_behind = is_behind & (gap < -needed)
+    }
+  }
+
+  is_ahead or is_behind
+}
+
+// The direction of the shortest way from a segment to a point. Cross products keep it square to the
+// segment even when that's very long, which subtracting the nearest point wouldn't.
+fn way_to(target: Point, segment: Segment) -> Point {
+  along = segment.to - segment.from
+  offset = target - segment.from
+  if along.dot(offset) <= 0.0 { return offset }
+  if along.dot(target - segment.to) >= 0.0 { return target - segment.to }
+  along.cross(offset).cross(along)
+}
+
+// Whether the segment is apart from a shape along the shortest way to one of its edges. That way
+// either is square to both, or starts at one of their four ends.
+inline fn is_apart_at_edge(segment: Segment, corners: [Point], radius: F64, edge: Segment) -> Bool {
+  is_apart(segment, corners, radius, way_to(segment.from, edge))
+    or is_apart(segment, corners, radius, way_to(segment.to, edge))
+    or is_apart(segment, corners, radius, way_to(edge.from, segment))
+    or is_apart(segment, corners, radius, way_to(edge.to, segment))
+    or is_apart(segment, corners, radius, (segment.to - segment.from).cross(edge.to - edge.from))
+}
+
+fn misses_rod(segment: Segment, rod: Segment, radius: F64) -> Bool {
+  is_apart_at_edge(segment, [rod.from, rod.to], radius, rod)
+}
+
+fn misses_triangle(segment: Segment, a: Point, b: Point, c: Point) -> Bool {
+  corners = [a, b, c]
+  if is_apart(segment, corners, 0.0, (b - a).cross(c - a)) { return true }
+  edges = [Segment { from: a, to: b }, Segment { from: b, to: c }, Segment { from: c, to: a }]
+  edges.any(edge => is_apart_at_edge(segment, corners, 0.0, edge))
+}

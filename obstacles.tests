@@ -1,0 +1,120 @@
+import random { Rng }
+import ./geometry { distance, point }
+
+fn line(x1: F64, y1: F64, x2: F64, y2: F64) -> Segment {
+  Segment { from: point(x1, y1), to: point(x2, y2) }
+}
+
+test "in a flat drawing, each shape blocks what crosses it, touches it or lies in it" {
+  obstacle: Obstacle = each(
+    Obstacle.ball(point(0.0, 0.0), 1.0),
+    Obstacle.rod(point(0.0, -5.0), point(0.0, 0.5), 0.5),
+    Obstacle.rod(point(0.0, -5.0), point(0.0, 1.0), 0.0),
+    Obstacle.box(point(1.0, 1.0), point(-1.0, -1.0)),
+    Obstacle.triangle(point(-1.0, -1.0), point(1.0, -1.0), point(0.0, 1.0)),
+    Obstacle.triangle(point(0.0, -1.0), point(0.0, 0.0), point(0.0, 1.0)),
+  )
+
+  expect obstacle.blocks(line(-9.0, 0.0, 9.0, 0.0))
+  expect obstacle.blocks(line(-9.0, 1.0, 9.0, 1.0))
+  expect obstacle.blocks(line(0.0, 9.0, 0.0, 1.0))
+  expect obstacle.blocks(line(0.0, 0.0, 0.0, 0.0))
+  expect not obstacle.blocks(line(-9.0, 1.000001, 9.0, 1.000001))
+  expect not obstacle.blocks(line(0.0, 9.0, 0.0, 1.000001))
+  expect not obstacle.blocks(line(2.0, 0.0, 2.0, 0.0))
+}
+
+test "a vast floor doesn't block what's just above it" {
+  floor: Obstacle = each(
+    Obstacle.rod(point(-1e30, 0.0), point(3e30, 0.0), 0.0),
+    Obstacle.box(point(-1e50, -1e50, -1e50), point(1e50, 0.0, 1e50)),
+    Obstacle.triangle(point(-1e30, 0.0, -1e30), point(3e30, 0.0, -1e30), point(0.0, 0.0, 1e30)),
+  )
+
+  expect not floor.blocks(line(0.3, 0.001, 0.7, 1.0))
+  expect floor.blocks(line(0.3, -0.001, 0.7, 1.0))
+}
+
+// Whole coordinates from -limit to limit.
+fn whole_point(edit rng: Rng, limit: Int) -> Point {
+  point(
+    F64(rng.between(-limit, limit)),
+    F64(rng.between(-limit, limit)),
+    F64(rng.between(-limit, limit)),
+  )
+}
+
+// The coordinates are whole numbers that an F64 holds exactly, so the segment and the shape truly
+// share a point. They're large enough that every product of two is rounded.
+test "rounding never lets through a segment that only just touches" (seed: u32) {
+  var rng = random.new(seed)
+  for _ in 0..50 {
+    scale = F64(1.0).ldexp(rng.between(-200, 100))
+    touch = whole_point(edit rng, 1 << 45) * scale
+    [u, v, w] = [0, 1, 2].map(_ => whole_point(edit rng, 1 << 40) * scale) else panic("three")
+    ahead = F64(rng.below(8))
+    behind = F64(rng.below(8))
+    segment = Segment { from: touch - u * behind, to: touch + u * ahead }
+    expect Obstacle.rod(touch - v * 3.0, touch + v * 5.0, 0.0).blocks(segment)
+    expect Obstacle.triangle(touch - v * 3.0, touch + v * 5.0, touch + w).blocks(segment)
+    expect Obstacle.triangle(touch + v, touch, touch + w).blocks(segment)
+    expect Obstacle.box(touch, touch + v).blocks(segment)
+
+    // (2, 3, 6) has a length of 7, and both (3, -2, 0) and (0, 2, -1) are square to it.
+    k = F64(rng.between(1, 1 << 40)) * scale
+    center = touch + point(2.0, 3.0, 6.0) * k
+    along = point(3.0, -2.0, 0.0) * u.x + point(0.0, 2.0, -1.0) * u.y
+    tangent = Segment { from: touch - along * behind, to: touch + along * ahead }
+    across = point(3.0, -2.0, 0.0) * v.x
+    expect Obstacle.ball(center, 7.0 * k).blocks(tangent)
+    expect Obstacle.rod(center - across, center + across * 2.0, 7.0 * k).blocks(tangent)
+  }
+}
+
+// The least value from 0 to 1 of a convex function, by ternary search.
+fn least(f: fn(F64) -> F64) -> F64 {
+  var low = 0.0, high = 1.0
+  for _ in 0..40 {
+    third = (high - low) / 3.0
+    if f(low + third) < f(high - third) { high -= third } else { low += third }
+  }
+
+  f(low)
+}
+
+fn distance_to_line(p: Point, a: Point, b: Point) -> F64 {
+  if a == b { return distance(p, a) }
+  distance(p, a.mix(b, ((p - a).dot(b - a) / (b - a).length_squared()).clamp(0.0, 1.0)))
+}
+
+// A slow measure of the space between a point and a shape, which is 0 or less inside it.
+fn room(obstacle: Obstacle, p: Point) -> F64 {
+  match obstacle {
+    :ball(center, radius) => distance(p, center) - radius
+    :rod(a, b, radius) => distance_to_line(p, a, b) - radius
+    :box(a, b) => distance(p, p.max(a.min(b)).min(a.max(b)))
+    :triangle(a, b, c) => least(t => distance_to_line(p, a.mix(c, t), b.mix(c, t)))
+  }
+}
+
+// On so small a grid, things are often parallel, in one plane or of no size, and two that don't
+// touch are well over 1e-4 apart.
+test "a segment is blocked just when a search finds no room" (seed: u32, is_flat: Bool) {
+  var rng = random.new(seed)
+  depth = point(1.0, 1.0, if is_flat { 0.0 } else { 1.0 })
+  for _ in 0..4 {
+    p = List.filled_by(5, _ => whole_point(edit rng, 2) * depth)
+    segment = Segment { from: p[0], to: p[1] }
+    radius = F64(rng.below(3))
+    obstacles: List<Obstacle> = [
+      :ball(p[2], radius),
+      :rod(p[2], p[3], radius),
+      :box(p[2], p[3]),
+      :triangle(p[2], p[3], p[4]),
+    ]
+
+    for obstacle in obstacles {
+      expect obstacle.blocks(segment) == (least(t => room(obstacle, p[0].mix(p[1], t))) < 1e-5)
+    }
+  }
+}
