@@ -8,6 +8,8 @@
 pub module
 
 import ./geometry { distance_squared, is_in_range, max_length }
+import ./obstacles
+import ./scene { Scene }
 import ./settings
 import ./skeleton { Skeleton }
 import ./steering
@@ -19,20 +21,36 @@ pub type Radius = skeleton.Radius
 pub type Point = geometry.Point
 pub type Settings = settings.Settings
 pub type BadSetting = settings.BadSetting
+pub type Obstacle = obstacles.Obstacle
 pub type Node = skeleton.Node
 pub type Thickness = skeleton.Thickness
 
 // Leave z out for a flat drawing. If every root and point has the same z, so does every node.
 pub fn point(x: F64, y: F64, z: F64 = 0.0) -> Point { geometry.point(x, y, z) }
 
+// Returns the walls around a polygon, which keep branches in or out. Each is a rod of this radius.
+pub fn outline(corners: [Point], radius: F64 = 0.0) -> List<Obstacle> {
+  List.filled_by(
+    corners.size,
+    at => Obstacle.rod(corners[at], corners[(at + 1) % corners.size], radius),
+  )
+}
+
 // Each case has a position in the list that the call was given.
-pub type BadInput = root_out_of_range(Size) | point_out_of_range(Size)
+pub type BadInput =
+  | root_out_of_range(Size)
+  | point_out_of_range(Size)
+  | bad_obstacle(Size)
+  | root_in_obstacle(Size)
 
 BadInput is Shown {
   fn text(self) -> Text {
     match self {
       :root_out_of_range(at) => "root {at} has a coordinate that isn't within {max_length} of 0"
       :point_out_of_range(at) => "point {at} has a coordinate that isn't within {max_length} of 0"
+      :bad_obstacle(at) =>
+        "obstacle {at} has a negative radius, or a number that isn't within {max_length} of 0"
+      :root_in_obstacle(at) => "root {at} is inside an obstacle or touches one"
     }
   }
 }
@@ -41,8 +59,9 @@ BadInput is Shown {
 pub data Unreached { index: Size, position: Point, reason: Reason }
 
 pub type Reason =
-  | unseen   // No node is in sight of it.
-  | pulling  // It pulls on a node. If growth has stopped, that node couldn't get any closer.
+  | in_obstacle  // It's inside an obstacle or touches one, so it can never be reached.
+  | unseen       // Every node is hidden from it, or further away than `sight`.
+  | pulling      // It pulls on a node. If growth has stopped, that node couldn't get any closer.
 
 // An attraction point, and the nearest node that it can see.
 type Target { position: Point, nearest: Sighting? = none }
@@ -50,20 +69,29 @@ type Sighting { node: Size, distance_squared: F64 }
 
 pub type Growth {
   settings: Settings,
+  scene: Scene,
   skeleton: Skeleton,
   targets: List<Target> = [],
   open: List<Size> = [],          // The targets that may yet be reached, in order.
   pub readonly rounds: Size = 0,  // How many rounds have grown something.
 }
 
-pub fn Growth.new(roots: [Point], settings: Settings) -> Growth
+pub fn Growth.new(roots: [Point], settings: Settings, obstacles: [Obstacle] = []) -> Growth
     fails BadInput | settings.BadSetting {
   settings.validate()
   if roots.find_where(root => not is_in_range(root)) is some(at) {
     fail BadInput.root_out_of_range(at)
   }
 
-  Growth { settings, skeleton: Skeleton(roots) }
+  if obstacles.find_where(obstacle => not obstacle.is_valid()) is some(at) {
+    fail BadInput.bad_obstacle(at)
+  }
+
+  // Such a root could never grow, and the caller would get a bare skeleton with no hint of why.
+  scene = Scene(obstacles)
+  if roots.find_where(root => scene.covers(root)) is some(at) { fail BadInput.root_in_obstacle(at) }
+
+  Growth { settings, scene, skeleton: Skeleton(roots) }
 }
 
 // Adds attraction points, before, during or after growth. If it fails, none of them is added.
@@ -74,8 +102,11 @@ pub fn Growth.add_points(edit self, points: [Point]) fails BadInput {
 
   for position in points {
     var target = Target { position }
-    _ = target.look(@skeleton, 0, @settings)
-    if target.reached_by(@settings) is none { @open.push(@targets.size) }
+    if not @scene.covers(position) {
+      _ = target.look(@skeleton, 0, @settings, @scene)
+      if target.reached_by(@settings) is none { @open.push(@targets.size) }
+    }
+
     @targets.push(target)
   }
 }
@@ -95,7 +126,7 @@ pub fn Growth.grow_round(edit self) -> Bool {
 
   var is_closer = false
   for index in @open {
-    if @targets[index].look(@skeleton, first_new, @settings) { is_closer = true }
+    if @targets[index].look(@skeleton, first_new, @settings, @scene) { is_closer = true }
   }
 
   @open.retain(index => @targets[index].reached_by(@settings) is none)
@@ -115,7 +146,7 @@ fn Growth.plan_sprouts(self) -> List<(Size, Point)> {
   for group in pulls.chunks_by(pull => pull.0) {
     parent = group[0].0
     from = @skeleton.joints[parent].position
-    if steering.next_position(from, group.map(pull => pull.1), @settings) is some(to) {
+    if steering.next_position(from, group.map(pull => pull.1), @settings, @scene) is some(to) {
       sprouts.push((parent, to))
     }
   }
@@ -140,7 +171,14 @@ pub fn Growth.unreached(self) -> List<Unreached> {
   var listed = List<Unreached>()
   for index, target in @targets {
     if target.reached_by(@settings) is not none { continue }
-    reason: Reason = if target.nearest is none { :unseen } else { :pulling }
+    reason: Reason = if target.nearest is not none {
+      :pulling
+    } else if @scene.covers(target.position) {
+      :in_obstacle
+    } else {
+      :unseen
+    }
+
     listed.push(Unreached { index, position: target.position, reason })
   }
 
@@ -152,13 +190,20 @@ fn Target.reached_by(self, settings: Settings) -> Size? {
   if settings.is_in_reach(nearest.distance_squared) { nearest.node } else { none }
 }
 
-// Looks for a nearer node among those from `first` on, and returns whether there was one.
-fn Target.look(edit self, skeleton: Skeleton, first: Size, settings: Settings) -> Bool {
+// Looks for a nearer visible node among those from `first` on, and returns whether there was one.
+fn Target.look(
+  edit self,
+  skeleton: Skeleton,
+  first: Size,
+  settings: Settings,
+  scene: Scene,
+) -> Bool {
   var is_closer = false
   for node in first..skeleton.joints.size {
     away = distance_squared(skeleton.joints[node].position, @position)
     if away > settings.sight * settings.sight { continue }
     if @nearest is some(nearest) and away >= nearest.distance_squared { continue }
+    if not scene.is_clear(skeleton.joints[node].position, @position) { continue }
     @nearest = Sighting { node, distance_squared: away }
     is_closer = true
   }

@@ -2,8 +2,13 @@ const origin = point(0.0, 0.0)
 const unit = Settings { step: 1.0, reach: 0.5 }
 const thin = Thickness { tip_radius: 0.1 }
 
-fn grown(roots: [Point], points: [Point], settings: Settings = unit) -> Growth {
-  var growth = Growth(roots, settings)
+fn grown(
+  roots: [Point],
+  points: [Point],
+  settings: Settings = unit,
+  obstacles: [Obstacle] = [],
+) -> Growth {
+  var growth = Growth(roots, settings, obstacles)
   growth.add_points(points)
   growth.grow()
   growth
@@ -95,4 +100,57 @@ test "a bad setting is refused" {
   expect Growth([], Settings { ..unit, step: bad }) fails BadSetting.step
   expect Growth([], Settings { ..unit, reach: bad }) fails BadSetting.reach
   expect Growth([], Settings { ..unit, sight: each(0.4, F64.nan()) }) fails BadSetting.sight
+}
+
+const wall = Obstacle.rod(point(-4.0, 5.0), point(4.0, 5.0), 0.0)
+
+test "a point behind a wall is listed, until later points lead a branch around the wall" {
+  var growth = grown([origin], [point(0.0, 10.0)], obstacles: [wall])
+  expect growth.reasons() == [(0, :unseen)] and growth.rounds == 0
+  growth.add_points([point(8.0, 6.0)])
+  growth.grow()
+  expect growth.unreached().is_empty()
+}
+
+test "a point pulls on a far root that it can see, and not on a near one that it can't" {
+  growth = grown([origin, point(0.0, 30.0)], [point(0.0, 6.0)], obstacles: [wall])
+  expect growth.nodes(thin)[2..].all(node => node.root == 1) and growth.unreached().is_empty()
+}
+
+test "a point isn't reached through a wall" {
+  growth = grown([point(0.0, 4.9)], [point(0.0, 5.1)], obstacles: [wall])
+  expect growth.reasons() == [(0, :unseen)]
+}
+
+test "a point in an obstacle is listed as that" {
+  growth = grown([origin], [point(0.0, 9.0), point(1.0, 5.0)], obstacles: [
+    wall,
+    :ball(point(0.0, 9.5), 1.0),
+  ])
+  expect growth.reasons() == [(0, :in_obstacle), (1, :in_obstacle)]
+}
+
+test "an outline keeps branches in, even at its corners" {
+  walls = outline([point(-5.0, 0.0), point(0.0, 5.0), point(5.0, 0.0), point(0.0, -5.0)])
+  growth = grown([origin], [point(0.0, 9.0), point(-9.0, -9.0), point(0.0, 4.0)], obstacles: walls)
+  expect growth.reasons() == [(0, :unseen), (1, :unseen)]
+  expect outline([]).is_empty()
+}
+
+test "a root in an obstacle is refused" {
+  expect Growth([origin, point(4.0, 5.0)], unit, [wall]) fails BadInput.root_in_obstacle(1)
+}
+
+test "a bad obstacle is refused" {
+  far = point(F64.nan(), 0.0)
+  bad: Obstacle = each(
+    Obstacle.ball(far, 1.0),
+    Obstacle.ball(origin, -1.0),
+    Obstacle.rod(origin, far, 1.0),
+    Obstacle.rod(origin, origin, F64.infinity()),
+    Obstacle.box(far, origin),
+    Obstacle.triangle(origin, origin, far),
+  )
+
+  expect Growth([], unit, [wall, bad]) fails BadInput.bad_obstacle(1)
 }

@@ -13,7 +13,7 @@ pub type Obstacle =
   | box(Point, Point)  // Two opposite corners of a box whose sides follow the axes.
   | triangle(Point, Point, Point)  // Such as one face of a mesh.
 
-pub fn Obstacle.is_valid(self) -> Bool {
+internal fn Obstacle.is_valid(self) -> Bool {
   match self {
     :ball(center, radius) => is_in_range(center) and 0.0 <= radius <= max_length
     :rod(a, b, radius) => is_in_range(a) and is_in_range(b) and 0.0 <= radius <= max_length
@@ -23,7 +23,7 @@ pub fn Obstacle.is_valid(self) -> Bool {
 }
 
 // Returns true if the segment touches the obstacle, and also if rounding leaves that in doubt.
-pub fn Obstacle.blocks(self, segment: Segment) -> Bool {
+internal fn Obstacle.blocks(self, segment: Segment) -> Bool {
   match self {
     :ball(center, radius) => not is_apart(segment, [center], radius, way_to(center, segment))
     :rod(a, b, radius) => not misses_rod(segment, Segment { from: a, to: b }, radius)

@@ -20,12 +20,12 @@ pub BadSetting is Shown {
   }
 }
 
-pub fn Settings.validate(self) fails BadSetting {
+internal fn Settings.validate(self) fails BadSetting {
   if not min_length <= @step <= max_length { fail :step }
   if not min_length <= @reach <= max_length { fail :reach }
   if not @sight >= @reach { fail :sight }
 }
 
-pub fn Settings.is_in_reach(self, distance_squared: F64) -> Bool {
+internal fn Settings.is_in_reach(self, distance_squared: F64) -> Bool {
   distance_squared <= @reach * @reach
 }

@@ -6,6 +6,7 @@
 // for one of them.
 
 import ./geometry { Point, distance, distance_squared, point }
+import ./scene { Scene }
 import ./settings { Settings }
 
 // The part of a step by which a new node has to be closer to some point. This bounds how many nodes
@@ -13,7 +14,7 @@ import ./settings { Settings }
 const least_gain = 0.25
 
 // Returns none if no step gets anywhere. The pullers all have to be out of reach of `from`.
-pub fn next_position(from: Point, pullers: [Point], settings: Settings) -> Point? {
+pub fn next_position(from: Point, pullers: [Point], settings: Settings, scene: Scene) -> Point? {
   var pull = point(0.0, 0.0), length = settings.step
   for puller in pullers {
     away = distance(from, puller)
@@ -23,19 +24,23 @@ pub fn next_position(from: Point, pullers: [Point], settings: Settings) -> Point
 
   if pull.normalize() is some(direction) {
     to = from + direction * length
-    if pullers.any(puller => is_gain(from, to, puller, settings)) { return to }
+    if scene.is_clear(from, to)
+        and pullers.any(puller => is_gain(from, to, puller, settings, scene)) {
+      return to
+    }
   }
 
   for puller in pullers.sorted_by(puller => distance_squared(from, puller)) {
     away = distance(from, puller)
     to = if away <= settings.step { puller } else { from + (puller - from) / away * settings.step }
-    if is_gain(from, to, puller, settings) { return to }
+    if scene.is_clear(from, to) and is_gain(from, to, puller, settings, scene) { return to }
   }
 
   none
 }
 
-fn is_gain(from: Point, to: Point, puller: Point, settings: Settings) -> Bool {
-  settings.is_in_reach(distance_squared(to, puller))
+fn is_gain(from: Point, to: Point, puller: Point, settings: Settings, scene: Scene) -> Bool {
+  is_closer = settings.is_in_reach(distance_squared(to, puller))
     or distance(from, puller) - distance(to, puller) >= least_gain * settings.step
+  is_closer and scene.is_clear(to, puller)
 }
