@@ -1,0 +1,75 @@
+// Checks the rules in NOTES.md on random worlds, using only what a caller can see.
+
+import branches { Growth, Node, Point, Thickness }
+import ./worlds { World, distance, is_clear, random_world }
+
+const thickness = Thickness { tip_radius: 1.0 }
+
+test "the rules hold while growing, and at the end" (seed: u32, is_flat: Bool) {
+  world = random_world(seed, is_flat)
+  var growth = Growth(world.roots, world.settings, world.obstacles), points = List<Point>()
+  for batch in world.batches {
+    before = growth.nodes(thickness)
+    growth.add_points(batch.points)
+    points.extend(batch.points)
+    for _ in 0..batch.rounds { _ = growth.grow_round() }
+    nodes = growth.nodes(thickness)
+    for at, node in before {
+      expect nodes[at] == Node { ..node, tips: nodes[at].tips, radius: nodes[at].radius }
+    }
+
+    check_points(world, growth, points)
+  }
+
+  growth.grow()
+  nodes = growth.nodes(thickness)
+  check_skeleton(world, nodes)
+  check_points(world, growth, points)
+  expect not is_flat or nodes.all(node => node.position.z == 0.0)
+
+  // Every point that a branch could see has been reached, and there's nothing more to do.
+  expect growth.unreached().all(listed => listed.reason != :pulling)
+  expect not growth.grow_round() and growth.nodes(thickness) == nodes
+
+  // No two points are 28 apart, and each node but a point's last gains it a quarter of a step.
+  expect F64(nodes.size - world.roots.size)
+    <= F64(points.size) * (4.0 * 28.0 / world.settings.step + 1.0)
+}
+
+fn check_skeleton(world: World, nodes: [Node]) {
+  for at, node in nodes {
+    children = nodes.filter(child => child.parent == at)
+    expect node.tips == if children.is_empty() { 1 } else { children.sum(child => child.tips) }
+    if node.parent is some(parent) {
+      expect parent < at and node.root == nodes[parent].root
+      expect nodes[parent].round < node.round and nodes[at - 1].round <= node.round
+      expect 0.0 < distance(nodes[parent].position, node.position) <= world.settings.step + 1e-12
+      expect is_clear(world.obstacles, nodes[parent].position, node.position)
+    } else {
+      expect node.root == at and node.position == world.roots[at] and node.round == 0
+    }
+  }
+}
+
+fn check_points(world: World, growth: Growth, points: [Point]) {
+  nodes = growth.nodes(thickness)
+  unreached = growth.unreached()
+  expect growth.point_count() == points.size
+  for index, target in points {
+    listed = unreached.filter(each => each.index == index)
+    if growth.reached_by(index) is some(node) {
+      expect listed.is_empty() and is_seen(world, nodes[node], target, world.settings.reach)
+      continue
+    }
+
+    expect listed.size == 1 and listed[0].position == target
+    expect not nodes.any(node => is_seen(world, node, target, world.settings.reach))
+    is_pulling = nodes.any(node => is_seen(world, node, target, world.settings.sight))
+    expect (listed[0].reason == :pulling) == is_pulling
+    expect (listed[0].reason == :in_obstacle) == not is_clear(world.obstacles, target, target)
+  }
+}
+
+fn is_seen(world: World, node: Node, target: Point, limit: F64) -> Bool {
+  distance(node.position, target) <= limit and is_clear(world.obstacles, node.position, target)
+}
