@@ -1,0 +1,99 @@
+// Times several kinds of growth. The argument is how many points each one gets.
+
+import branches { Growth, Obstacle, Point, Settings, Thickness, outline, point }
+import math { pi, tau }
+import random
+
+const far_sighted = Settings { step: 1.0, reach: 1.0 }
+const near_sighted = Settings { ..far_sighted, sight: 10.0 }
+const origin = point(0.0, 0.0)
+
+// Points in a square or a cube around the origin, about two steps apart.
+data Cloud { points: List<Point>, side: F64 }
+
+fn cloud(count: Size, is_flat: Bool) -> Cloud {
+  var rng = random.new(1)
+  side = 2.0 * if is_flat { F64(count).sqrt() } else { F64(count).cbrt() }
+  points = List.filled_by(count, _ => {
+    point(rng.float() - 0.5, rng.float() - 0.5, if is_flat { 0.0 } else { rng.float() - 0.5 })
+      * side
+  })
+
+  Cloud { points, side }
+}
+
+fn on_sphere(center: Point, radius: F64, row: Int, column: Int) -> Point {
+  down = pi * F64(row) / 50.0
+  around = tau * F64(column % 100) / 100.0
+  center + point(down.sin() * around.cos(), down.sin() * around.sin(), down.cos()) * radius
+}
+
+// A closed mesh of 10,000 triangles. The points inside it stay hidden.
+fn sphere_mesh(center: Point, radius: F64) -> List<Obstacle> {
+  var faces = List<Obstacle>()
+  for row in 0..50 {
+    for column in 0..100 {
+      a = on_sphere(center, radius, row, column)
+      c = on_sphere(center, radius, row + 1, column + 1)
+      faces.push(:triangle(a, on_sphere(center, radius, row + 1, column), c))
+      faces.push(:triangle(a, on_sphere(center, radius, row, column + 1), c))
+    }
+  }
+
+  faces
+}
+
+// The points outside it stay hidden.
+fn circle(radius: F64) -> List<Point> {
+  List.filled_by(100, at => {
+    angle = tau * F64(at) / 100.0
+    point(angle.cos(), angle.sin()) * radius
+  })
+}
+
+fn stones(flat: Cloud) -> List<Obstacle> {
+  centers = flat.points.first_items(200).filter(center => center.length() > flat.side / 40.0)
+  centers.map(center => Obstacle.ball(center, flat.side / 80.0))
+}
+
+// Adds the points in batches, and grows after each.
+fn time(
+  name: Str,
+  points: [Point],
+  settings: Settings,
+  obstacles: [Obstacle] = [],
+  batches: Size = 1,
+) {
+  start = Clock.monotonic()
+  var growth = Growth([origin], settings, obstacles)
+  for batch in points.chunks(max(1, points.size.ceil_div(batches))) {
+    growth.add_points(batch)
+    growth.grow()
+  }
+
+  nodes = growth.nodes(Thickness { tip_radius: 1.0 })
+  counts = "{nodes.size} nodes, {growth.rounds} rounds, {growth.unreached().size} unreached"
+  Console.print("{name.pad_end(28)} {(Clock.monotonic() - start).ms()} ms, {counts}")
+}
+
+fn main() -> u8 {
+  count = Size.of(Env.args().first()?.to_int() else -1) else {
+    Log.line("usage: bench POINTS")
+    return 2
+  }
+
+  flat = cloud(count, true)
+  solid = cloud(count, false)
+  mesh = sphere_mesh(point(solid.side / 4.0, 0.0), solid.side / 6.0)
+  pen = outline(circle(flat.side / 2.0))
+  for (sight, settings) in [("sight 10", near_sighted), ("any sight", far_sighted)] {
+    time("2D, {sight}", flat.points, settings)
+    time("3D, {sight}", solid.points, settings)
+    time("2D in batches, {sight}", flat.points, settings, batches: 1000)
+    time("2D stones, {sight}", flat.points, settings, stones(flat))
+    time("3D mesh, {sight}", solid.points, settings, mesh)
+    time("2D outline, {sight}", flat.points, settings, pen)
+  }
+
+  0
+}
