@@ -33,10 +33,23 @@ pub data Segment { from: Point, to: Point }
 // A box whose sides follow the axes.
 pub data Bounds { low: Point, high: Point }
 
+pub fn Bounds.at(position: Point) -> Bounds { Bounds { low: position, high: position } }
+
 pub fn Bounds.between(a: Point, b: Point) -> Bounds { Bounds { low: a.min(b), high: a.max(b) } }
 
 pub fn Bounds.join(self, other: Bounds) -> Bounds {
   Bounds { low: @low.min(other.low), high: @high.max(other.high) }
+}
+
+pub fn Bounds.center(self) -> Point { (@low + @high) * 0.5 }
+
+// Moves each side outward by `margin`, and by enough more to make up for rounding.
+pub fn Bounds.widened(self, margin: F64) -> Bounds {
+  extra = point(margin, margin, margin) * (1.0 + rounding)
+  Bounds {
+    low: @low - (extra + @low.abs() * rounding),
+    high: @high + (extra + @high.abs() * rounding),
+  }
 }
 
 // Returns true if the segment touches the box, and also if rounding leaves that in doubt.

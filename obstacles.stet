@@ -22,6 +22,15 @@ internal fn Obstacle.is_valid(self) -> Bool {
   }
 }
 
+internal fn Obstacle.bounds(self) -> Bounds {
+  match self {
+    :ball(center, radius) => Bounds.at(center).widened(radius)
+    :rod(a, b, radius) => Bounds.between(a, b).widened(radius)
+    :box(a, b) => Bounds.between(a, b)
+    :triangle(a, b, c) => Bounds.between(a, b).join(Bounds.at(c))
+  }
+}
+
 // Returns true if the segment touches the obstacle, and also if rounding leaves that in doubt.
 internal fn Obstacle.blocks(self, segment: Segment) -> Bool {
   match self {

@@ -5,6 +5,11 @@ fn line(x1: F64, y1: F64, x2: F64, y2: F64) -> Segment {
   Segment { from: point(x1, y1), to: point(x2, y2) }
 }
 
+// A scene only asks an obstacle about a segment that gets to its box.
+fn Obstacle.stops(self, segment: Segment) -> Bool {
+  @bounds().may_touch(segment) and @blocks(segment)
+}
+
 test "in a flat drawing, each shape blocks what crosses it, touches it or lies in it" {
   obstacle: Obstacle = each(
     Obstacle.ball(point(0.0, 0.0), 1.0),
@@ -55,10 +60,10 @@ test "rounding never lets through a segment that only just touches" (seed: u32) 
     ahead = F64(rng.below(8))
     behind = F64(rng.below(8))
     segment = Segment { from: touch - u * behind, to: touch + u * ahead }
-    expect Obstacle.rod(touch - v * 3.0, touch + v * 5.0, 0.0).blocks(segment)
-    expect Obstacle.triangle(touch - v * 3.0, touch + v * 5.0, touch + w).blocks(segment)
-    expect Obstacle.triangle(touch + v, touch, touch + w).blocks(segment)
-    expect Obstacle.box(touch, touch + v).blocks(segment)
+    expect Obstacle.rod(touch - v * 3.0, touch + v * 5.0, 0.0).stops(segment)
+    expect Obstacle.triangle(touch - v * 3.0, touch + v * 5.0, touch + w).stops(segment)
+    expect Obstacle.triangle(touch + v, touch, touch + w).stops(segment)
+    expect Obstacle.box(touch, touch + v).stops(segment)
 
     // (2, 3, 6) has a length of 7, and both (3, -2, 0) and (0, 2, -1) are square to it.
     k = F64(rng.between(1, 1 << 40)) * scale
@@ -66,8 +71,8 @@ test "rounding never lets through a segment that only just touches" (seed: u32) 
     along = point(3.0, -2.0, 0.0) * u.x + point(0.0, 2.0, -1.0) * u.y
     tangent = Segment { from: touch - along * behind, to: touch + along * ahead }
     across = point(3.0, -2.0, 0.0) * v.x
-    expect Obstacle.ball(center, 7.0 * k).blocks(tangent)
-    expect Obstacle.rod(center - across, center + across * 2.0, 7.0 * k).blocks(tangent)
+    expect Obstacle.ball(center, 7.0 * k).stops(tangent)
+    expect Obstacle.rod(center - across, center + across * 2.0, 7.0 * k).stops(tangent)
   }
 }
 
@@ -114,7 +119,8 @@ test "a segment is blocked just when a search finds no room" (seed: u32, is_flat
     ]
 
     for obstacle in obstacles {
-      expect obstacle.blocks(segment) == (least(t => room(obstacle, p[0].mix(p[1], t))) < 1e-5)
+      is_touching = least(t => room(obstacle, p[0].mix(p[1], t))) < 1e-5
+      expect if is_touching { obstacle.stops(segment) } else { not obstacle.blocks(segment) }
     }
   }
 }

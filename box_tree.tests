@@ -1,0 +1,22 @@
+import ./geometry { point }
+
+// So few coordinates make for many ties and repeats.
+type Coordinate = u8 where it < 6
+data Spot { x: Coordinate, y: Coordinate, z: Coordinate }
+
+fn Spot.point(self) -> Point { point(F64(@x), F64(@y), F64(@z)) }
+
+test "a segment finds each box that it touches" (
+  corners: List<(Spot, Spot)>,
+  from: Spot,
+  to: Spot,
+) {
+  boxes = corners.map(((a, b)) => Bounds.between(a.point(), b.point()))
+  tree = BoxTree(boxes)
+  segment = Segment { from: from.point(), to: to.point() }
+  expect tree.find_along(segment, _ => false) is none
+  for wanted, box in boxes {
+    found = tree.find_along(segment, item => item == wanted)
+    expect if box.may_touch(segment) { found == wanted } else { found is none }
+  }
+}
