@@ -74,3 +74,49 @@ fn BoxTree.find_along_in(self, span: Span, segment: Segment, matches: fn(Size) -
   (first, second) = span.halves()
   @find_along_in(first, segment, matches) else @find_along_in(second, segment, matches)
 }
+
+// The best item so far in a search for the nearest.
+type Best { item: Size?, distance_squared: F64 }
+
+// Returns the nearest item that passes the test, and the first of several that tie. It ignores
+// those whose squared distance is over `limit`.
+pub fn BoxTree.find_nearest(self, target: Point, limit: F64, matches: fn(Size) -> Bool) -> Size? {
+  var best = Best { item: none, distance_squared: limit }
+  if not @items.is_empty() {
+    @improve(edit best, @whole(), @cells[0].distance_squared(target), target, matches)
+  }
+
+  best.item
+}
+
+// `away` is the squared distance to the span's box.
+fn BoxTree.improve(
+  self,
+  edit best: Best,
+  span: Span,
+  away: F64,
+  target: Point,
+  matches: fn(Size) -> Bool,
+) {
+  decreases span.size
+
+  if away > best.distance_squared { return }
+  if span.size <= 1 {
+    item = @items[span.start]
+    if away == best.distance_squared and best.item is some(other) and other < item { return }
+    if matches(item) { best = Best { item, distance_squared: away } }
+    return
+  }
+
+  // The nearer half goes first, since what it finds often rules out the other.
+  (first, second) = span.halves()
+  to_first = @cells[first.cell].distance_squared(target)
+  to_second = @cells[second.cell].distance_squared(target)
+  if to_first <= to_second {
+    @improve(edit best, first, to_first, target, matches)
+    @improve(edit best, second, to_second, target, matches)
+  } else {
+    @improve(edit best, second, to_second, target, matches)
+    @improve(edit best, first, to_first, target, matches)
+  }
+}

@@ -1,4 +1,4 @@
-import ./geometry { point }
+import ./geometry { distance_squared, point }
 
 // So few coordinates make for many ties and repeats.
 type Coordinate = u8 where it < 6
@@ -19,4 +19,20 @@ test "a segment finds each box that it touches" (
     found = tree.find_along(segment, item => item == wanted)
     expect if box.may_touch(segment) { found == wanted } else { found is none }
   }
+}
+
+test "the nearest is the one that a scan finds" (
+  spots: List<Spot>,
+  target: Spot,
+  limit: u8,
+  skipped: u8,
+) {
+  tree = BoxTree(spots.map(spot => Bounds.at(spot.point())))
+  away = spots.map(spot => distance_squared(spot.point(), target.point()))
+  allowed = List
+    .filled_by(spots.size, item => item)
+    .filter(item => { item % 3 != skipped % 4 and away[item] <= F64(limit) })
+
+  found = tree.find_nearest(target.point(), F64(limit), item => item % 3 != skipped % 4)
+  expect found == allowed.min_by(item => (away[item], item))
 }

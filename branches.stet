@@ -7,12 +7,13 @@
 
 pub module
 
-import ./geometry { distance_squared, is_in_range, max_length }
+import ./geometry { is_in_range, max_length }
 import ./obstacles
 import ./scene { Scene }
 import ./settings
 import ./skeleton { Skeleton }
 import ./steering
+import ./targets { NodeRun, Target }
 
 pub type Exponent = skeleton.Exponent
 
@@ -63,16 +64,13 @@ pub type Reason =
   | unseen       // Every node is hidden from it, or further away than `sight`.
   | pulling      // It pulls on a node. If growth has stopped, that node couldn't get any closer.
 
-// An attraction point, and the nearest node that it can see.
-type Target { position: Point, nearest: Sighting? = none }
-type Sighting { node: Size, distance_squared: F64 }
-
 pub type Growth {
   settings: Settings,
   scene: Scene,
   skeleton: Skeleton,
   targets: List<Target> = [],
   open: List<Size> = [],          // The targets that may yet be reached, in order.
+  runs: List<NodeRun> = [],       // These are for new points to search, oldest nodes first.
   pub readonly rounds: Size = 0,  // How many rounds have grown something.
 }
 
@@ -100,15 +98,30 @@ pub fn Growth.add_points(edit self, points: [Point]) fails BadInput {
     fail :point_out_of_range(at)
   }
 
+  @update_runs()
   for position in points {
     var target = Target { position }
     if not @scene.covers(position) {
-      _ = target.look(@skeleton, 0, @settings, @scene)
+      for run in @runs { _ = target.look(run, @skeleton.joints, @settings, @scene) }
       if target.reached_by(@settings) is none { @open.push(@targets.size) }
     }
 
     @targets.push(target)
   }
+}
+
+// Makes the runs cover every node. Each is kept over twice as long as the next, so there are few to
+// search, and a caller who often adds points doesn't pay to index the whole skeleton each time.
+fn Growth.update_runs(edit self) {
+  count = @skeleton.joints.size
+  var first = @runs.last()?.end else 0
+  if first == count { return }
+  while @runs.last() is some(last) and last.end - last.first <= 2 * (count - first) {
+    first = last.first
+    _ = @runs.pop()
+  }
+
+  @runs.push(NodeRun(@skeleton.joints, first))
 }
 
 // Grows until every point is reached, or no branch can get closer to those that are left.
@@ -124,9 +137,10 @@ pub fn Growth.grow_round(edit self) -> Bool {
   if @skeleton.joints.size == first_new { return false }
   @rounds += 1
 
+  newborn = NodeRun(@skeleton.joints, first_new)
   var is_closer = false
   for index in @open {
-    if @targets[index].look(@skeleton, first_new, @settings, @scene) { is_closer = true }
+    if @targets[index].look(newborn, @skeleton.joints, @settings, @scene) { is_closer = true }
   }
 
   @open.retain(index => @targets[index].reached_by(@settings) is none)
@@ -183,30 +197,4 @@ pub fn Growth.unreached(self) -> List<Unreached> {
   }
 
   listed
-}
-
-fn Target.reached_by(self, settings: Settings) -> Size? {
-  nearest = try @nearest
-  if settings.is_in_reach(nearest.distance_squared) { nearest.node } else { none }
-}
-
-// Looks for a nearer visible node among those from `first` on, and returns whether there was one.
-fn Target.look(
-  edit self,
-  skeleton: Skeleton,
-  first: Size,
-  settings: Settings,
-  scene: Scene,
-) -> Bool {
-  var is_closer = false
-  for node in first..skeleton.joints.size {
-    away = distance_squared(skeleton.joints[node].position, @position)
-    if away > settings.sight * settings.sight { continue }
-    if @nearest is some(nearest) and away >= nearest.distance_squared { continue }
-    if not scene.is_clear(skeleton.joints[node].position, @position) { continue }
-    @nearest = Sighting { node, distance_squared: away }
-    is_closer = true
-  }
-
-  is_closer
 }

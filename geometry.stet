@@ -43,6 +43,22 @@ pub fn Bounds.join(self, other: Bounds) -> Bounds {
 
 pub fn Bounds.center(self) -> Point { (@low + @high) * 0.5 }
 
+// For a box that's one point, this is exactly `distance_squared`, and it's no more for a box around
+// it.
+pub fn Bounds.distance_squared(self, position: Point) -> F64 {
+  point(
+    gap(position.x, @low.x, @high.x),
+    gap(position.y, @low.y, @high.y),
+    gap(position.z, @low.z, @high.z),
+  ).length_squared()
+}
+
+// Plain comparisons are faster here than `min` and `max`, which have to allow for NaN.
+fn gap(x: F64, low: F64, high: F64) -> F64 {
+  raised = if x > low { x } else { low }
+  x - if raised < high { raised } else { high }
+}
+
 // Moves each side outward by `margin`, and by enough more to make up for rounding.
 pub fn Bounds.widened(self, margin: F64) -> Bounds {
   extra = point(margin, margin, margin) * (1.0 + rounding)

@@ -1,0 +1,45 @@
+// Attraction points, each of which keeps track of the nearest node that it can see.
+
+import ./box_tree { BoxTree }
+import ./geometry { Bounds, Point, distance_squared }
+import ./scene { Scene }
+import ./settings { Settings }
+import ./skeleton { Joint }
+
+// A search tree over a run of nodes.
+pub data NodeRun { first: Size, end: Size, tree: BoxTree }
+
+// Indexes the nodes from `first` on.
+pub fn NodeRun.new(joints: [Joint], first: Size) -> NodeRun {
+  tree = BoxTree(joints[first..].map(joint => Bounds.at(joint.position)))
+  NodeRun { first, end: joints.size, tree }
+}
+
+pub data Sighting { node: Size, distance_squared: F64 }
+pub data Target { position: Point, nearest: Sighting? = none }
+
+pub fn Target.reached_by(self, settings: Settings) -> Size? {
+  nearest = try @nearest
+  if settings.is_in_reach(nearest.distance_squared) { nearest.node } else { none }
+}
+
+// Looks in a run for a visible node that's nearer than any so far, and returns whether there was
+// one. Nodes and obstacles never move, so a run only has to be looked at once.
+pub fn Target.look(
+  edit self,
+  run: NodeRun,
+  joints: [Joint],
+  settings: Settings,
+  scene: Scene,
+) -> Bool {
+  limit = @nearest?.distance_squared else settings.sight * settings.sight
+  found = run.tree.find_nearest(@position, limit, item => {
+    scene.is_clear(joints[run.first + item].position, @position)
+  })
+
+  node = run.first + (found else return false)
+  away = distance_squared(joints[node].position, @position)
+  if @nearest is some(nearest) and not away < nearest.distance_squared { return false }
+  @nearest = Sighting { node, distance_squared: away }
+  true
+}
