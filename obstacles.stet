@@ -80,12 +80,40 @@ inline fn is_apart_at_edge(segment: Segment, corners: [Point], radius: F64, edge
 }
 
 fn misses_rod(segment: Segment, rod: Segment, radius: F64) -> Bool {
-  is_apart_at_edge(segment, [rod.from, rod.to], radius, rod)
+  not plainly_crosses(segment, rod) and is_apart_at_edge(segment, [rod.from, rod.to], radius, rod)
 }
 
 fn misses_triangle(segment: Segment, a: Point, b: Point, c: Point) -> Bool {
   corners = [a, b, c]
   if is_apart(segment, corners, 0.0, (b - a).cross(c - a)) { return true }
+  if plainly_pierces(segment, a, b, c) { return false }
   edges = [Segment { from: a, to: b }, Segment { from: b, to: c }, Segment { from: c, to: a }]
   edges.any(edge => is_apart_at_edge(segment, corners, 0.0, edge))
+}
+
+// The rest are shortcuts for the common ways of being blocked, which save trying every plane.
+
+// Whether two segments in a flat drawing each have their ends on opposite sides of the other.
+fn plainly_crosses(a: Segment, b: Segment) -> Bool {
+  a.from.z == a.to.z == b.from.z == b.to.z
+    and turn(a, b.from) * turn(a, b.to) < 0
+    and turn(b, a.from) * turn(b, a.to) < 0
+}
+
+// 1 for a point on the left of the line, -1 for one on the right, and 0 if it's too close to tell.
+fn turn(line: Segment, target: Point) -> Int {
+  left = (line.to.x - line.from.x) * (target.y - line.from.y)
+  right = (line.to.y - line.from.y) * (target.x - line.from.x)
+  doubt = rounding * (left.abs() + right.abs())
+  Int(left - right > doubt) - Int(right - left > doubt)
+}
+
+// Whether the segment's line passes through the triangle, and not close to an edge.
+fn plainly_pierces(segment: Segment, a: Point, b: Point, c: Point) -> Bool {
+  along = segment.to - segment.from
+  (u, v, w) = (a - segment.from, b - segment.from, c - segment.from)
+  size = u.length_squared() + v.length_squared() + w.length_squared()
+  doubt = rounding * size * along.length()
+  twists = [along.dot(u.cross(v)), along.dot(v.cross(w)), along.dot(w.cross(u))]
+  twists.all(twist => twist > doubt) or twists.all(twist => twist < -doubt)
 }

@@ -11,9 +11,19 @@ pub fn Scene.new(obstacles: [Obstacle]) -> Scene {
 }
 
 // Whether the straight way between two points misses every obstacle.
-pub fn Scene.is_clear(self, from: Point, to: Point) -> Bool {
+pub fn Scene.is_clear(self, from: Point, to: Point) -> Bool { @find_blocker(from, to) is none }
+
+// Like `is_clear`, but first tries the obstacle that was in the way last time, and updates that.
+// One obstacle usually hides many nodes in a row from the same point.
+pub fn Scene.is_clear_with_hint(self, from: Point, to: Point, edit last_blocker: Size?) -> Bool {
+  if last_blocker is some(at) and @obstacles[at].blocks(Segment { from, to }) { return false }
+  last_blocker = @find_blocker(from, to)
+  last_blocker is none
+}
+
+fn Scene.find_blocker(self, from: Point, to: Point) -> Size? {
   segment = Segment { from, to }
-  @tree.find_along(segment, at => @obstacles[at].blocks(segment)) is none
+  @tree.find_along(segment, at => @obstacles[at].blocks(segment))
 }
 
 // Whether a point is inside an obstacle or on its surface.

@@ -33,8 +33,9 @@ pub fn Target.look(
   scene: Scene,
 ) -> Bool {
   limit = @nearest?.distance_squared else settings.sight * settings.sight
+  var last_blocker: Size? = none
   found = run.tree.find_nearest(@position, limit, item => {
-    scene.is_clear(joints[run.first + item].position, @position)
+    scene.is_clear_with_hint(joints[run.first + item].position, @position, edit last_blocker)
   })
 
   node = run.first + (found else return false)
