@@ -1,0 +1,5 @@
+test "each subject is drawn with many branches" {
+  set_time_limit(120s)
+  svg = draw(each(Subject.all)).svg()
+  expect svg.starts_with("<svg ") and svg.ends_with("</svg>") and svg.count("<line ") > 1000
+}
