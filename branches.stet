@@ -7,11 +7,11 @@
 
 pub module
 
-import ./geometry { is_in_range, max_length }
+import ./geometry { distance_squared, is_in_range, max_length }
 import ./obstacles
 import ./scene { Scene }
 import ./settings
-import ./skeleton { Skeleton }
+import ./skeleton { Skeleton, describes, leads_to_roots, tips_add_up }
 import ./steering
 import ./targets { NodeRun, Target }
 
@@ -73,9 +73,32 @@ pub type Growth {
   runs: List<NodeRun> = [],       // These are for new points to search, oldest nodes first.
   pub readonly rounds: Size = 0,  // How many rounds have grown something.
 }
+  claim every joint in @skeleton.joints {
+    if joint.parent is some(parent) {
+      @scene.is_clear(@skeleton.joints[parent].position, joint.position)
+    }
+  }
+  claim every target in @targets { target.agrees_with(@skeleton.joints) }
+  claim every pub method {
+    identical(@scene, old @scene)
+      and identical(@settings, old @settings)
+      and @skeleton.continues(old @skeleton)
+  }
+  claim every pub method {
+    @targets.size >= old @targets.size
+      and every at, target in old @targets { identical(@targets[at].position, target.position) }
+  }
 
 pub fn Growth.new(roots: [Point], settings: Settings, obstacles: [Obstacle] = []) -> Growth
     fails BadInput | settings.BadSetting {
+  claim if succeeds {
+    result.skeleton.root_count == roots.size
+      and (every at, root in roots { identical(result.skeleton.joints[at].position, root) })
+      and identical(result.scene, Scene(obstacles))
+      and identical(result.settings, settings)
+      and result.point_count() == 0
+  }
+
   settings.validate()
   if roots.find_where(root => not is_in_range(root)) is some(at) {
     fail BadInput.root_out_of_range(at)
@@ -94,6 +117,14 @@ pub fn Growth.new(roots: [Point], settings: Settings, obstacles: [Obstacle] = []
 
 // Adds attraction points, before, during or after growth. If it fails, none of them is added.
 pub fn Growth.add_points(edit self, points: [Point]) fails BadInput {
+  claim fails == points.any(position => not is_in_range(position))
+  claim if fails { identical(self, old self) }
+  claim if succeeds {
+    @point_count() == (old self).point_count() + points.size and every at, position in points {
+      identical(@targets[old @targets.size + at].position, position)
+    }
+  }
+
   if points.find_where(position => not is_in_range(position)) is some(at) {
     fail :point_out_of_range(at)
   }
@@ -149,6 +180,11 @@ pub fn Growth.grow_round(edit self) -> Bool {
 
 // Returns the parent and the position of each node that this round adds, oldest parent first.
 fn Growth.plan_sprouts(self) -> List<(Size, Point)> {
+  claim every sprout in result {
+    sprout.0 < @skeleton.joints.size
+      and @scene.is_clear(@skeleton.joints[sprout.0].position, sprout.1)
+  }
+
   var pulls = List<(Size, Point)>()
   for index in @open {
     target = @targets[index]
@@ -169,7 +205,16 @@ fn Growth.plan_sprouts(self) -> List<(Size, Point)> {
 }
 
 // Returns the skeleton as it stands, in order of birth.
-pub fn Growth.nodes(self, thickness: Thickness) -> List<Node> { @skeleton.nodes(thickness) }
+pub fn Growth.nodes(self, thickness: Thickness) -> List<Node> {
+  claim describes(result, @skeleton.joints)
+  claim leads_to_roots(result, @skeleton.root_count)
+  claim tips_add_up(result)
+  claim every node in result {
+    if node.parent is some(parent) { @scene.is_clear(result[parent].position, node.position) }
+  }
+
+  @skeleton.nodes(thickness)
+}
 
 pub fn Growth.point_count(self) -> Size { @targets.size }
 
@@ -177,11 +222,25 @@ pub fn Growth.point_count(self) -> Size { @targets.size }
 pub fn Growth.reached_by(self, index: Size) -> Size? {
   require index < @point_count()
 
+  claim if result is some(node) {
+    node < @skeleton.joints.size
+      and distance_squared(@skeleton.joints[node].position, @targets[index].position)
+        <= @settings.reach * @settings.reach
+  }
+
   @targets[index].reached_by(@settings)
 }
 
 // Lists the points that haven't been reached, in the order that they were added.
 pub fn Growth.unreached(self) -> List<Unreached> {
+  claim every index in 0..@point_count() {
+    result.count(listed => listed.index == index) == if @reached_by(index) is none { 1 } else { 0 }
+  }
+
+  claim every listed in result {
+    listed.index < @point_count() and identical(listed.position, @targets[listed.index].position)
+  }
+
   var listed = List<Unreached>()
   for index, target in @targets {
     if target.reached_by(@settings) is not none { continue }

@@ -50,6 +50,12 @@ pub fn Skeleton.new(roots: [Point]) -> Skeleton {
 pub fn Skeleton.sprout(edit self, parent: Size, position: Point, round: Size) {
   require parent < @joints.size
 
+  claim @root_count == old @root_count
+  claim identical(
+    @joints,
+    old @joints + [Joint { position, parent, root: (old @joints)[parent].root, round }],
+  )
+
   @joints.push(Joint { position, parent, root: @joints[parent].root, round })
 }
 
@@ -88,6 +94,24 @@ pub fn Skeleton.nodes(self, thickness: Thickness) -> List<Node> {
   }
 
   nodes
+}
+
+// A parent is older than its child, so following parents always ends, and at the node's own root.
+pub spec fn leads_to_roots(nodes: [Node], root_count: Int) -> Bool {
+  every at, node in nodes {
+    if node.parent is some(parent) {
+      at >= root_count and parent < at and node.root == nodes[parent].root
+    } else {
+      at < root_count and node.root == at
+    }
+  }
+}
+
+// Whether the older joints are all still there, as they were.
+pub spec fn Skeleton.continues(self, older: Skeleton) -> Bool {
+  @root_count == older.root_count
+    and @joints.size >= older.joints.size
+    and every at, joint in older.joints { identical(@joints[at], joint) }
 }
 
 pub spec fn describes(nodes: [Node], joints: [Joint]) -> Bool {

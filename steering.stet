@@ -15,6 +15,8 @@ const least_gain = 0.25
 
 // Returns none if no step gets anywhere. The pullers all have to be out of reach of `from`.
 pub fn next_position(from: Point, pullers: [Point], settings: Settings, scene: Scene) -> Point? {
+  claim if result is some(to) { scene.is_clear(from, to) }
+
   var pull = point(0.0, 0.0), length = settings.step
   for puller in pullers {
     away = distance(from, puller)

@@ -18,6 +18,17 @@ pub fn NodeRun.new(joints: [Joint], first: Size) -> NodeRun {
 pub data Sighting { node: Size, distance_squared: F64 }
 pub data Target { position: Point, nearest: Sighting? = none }
 
+// Whether the target's nearest node exists, and is as far away as the target has recorded.
+pub spec fn Target.agrees_with(self, joints: [Joint]) -> Bool {
+  if @nearest is some(nearest) {
+    nearest.node < joints.size
+      and identical(
+        nearest.distance_squared,
+        distance_squared(joints[nearest.node].position, @position),
+      )
+  }
+}
+
 pub fn Target.reached_by(self, settings: Settings) -> Size? {
   nearest = try @nearest
   if settings.is_in_reach(nearest.distance_squared) { nearest.node } else { none }
@@ -32,6 +43,9 @@ pub fn Target.look(
   settings: Settings,
   scene: Scene,
 ) -> Bool {
+  claim identical(@position, old @position)
+  claim if (old self).agrees_with(joints) { @agrees_with(joints) }
+
   limit = @nearest?.distance_squared else settings.sight * settings.sight
   var last_blocker: Size? = none
   found = run.tree.find_nearest(@position, limit, item => {
