@@ -157,12 +157,18 @@ fn Growth.update_runs(edit self) {
 
 // Grows until every point is reached, or no branch can get closer to those that are left.
 pub fn Growth.grow(edit self) {
-  while @grow_round() {}
+  claim terminates
+
+  while @grow_round() {
+    decreases @remoteness()
+  }
 }
 
 // Grows one step from each node that a point pulls on, and returns whether that brought a branch
 // closer to any point. Call this in place of `grow` to animate the growth, or to stop it early.
 pub fn Growth.grow_round(edit self) -> Bool {
+  claim if result { @remoteness() < (old self).remoteness() }
+
   first_new = @skeleton.joints.size
   for (parent, position) in @plan_sprouts() { @skeleton.sprout(parent, position, @rounds + 1) }
   if @skeleton.joints.size == first_new { return false }
@@ -171,12 +177,17 @@ pub fn Growth.grow_round(edit self) -> Bool {
   newborn = NodeRun(@skeleton.joints, first_new)
   var is_closer = false
   for index in @open {
+    invariant @targets.sum(target => target.remoteness()) + Int(is_closer)
+      <= (old self).remoteness()
+
     if @targets[index].look(newborn, @skeleton.joints, @settings, @scene) { is_closer = true }
   }
 
   @open.retain(index => @targets[index].reached_by(@settings) is none)
   is_closer
 }
+
+spec fn Growth.remoteness(self) -> Int { @targets.sum(target => target.remoteness()) }
 
 // Returns the parent and the position of each node that this round adds, oldest parent first.
 fn Growth.plan_sprouts(self) -> List<(Size, Point)> {

@@ -29,6 +29,11 @@ pub spec fn Target.agrees_with(self, joints: [Joint]) -> Bool {
   }
 }
 
+// A whole number that falls whenever the target finds a nearer node, which shows that growth ends.
+pub spec fn Target.remoteness(self) -> Int {
+  if @nearest is some(nearest) { Int(nearest.distance_squared.ordered_bits()) } else { 1 << 64 }
+}
+
 pub fn Target.reached_by(self, settings: Settings) -> Size? {
   nearest = try @nearest
   if settings.is_in_reach(nearest.distance_squared) { nearest.node } else { none }
@@ -45,6 +50,7 @@ pub fn Target.look(
 ) -> Bool {
   claim identical(@position, old @position)
   claim if (old self).agrees_with(joints) { @agrees_with(joints) }
+  claim if result { @remoteness() < (old self).remoteness() } else { identical(self, old self) }
 
   limit = @nearest?.distance_squared else settings.sight * settings.sight
   var last_blocker: Size? = none
