@@ -3,6 +3,11 @@
 // Each shape is convex, so a segment misses it just when some plane lies between them. The code
 // proposes a few planes, and `is_apart` accepts one only if it has room to spare for rounding. So a
 // badly computed plane can block a segment that's clear, but can't let one through.
+//
+// The room also allows for the rounding of a node's own position, which grows with its distance
+// from the origin. Otherwise a point could see a node along a line that only rounding has moved off
+// a corner, and the node's next step toward it could be rounded back onto the corner and be
+// refused.
 
 import ./geometry { Bounds, Point, Segment, is_in_range, max_length, rounding, underflow }
 
@@ -26,8 +31,8 @@ internal fn Obstacle.bounds(self) -> Bounds {
   match self {
     :ball(center, radius) => Bounds.at(center).widened(radius)
     :rod(a, b, radius) => Bounds.between(a, b).widened(radius)
-    :box(a, b) => Bounds.between(a, b)
-    :triangle(a, b, c) => Bounds.between(a, b).join(Bounds.at(c))
+    :box(a, b) => Bounds.between(a, b).widened(0.0)
+    :triangle(a, b, c) => Bounds.between(a, b).join(Bounds.at(c)).widened(0.0)
   }
 }
 
@@ -36,7 +41,7 @@ internal fn Obstacle.blocks(self, segment: Segment) -> Bool {
   match self {
     :ball(center, radius) => not is_apart(segment, [center], radius, way_to(center, segment))
     :rod(a, b, radius) => not misses_rod(segment, Segment { from: a, to: b }, radius)
-    :box(a, b) => Bounds.between(a, b).may_touch(segment)
+    :box(_, _) => @bounds().may_touch(segment)
     :triangle(a, b, c) => not misses_triangle(segment, a, b, c)
   }
 }
@@ -50,7 +55,7 @@ inline fn is_apart(segment: Segment, corners: [Point], radius: F64, normal: Poin
   for corner in corners {
     for offset in [corner - segment.from, corner - segment.to] {
       gap = axis.dot(offset)
-      needed = margin + rounding * axis.abs().dot(offset.abs())
+      needed = margin + rounding * axis.abs().dot(offset.abs() + corner.abs())
       is_ahead = is_ahead & (gap > needed)
       is_behind = is_behind & (gap < -needed)
     }
