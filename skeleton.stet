@@ -1,6 +1,6 @@
 // The branches that have grown so far, and how thick each one is.
 
-import ./geometry { Point }
+import ./geometry { Point, max_length }
 
 // What's fixed about a node when it's born.
 pub data Joint { position: Point, parent: Size?, root: Size, round: Size }
@@ -16,7 +16,7 @@ pub data Node {
   radius: F64,
 }
 
-pub type Radius = F64 where 0.0 < it <= 1e50
+pub type Radius = F64 where 0.0 < it <= max_length
 pub type Exponent = F64 where it >= 1.0
 
 // A branch's radius to the power `exponent` is the sum of the same over its children. At 2, a fork

@@ -1,11 +1,10 @@
-// Times several kinds of growth. The argument is how many points each one gets.
+// Times several kinds of growth. The arguments are how many points each gets, and their sight in
+// steps.
 
 import branches { Growth, Obstacle, Point, Settings, Thickness, outline, point }
 import math { pi, tau }
 import random
 
-const far_sighted = Settings { step: 1.0, reach: 1.0 }
-const near_sighted = Settings { ..far_sighted, sight: 10.0 }
 const origin = point(0.0, 0.0)
 
 // Points in a square or a cube around the origin, about two steps apart.
@@ -73,27 +72,32 @@ fn time(
 
   nodes = growth.nodes(Thickness { tip_radius: 1.0 })
   counts = "{nodes.size} nodes, {growth.rounds} rounds, {growth.unreached().size} unreached"
-  Console.print("{name.pad_end(28)} {(Clock.monotonic() - start).ms()} ms, {counts}")
+  Console.print("{name.pad_end(18)} {(Clock.monotonic() - start).ms()} ms, {counts}")
+}
+
+fn usage() -> u8 {
+  Log.line("usage: bench POINTS [SIGHT]")
+  2
 }
 
 fn main() -> u8 {
-  count = Size.of(Env.args().first()?.to_int() else -1) else {
-    Log.line("usage: bench POINTS")
-    return 2
-  }
+  args = Env.args()
+  count = Size.of(args.first()?.to_int() else -1) else return usage()
+  var settings = Settings { step: 1.0, reach: 1.0 }
+  if args.get(1) is some(sight) { settings.sight = sight.to_float() else return usage() }
 
   flat = cloud(count, true)
   solid = cloud(count, false)
-  mesh = sphere_mesh(point(solid.side / 4.0, 0.0), solid.side / 6.0)
-  pen = outline(circle(flat.side / 2.0))
-  for (sight, settings) in [("sight 10", near_sighted), ("any sight", far_sighted)] {
-    time("2D, {sight}", flat.points, settings)
-    time("3D, {sight}", solid.points, settings)
-    time("2D in batches, {sight}", flat.points, settings, batches: 1000)
-    time("2D stones, {sight}", flat.points, settings, stones(flat))
-    time("3D mesh, {sight}", solid.points, settings, mesh)
-    time("2D outline, {sight}", flat.points, settings, pen)
-  }
-
+  time("2D", flat.points, settings)
+  time("3D", solid.points, settings)
+  time("2D in batches", flat.points, settings, batches: 1000)
+  time("2D among stones", flat.points, settings, stones(flat))
+  time("2D in an outline", flat.points, settings, outline(circle(flat.side / 2.0)))
+  time(
+    "3D around a mesh",
+    solid.points,
+    settings,
+    sphere_mesh(point(solid.side / 4.0, 0.0), solid.side / 6.0),
+  )
   0
 }
