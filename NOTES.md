@@ -12,3 +12,14 @@
 4. Every point that I gave is either reached or listed, and never both. A point is only called reached if a branch is really near it, with nothing in between.
 5. Growth always stops, and doesn't pile up branches that get nowhere.
 6. Adding points, or growing further, never moves or removes what has already grown.
+
+## Other rules
+- A node steps along the average of the directions to its points, each of which pulls equally hard. The step is cut short if one of them is less than a step away.
+- A step has to be clear, and has to end where one of those points sees it, either in reach or a quarter of a step closer. If the average step isn't like that, the node heads straight for the nearest point for which it is. If there's none, the node doesn't grow.
+- Of two nodes that are equally near a point, the older one is pulled. Within a round, the children of older nodes are born first. So the same calls always give the same skeleton.
+- A point that's listed as unseen stays in play, and pulls as soon as a branch comes into view.
+- A segment also counts as touching an obstacle if it's too close to tell, which is about 1e-14 of the size of their coordinates.
+- Where coordinates are so large that rounding swallows a step, growth stalls, and the point stays listed as pulling.
+- Coordinates and radii have to be within 1e50 of 0, and `step` and `reach` from 1e-50 to 1e50, so that the geometry can't overflow. `sight` can't be less than `reach`.
+- There's no limit on the number of nodes. A visible point that's a billion steps away gets a billion nodes.
+- There may be no roots, no points, or several at one place. A root with no children counts as a tip.

@@ -1,3 +1,78 @@
 # branches
 
-A Stet package that grows trees, roots and veins toward scattered points, by space colonization.
+A Stet package that grows trees, roots and veins by space colonization, in two or three dimensions.
+
+You give it roots, obstacles, and points scattered through the shape that you want to fill. In each round, every point pulls on the nearest node that it can see, and each node that's pulled grows one step. A point stops pulling once it's reached. You get back a skeleton with thicknesses and birth order, and a list of the points that weren't reached.
+
+## Using it
+Add the package to your program with `stet add PATH/TO/THIS/FOLDER plants/branches`.
+
+```stet
+import random
+import plants/branches { Growth, Obstacle, Settings, Thickness, point }
+
+fn main() {
+  var growth = Growth(
+    [point(50.0, 0.0)],
+    Settings { step: 1.0, reach: 2.0, sight: 20.0 },
+    [Obstacle.ball(point(50.0, 40.0), 12.0)],
+  )
+
+  var rng = random.new(1)
+  growth.add_points(List.filled_by(1000, _ => point(100.0 * rng.float(), 100.0 * rng.float())))
+  growth.grow()
+
+  // Points can be added at any time, and growth carries on from what's there.
+  growth.add_points([point(50.0, 110.0)])
+  growth.grow()
+
+  nodes = growth.nodes(Thickness { tip_radius: 0.1 })
+  for node in nodes {
+    parent = nodes[node.parent else continue]
+    Console.print("{parent.position} to {node.position}, radius {node.radius}")
+  }
+
+  for missed in growth.unreached() { Console.print("point {missed.index}: {missed.reason}") }
+}
+```
+
+| Call | What it does |
+|-|-|
+| `point(x, y)`, `point(x, y, z)` | Makes a point, which is a `vectors.Vec3<F64>`. For a flat drawing, leave z out everywhere. |
+| `Growth(roots, settings, obstacles)` | Starts a growth. The obstacles are optional. It fails for a bad number, or a root that touches an obstacle. |
+| `add_points(points)` | Adds attraction points, which are numbered from 0 across all calls. If one has a bad coordinate, it fails and adds none. |
+| `grow()` | Grows until no branch can get closer to any point. |
+| `grow_round()` | Grows one round, and returns false if there's nothing more to do. Use it to animate, or to limit the work. |
+| `nodes(thickness)` | Returns the skeleton in order of birth. Each node has a `position`, `parent`, `root`, `round`, `tips` and `radius`. |
+| `unreached()` | Lists the points that aren't reached, each with a reason: `:in_obstacle`, `:unseen` or `:pulling`. |
+| `reached_by(index)` | Returns the node that reached a point, if any has. |
+
+- **Settings.** `step` is how far a branch grows in a round. A point is reached once it sees a node within `reach`, so a longer reach gives fewer twigs. `sight` is how far a point can see, which has no limit by default.
+- **Obstacles** are `ball(center, radius)`, `rod(a, b, radius)`, `box(corner, corner)` and `triangle(a, b, c)`. In a flat drawing a ball is a disc and a rod is a wall, and `outline(corners)` makes the walls of a polygon. Give a mesh as its triangles. Branches don't plan a way around an obstacle, so they need points beside it to lead them there.
+- **Thickness.** A node's radius is `tip_radius * tips^(1 / exponent)`. The default exponent of 2 suits trees, and 3 suits veins. The radius has to be over 0 and the exponent at least 1, or making the `Thickness` panics.
+
+demo/ draws a leaf, a tree, or roots among stones:
+
+    stet build demo/main.stet -o tmp/demo
+    tmp/demo leaf > leaf.svg    # or tree, or roots
+
+## Speed
+With a sight of 10 steps, 100,000 points take 1 to 4 seconds on one core, and a million take up to about a minute and 400 MB. bench/ has the program that measures this.
+
+**Set `sight` if obstacles hide many points,** since a hidden point is tested against every node in sight. With no limit on sight, 20,000 points take under a second in open space, but 10 to 30 seconds among stones or around a closed mesh.
+
+## What's proved
+- Every node leads back, through older nodes, to exactly one of the roots that you gave.
+- A node's tips are the sum of its children's, or 1 if it has none.
+- Every segment has passed the test against the obstacles. That this test catches every crossing is only tested.
+- Every point is either reached or listed once, and never both. The node that reached a point is within `reach` of it.
+- `grow` always ends. The proof doesn't say how soon.
+- No call moves or removes a node or a point, and a batch of points that's refused changes nothing.
+
+The proofs don't rule out a panic. Indexes and counts are checked at run time.
+
+## What's only tested
+- The crossing test, against a numerical search for the distance, and on segments that exactly touch a shape at sizes where the arithmetic rounds.
+- That each point pulls on its nearest visible node and isn't reached through an obstacle, by comparing random worlds with a slow version.
+- That every point which can see a node is reached in the end, with a bounded number of nodes.
+- The radii, the rounds of birth, and the reasons that points are listed.
