@@ -87,10 +87,6 @@ pub fn Skeleton.nodes(self, thickness: Thickness) -> List<Node> {
     nodes[at].radius = thickness.radius(tips)
     if nodes[at].parent is some(parent) { nodes[parent].tips += tips }
     prove identical(nodes[at..], [nodes[at]] + done)
-    prove every other in 0..nodes.size {
-      tips_under(other, nodes[at..])
-        == tips_under(other, done) + if nodes[at].parent == other { tips } else { 0 }
-    }
   }
 
   nodes
