@@ -73,12 +73,14 @@ pub type Growth {
   runs: List<NodeRun> = [],       // These are for new points to search, oldest nodes first.
   pub readonly rounds: Size = 0,  // How many rounds have grown something.
 }
+  // Every segment has passed the test against the obstacles.
   claim every joint in @skeleton.joints {
     if joint.parent is some(parent) {
       @scene.is_clear(@skeleton.joints[parent].position, joint.position)
     }
   }
   claim every target in @targets { target.agrees_with(@skeleton.joints) }
+  // No call changes the world, or moves or removes a node or a point.
   claim every pub method {
     identical(@scene, old @scene)
       and identical(@settings, old @settings)
