@@ -18,7 +18,10 @@ pub fn random_world(seed: u32, is_flat: Bool) -> World {
   step = 0.5 + 2.0 * rng.float()
   reach = step * (0.05 + 2.0 * rng.float())
   sight = if rng.chance(0.5) { F64.infinity() } else { reach + 8.0 * rng.float() }
-  obstacles = List.filled_by(rng.below(16), _ => random_obstacle(edit rng, is_flat))
+
+  // Most worlds have a few large obstacles, and some have hundreds of small ones.
+  (count, scale) = if rng.chance(0.1) { (70 + rng.below(200), 0.15) } else { (rng.below(16), 1.0) }
+  obstacles = List.filled_by(count, _ => random_obstacle(edit rng, is_flat, scale))
   roots = scatter(edit rng, 1 + rng.below(3), is_flat)
   batches = List.filled_by(1 + rng.below(5), _ => Batch {
     points: scatter(edit rng, rng.below(25), is_flat),
@@ -40,33 +43,61 @@ fn scatter(edit rng: Rng, count: Size, is_flat: Bool) -> List<Point> {
   )
 }
 
-fn random_obstacle(edit rng: Rng, is_flat: Bool) -> Obstacle {
+fn random_obstacle(edit rng: Rng, is_flat: Bool, scale: F64) -> Obstacle {
   p = scatter(edit rng, 3, is_flat)
-  match rng.below(3) {
-    0 => :ball(p[0], 2.0 * rng.float())
-    1 => :box(p[0], p[0].mix(p[1], 0.3))
-    else => if is_flat { :rod(p[0], p[0].mix(p[1], 0.6), 0.0) } else { :triangle(p[0], p[1], p[2]) }
+  (a, b, c) = (p[0], p[0].mix(p[1], scale), p[0].mix(p[2], scale))
+  match rng.below(5) {
+    0 => :ball(a, 2.0 * scale * rng.float())
+    1 => :box(a, a.mix(b, 0.3))
+    2 => :rod(a, a.mix(b, 0.6), 0.0)
+    3 => :rod(a, a.mix(b, 0.6), scale * rng.float())
+    else => :triangle(a, b, c)
   }
 }
 
 pub fn distance(a: Point, b: Point) -> F64 { (b - a).length() }
 
-// This is only right for what `random_world` makes, where nothing just touches anything else.
+// This is only right where nothing just touches anything else, as in what `random_world` makes.
 pub fn is_clear(obstacles: [Obstacle], p: Point, q: Point) -> Bool {
   not obstacles.any(obstacle => match obstacle {
-    :ball(center, radius) => distance(center, nearest_on_segment(center, p, q)) <= radius
+    :ball(center, radius) => distance_to_segment(center, p, q) <= radius
     :box(a, b) => crosses_box(p, q, a.min(b), a.max(b))
-    :rod(a, b, _) => turn(a, b, p) != turn(a, b, q) and turn(p, q, a) != turn(p, q, b)
-    :triangle(a, b, c) => side(a, b, c, p) != side(a, b, c, q)
-      and side(p, q, a, b) == side(p, q, b, c)
-      and side(p, q, b, c) == side(p, q, c, a)
+    :rod(a, b, radius) => distance_between_segments(a, b, p, q) <= radius
+    :triangle(a, b, c) => crosses_triangle(p, q, a, b, c)
   })
 }
 
-fn nearest_on_segment(target: Point, p: Point, q: Point) -> Point {
-  if p == q { return p }
-  p.mix(q, ((target - p).dot(q - p) / (q - p).length_squared()).clamp(0.0, 1.0))
+fn distance_to_segment(target: Point, p: Point, q: Point) -> F64 {
+  if p == q { return distance(target, p) }
+  distance(target, p.mix(q, ((target - p).dot(q - p) / (q - p).length_squared()).clamp(0.0, 1.0)))
 }
+
+// Two segments are nearest where their lines are, or else at one of their ends.
+pub fn distance_between_segments(a: Point, b: Point, p: Point, q: Point) -> F64 {
+  normal = (b - a).cross(q - p)
+  s = (p - a).cross(q - p).dot(normal) / normal.length_squared()
+  t = (p - a).cross(b - a).dot(normal) / normal.length_squared()
+  if 0.0 <= s <= 1.0 and 0.0 <= t <= 1.0 { return (p - a).dot(normal).abs() / normal.length() }
+  min(
+    min(distance_to_segment(a, p, q), distance_to_segment(b, p, q)),
+    min(distance_to_segment(p, a, b), distance_to_segment(q, a, b)),
+  )
+}
+
+fn crosses_triangle(p: Point, q: Point, a: Point, b: Point, c: Point) -> Bool {
+  // In a flat drawing, the segment has to start inside or cross an edge.
+  if p.z == q.z == a.z == b.z == c.z {
+    return agree(turn(a, b, p), turn(b, c, p), turn(c, a, p))
+      or [(a, b), (b, c), (c, a)].any(((u, v)) => {
+        turn(u, v, p) != turn(u, v, q) and turn(p, q, u) != turn(p, q, v)
+      })
+  }
+
+  side(a, b, c, p) != side(a, b, c, q)
+    and agree(side(p, q, a, b), side(p, q, b, c), side(p, q, c, a))
+}
+
+fn agree(a: Bool, b: Bool, c: Bool) -> Bool { a == b and b == c }
 
 fn turn(a: Point, b: Point, c: Point) -> Bool { (b - a).cross(c - a).z > 0.0 }
 
