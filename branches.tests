@@ -122,6 +122,15 @@ test "a point isn't reached through a wall" {
   expect growth.reasons() == [(0, :unseen)]
 }
 
+test "a hidden node doesn't hide another whose line of sight just clears the same wall" {
+  slanted = Obstacle.rod(origin, point(4.0, 4.0), 0.0)
+  grazing = point(-1.0 - 6e-14, 1.0)
+  hidden = point(1.0, 2.0)
+  long_reach = Settings { step: 1.0, reach: 6.0 }
+  expect grown([grazing], [point(3.0, -3.0)], long_reach, [slanted]).reached_by(0) == 0
+  expect grown([grazing, hidden], [point(3.0, -3.0)], long_reach, [slanted]).reached_by(0) == 0
+}
+
 test "a point in an obstacle is listed as that" {
   growth = grown([origin], [point(0.0, 9.0), point(1.0, 5.0)], obstacles: [
     wall,

@@ -37,6 +37,12 @@ internal fn Obstacle.bounds(self) -> Bounds {
 }
 
 // Returns true if the segment touches the obstacle, and also if rounding leaves that in doubt.
+// Either test can settle a case that the other doubts.
+internal fn Obstacle.stops(self, segment: Segment) -> Bool {
+  @bounds().may_touch(segment) and @blocks(segment)
+}
+
+// The part of `stops` that's left once the segment is known to get to the obstacle's box.
 internal fn Obstacle.blocks(self, segment: Segment) -> Bool {
   match self {
     :ball(center, radius) => not is_apart(segment, [center], radius, way_to(center, segment))

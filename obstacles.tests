@@ -5,11 +5,6 @@ fn line(x1: F64, y1: F64, x2: F64, y2: F64) -> Segment {
   Segment { from: point(x1, y1), to: point(x2, y2) }
 }
 
-// A scene only asks an obstacle about a segment that gets to its box.
-fn Obstacle.stops(self, segment: Segment) -> Bool {
-  @bounds().may_touch(segment) and @blocks(segment)
-}
-
 test "in a flat drawing, each shape blocks what crosses it, touches it or lies in it" {
   obstacle: Obstacle = each(
     Obstacle.ball(point(0.0, 0.0), 1.0),

@@ -16,7 +16,7 @@ pub fn Scene.is_clear(self, from: Point, to: Point) -> Bool { @find_blocker(from
 // Like `is_clear`, but first tries the obstacle that was in the way last time, and updates that.
 // One obstacle usually hides many nodes in a row from the same point.
 pub fn Scene.is_clear_with_hint(self, from: Point, to: Point, edit last_blocker: Size?) -> Bool {
-  if last_blocker is some(at) and @obstacles[at].blocks(Segment { from, to }) { return false }
+  if last_blocker is some(at) and @obstacles[at].stops(Segment { from, to }) { return false }
   last_blocker = @find_blocker(from, to)
   last_blocker is none
 }
