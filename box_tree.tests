@@ -1,4 +1,4 @@
-import ./geometry { distance_squared, point }
+import ./geometry { Point, point }
 
 // So few coordinates make for many ties and repeats.
 type Coordinate = u8 where it < 6
@@ -6,33 +6,23 @@ data Spot { x: Coordinate, y: Coordinate, z: Coordinate }
 
 fn Spot.point(self) -> Point { point(F64(@x), F64(@y), F64(@z)) }
 
+data Crate { number: Size, box: Bounds }
+
+Crate is Bounded {
+  fn bounds(self) -> Bounds { @box }
+}
+
 test "a segment finds each box that it touches" (
   corners: List<(Spot, Spot)>,
   from: Spot,
   to: Spot,
 ) {
   boxes = corners.map(((a, b)) => Bounds.between(a.point(), b.point()))
-  tree = BoxTree(boxes)
+  tree = BoxTree(List.filled_by(boxes.size, number => Crate { number, box: boxes[number] }))
   segment = Segment { from: from.point(), to: to.point() }
   expect tree.find_along(segment, _ => false) is none
   for wanted, box in boxes {
-    found = tree.find_along(segment, item => item == wanted)
+    found = tree.find_along(segment, crate => crate.number == wanted)?.number
     expect if box.may_touch(segment) { found == wanted } else { found is none }
   }
-}
-
-test "the nearest is the one that a scan finds" (
-  spots: List<Spot>,
-  target: Spot,
-  limit: u8,
-  skipped: u8,
-) {
-  tree = BoxTree(spots.map(spot => Bounds.at(spot.point())))
-  away = spots.map(spot => distance_squared(spot.point(), target.point()))
-  allowed = List
-    .filled_by(spots.size, item => item)
-    .filter(item => { item % 3 != skipped % 4 and away[item] <= F64(limit) })
-
-  found = tree.find_nearest(target.point(), F64(limit), item => item % 3 != skipped % 4)
-  expect found == allowed.min_by(item => (away[item], item))
 }

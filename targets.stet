@@ -1,21 +1,22 @@
 // Attraction points, each of which keeps track of the nearest node that it can see.
 
 import ./box_tree { BoxTree }
-import ./geometry { Bounds, Point, distance_squared }
+import ./geometry { Point, distance_squared }
+import ./nearest { Sighting, Site, find_nearest }
 import ./scene { Scene }
 import ./settings { Settings }
 import ./skeleton { Joint }
 
 // A search tree over a run of nodes.
-pub data NodeRun { first: Size, end: Size, tree: BoxTree }
+pub data NodeRun { first: Size, end: Size, tree: BoxTree<Site> }
 
 // Indexes the nodes from `first` on.
 pub fn NodeRun.new(joints: [Joint], first: Size) -> NodeRun {
-  tree = BoxTree(joints[first..].map(joint => Bounds.at(joint.position)))
-  NodeRun { first, end: joints.size, tree }
+  var sites = List<Site>()
+  for node in first..joints.size { sites.push(Site { node, position: joints[node].position }) }
+  NodeRun { first, end: joints.size, tree: BoxTree(sites) }
 }
 
-pub data Sighting { node: Size, distance_squared: F64 }
 pub data Target { position: Point, nearest: Sighting? = none }
 
 // Whether the target's nearest node exists, and is as far away as the target has recorded.
@@ -53,14 +54,11 @@ pub fn Target.look(
   claim if result { @remoteness() < (old self).remoteness() } else { identical(self, old self) }
 
   limit = @nearest?.distance_squared else settings.sight * settings.sight
-  var last_blocker: Size? = none
-  found = run.tree.find_nearest(@position, limit, item => {
-    scene.is_clear_with_hint(joints[run.first + item].position, @position, edit last_blocker)
-  })
+  found = find_nearest(run.tree, @position, limit, scene) else return false
+  if @nearest is some(nearest) and not found.distance_squared < nearest.distance_squared {
+    return false
+  }
 
-  node = run.first + (found else return false)
-  away = distance_squared(joints[node].position, @position)
-  if @nearest is some(nearest) and not away < nearest.distance_squared { return false }
-  @nearest = Sighting { node, distance_squared: away }
+  @nearest = found
   true
 }
