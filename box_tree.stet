@@ -1,7 +1,10 @@
 // A tree of nested boxes (a bounding volume hierarchy), which is built once and then searched.
 
+part proofs/box_tree
+
 import sorted
-import ./geometry { Bounds, Segment }
+import vectors
+import ./geometry { Bounds, Segment, touches_outer_box }
 
 pub trait Bounded { bounds(self) -> Bounds }
 
@@ -11,15 +14,35 @@ pub type BoxTree<Item: Bounded + Plain> {
   cells: List<Bounds>,
   pub readonly items: List<Item>,
 } where items.is_empty() or cells.size == 2 * items.size - 1
+  claim @items.is_empty() or is_tree(@cells, @items)
+
+// Each cell holds the boxes of all the items in its run, and one item's cell is just its box.
+spec fn is_tree<Item: Bounded + Plain>(cells: [Bounds], items: [Item]) -> Bool {
+  decreases items.size
+
+  if cells.size != 2 * items.size - 1 { return false }
+  if not every item in items { cells[0].holds(item.bounds()) } { return false }
+  if items.size == 1 { return identical(cells[0], items[0].bounds()) }
+  half = items.size / 2
+  is_tree(cells[1..2 * half], items[..half]) and is_tree(cells[2 * half..], items[half..])
+}
 
 // A cell, the cells inside it, and the run of items that they hold.
 pub type Subtree<Item: Bounded + Plain> { cells: [Bounds], pub readonly items: [Item] }
   where cells.size == 2 * items.size - 1
+  claim is_tree(@cells, @items)
 
-pub inline fn Subtree.bounds(self) -> Bounds { @cells[0] }
+pub inline fn Subtree.bounds(self) -> Bounds {
+  claim every item in @items { result.holds(item.bounds()) }
+  claim if @items.size == 1 { identical(result, @items[0].bounds()) }
+
+  @cells[0]
+}
 
 pub inline fn Subtree.halves(self) -> (Subtree<Item>, Subtree<Item>) {
   require @items.size > 1
+
+  claim identical(result.0.items + result.1.items, @items)
 
   half = @items.size / 2
   (
@@ -29,8 +52,14 @@ pub inline fn Subtree.halves(self) -> (Subtree<Item>, Subtree<Item>) {
 }
 
 type Entry<Item: Bounded + Plain> { item: Item, bounds: Bounds }
+  claim @bounds.is_proper() and identical(@bounds, @item.bounds())
+
+fn Entry.center(self, axis: vectors.Axis) -> F64 { @bounds.center().component(axis) }
 
 pub fn BoxTree.new(items: [Item]) -> BoxTree<Item> {
+  proved require every item in items { item.bounds().is_proper() }
+  claim is_permutation(result.items, items)
+
   var entries = items.map(item => Entry { item, bounds: item.bounds() })
   var cells = List<Bounds>()
   if not entries.is_empty() { add_cells(edit entries, edit cells) }
@@ -44,24 +73,87 @@ fn add_cells<Item: Bounded + Plain>(edit entries: [Entry<Item>], edit cells: Lis
   decreases entries.size
 
   claim cells.size == old cells.size + 2 * entries.size - 1
+  claim is_permutation(entries, old entries)
+  claim identical(cells[..old cells.size], old cells)
+  claim is_tree(cells[old cells.size..], entries.map(entry => entry.item))
+
+  (bounds, centers) = measure(entries)
+  cells.push(bounds)
+  if entries.size == 1 { return }
+  half = entries.size / 2
+  split_along(edit entries, (centers.high - centers.low).dominant_axis())
+  spec split = entries
+  add_cells(edit entries[..half], edit cells)
+  spec first = entries[..half]
+  spec first_cells = cells[old cells.size + 1..]
+  prove identical(cells, old cells + [bounds] + first_cells)
+  prove identical(entries[half..], split[half..])
+  add_cells(edit entries[half..], edit cells)
+  spec second = entries[half..]
+  spec second_cells = cells[old cells.size + 2 * half..]
+  proof {
+    prove identical(entries, first + second)
+    prove identical(split, split[..half] + split[half..])
+    join_permutations(first, split[..half], second, split[half..])
+    permutation_transitive(entries, split, old entries)
+    prove every entry in entries { bounds.holds(entry.item.bounds()) }
+    prove identical(cells, old cells + [bounds] + first_cells + second_cells)
+    prove identical(cells[old cells.size..], [bounds] + first_cells + second_cells)
+    join_trees(bounds, first_cells, first, second_cells, second)
+  }
+}
+
+// Puts first the half of the entries whose centers are lowest on the axis. `select_nth` could do
+// that itself, but the prover can't show that it keeps every entry.
+fn split_along<Item: Bounded + Plain>(edit entries: [Entry<Item>], axis: vectors.Axis) {
+  require not entries.is_empty()
+
+  claim is_permutation(entries, old entries)
+
+  half = entries.size / 2
+  var centers = entries.map(entry => entry.center(axis))
+  sorted.select_nth(edit centers, half, (a, b) => a < b)
+  median = centers[half]
+  below = move_to_front(edit entries, 0, entry => entry.center(axis) < median)
+  if below < half {
+    _ = move_to_front(edit entries, below, entry => entry.center(axis) == median)
+  }
+}
+
+// Gathers at `start` the items from there on that pass the test, and returns where they end.
+inline fn move_to_front<T: Plain>(edit items: [T], start: Size, passes: fn(T) -> Bool) -> Size {
+  claim is_permutation(items, old items)
+
+  var end = start
+  for at in start..items.size {
+    invariant is_permutation(items, old items)
+
+    if passes(items[at]) {
+      items.swap(at, end)
+      end += 1
+    }
+  }
+
+  end
+}
+
+// Returns the box around the entries, and the box around their centers.
+fn measure<Item: Bounded + Plain>(entries: [Entry<Item>]) -> (Bounds, Bounds) {
+  require not entries.is_empty()
+
+  claim every entry in entries { result.0.holds(entry.item.bounds()) }
+  claim if entries.size == 1 { identical(result.0, entries[0].item.bounds()) }
 
   var bounds = entries[0].bounds, centers = Bounds.at(bounds.center())
-  for entry in entries {
+  for done, entry in entries {
+    invariant bounds.is_proper() and every at in 0..done { bounds.holds(entries[at].bounds) }
+    invariant if done <= 1 { identical(bounds, entries[0].bounds) }
+
     bounds = bounds.join(entry.bounds)
     centers = centers.join(Bounds.at(entry.bounds.center()))
   }
 
-  cells.push(bounds)
-  if entries.size == 1 { return }
-  axis = (centers.high - centers.low).dominant_axis()
-  half = entries.size / 2
-  sorted.select_nth(
-    edit entries,
-    half,
-    (a, b) => a.bounds.center().component(axis) < b.bounds.center().component(axis),
-  )
-  add_cells(edit entries[..half], edit cells)
-  add_cells(edit entries[half..], edit cells)
+  (bounds, centers)
 }
 
 // Returns none if the tree is empty.
@@ -71,13 +163,36 @@ pub inline fn BoxTree.whole(self) -> Subtree<Item>? {
 
 // Returns an item that passes the test, of those whose boxes the segment may touch.
 pub fn BoxTree.find_along(self, segment: Segment, matches: fn(Item) -> Bool) -> Item? {
+  claim if result is some(found) {
+    (any item in @items { identical(item, found) })
+      and found.bounds().may_touch(segment)
+      and matches(found)
+  } else {
+    every item in @items { not (item.bounds().may_touch(segment) and matches(item)) }
+  }
+
   (try @whole()).find_along(segment, matches)
 }
 
 fn Subtree.find_along(self, segment: Segment, matches: fn(Item) -> Bool) -> Item? {
   decreases @items.size
 
-  if not @bounds().may_touch(segment) { return none }
+  claim if result is some(found) {
+    (any item in @items { identical(item, found) })
+      and found.bounds().may_touch(segment)
+      and matches(found)
+  } else {
+    every item in @items { not (item.bounds().may_touch(segment) and matches(item)) }
+  }
+
+  if not @bounds().may_touch(segment) {
+    prove every item in @items { not item.bounds().may_touch(segment) } by {
+      touches_outer_box(@bounds(), item.bounds(), segment)
+    }
+
+    return none
+  }
+
   if @items.size == 1 {
     return if matches(@items[0]) { @items[0] } else { none }
   }

@@ -9,7 +9,7 @@ pub module
 
 import ./geometry { distance_squared, is_in_range, max_length }
 import ./obstacles
-import ./scene { Scene }
+import ./scene { Scene, misses_all }
 import ./settings
 import ./skeleton { Skeleton, describes, leads_to_roots, tips_add_up }
 import ./steering
@@ -73,13 +73,15 @@ pub type Growth {
   runs: List<NodeRun> = [],       // These are for new points to search, oldest nodes first.
   pub readonly rounds: Size = 0,  // How many rounds have grown something.
 }
-  // Every segment has passed the test against the obstacles.
+  claim @settings.is_valid()
+  // Every segment has passed the test against each obstacle.
   claim every joint in @skeleton.joints {
     if joint.parent is some(parent) {
-      @scene.is_clear(@skeleton.joints[parent].position, joint.position)
+      misses_all(@scene.obstacles, @skeleton.joints[parent].position, joint.position)
     }
   }
   claim every target in @targets { target.agrees_with(@skeleton.joints) }
+  claim every run in @runs { run.agrees_with(@skeleton.joints) }
   // No call changes the world, or moves or removes a node or a point.
   claim every pub method {
     identical(@scene, old @scene)
@@ -96,7 +98,7 @@ pub fn Growth.new(roots: [Point], settings: Settings, obstacles: [Obstacle] = []
   claim if succeeds {
     result.skeleton.root_count == roots.size
       and (every at, root in roots { identical(result.skeleton.joints[at].position, root) })
-      and identical(result.scene, Scene(obstacles))
+      and identical(result.scene.obstacles, obstacles)
       and identical(result.settings, settings)
       and result.point_count() == 0
   }
@@ -195,7 +197,8 @@ spec fn Growth.remoteness(self) -> Int { @targets.sum(target => target.remotenes
 fn Growth.plan_sprouts(self) -> List<(Size, Point)> {
   claim every sprout in result {
     sprout.0 < @skeleton.joints.size
-      and @scene.is_clear(@skeleton.joints[sprout.0].position, sprout.1)
+      and sprout.1.is_finite()
+      and misses_all(@scene.obstacles, @skeleton.joints[sprout.0].position, sprout.1)
   }
 
   var pulls = List<(Size, Point)>()
@@ -223,7 +226,9 @@ pub fn Growth.nodes(self, thickness: Thickness) -> List<Node> {
   claim leads_to_roots(result, @skeleton.root_count)
   claim tips_add_up(result)
   claim every node in result {
-    if node.parent is some(parent) { @scene.is_clear(result[parent].position, node.position) }
+    if node.parent is some(parent) {
+      misses_all(@scene.obstacles, result[parent].position, node.position)
+    }
   }
 
   @skeleton.nodes(thickness)

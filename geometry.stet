@@ -1,5 +1,7 @@
 // Points in space. A flat drawing uses the same points, with z at 0.
 
+part proofs/geometry
+
 import vectors
 
 pub type Point = vectors.Vec3<F64>
@@ -33,11 +35,23 @@ pub data Segment { from: Point, to: Point }
 // A box whose sides follow the axes.
 pub data Bounds { low: Point, high: Point }
 
+// Whether the inner box is the right way round, and has no side beyond this one's.
+pub spec fn Bounds.holds(self, inner: Bounds) -> Bool {
+  @low.x <= inner.low.x <= inner.high.x <= @high.x
+    and @low.y <= inner.low.y <= inner.high.y <= @high.y
+    and @low.z <= inner.low.z <= inner.high.z <= @high.z
+}
+
+// Whether the box is the right way round, and has no NaN.
+pub spec fn Bounds.is_proper(self) -> Bool { @holds(self) }
+
 pub fn Bounds.at(position: Point) -> Bounds { Bounds { low: position, high: position } }
 
 pub fn Bounds.between(a: Point, b: Point) -> Bounds { Bounds { low: a.min(b), high: a.max(b) } }
 
 pub fn Bounds.join(self, other: Bounds) -> Bounds {
+  claim if @is_proper() and other.is_proper() { result.holds(self) and result.holds(other) }
+
   Bounds { low: @low.min(other.low), high: @high.max(other.high) }
 }
 
@@ -61,6 +75,13 @@ fn gap(x: F64, low: F64, high: F64) -> F64 {
 
 // Moves each side outward by `margin`, and by enough more to make up for rounding.
 pub fn Bounds.widened(self, margin: F64) -> Bounds {
+  claim if @is_proper()
+      and is_in_range(@low)
+      and is_in_range(@high)
+      and 0.0 <= margin <= max_length {
+    result.holds(self)
+  }
+
   extra = point(margin, margin, margin) * (1.0 + rounding)
   Bounds {
     low: @low - (extra + @low.abs() * rounding),
@@ -75,17 +96,21 @@ pub fn Bounds.may_touch(self, segment: Segment) -> Bool {
   if span.high.y < @low.y or span.low.y > @high.y { return false }
   if span.high.z < @low.z or span.low.z > @high.z { return false }
 
-  // Narrow down the part of the segment that's between each pair of sides.
-  var enter = 0.0, leave = 1.0
-  for axis in 0..3 {
-    start = segment.from.component(axis)
-    run = segment.to.component(axis) - start
-    if run == 0.0 { continue }
-    a = (@low.component(axis) - start) / run
-    b = (@high.component(axis) - start) / run
-    enter = max(enter, min(a, b))
-    leave = min(leave, max(a, b))
-  }
+  inside = Stretch { enter: 0.0, leave: 1.0 }
+    .clipped(segment.from.x, segment.to.x, @low.x, @high.x)
+    .clipped(segment.from.y, segment.to.y, @low.y, @high.y)
+    .clipped(segment.from.z, segment.to.z, @low.z, @high.z)
+  not inside.enter > inside.leave + rounding
+}
 
-  enter <= leave + rounding
+// A part of a segment, which starts at 0 and ends at 1.
+data Stretch { enter: F64, leave: F64 }
+
+// Keeps the part that's between two sides of a box, given the segment's ends on that axis.
+inline fn Stretch.clipped(self, from: F64, to: F64, low: F64, high: F64) -> Stretch {
+  run = to - from
+  if run == 0.0 { return self }
+  a = (low - from) / run
+  b = (high - from) / run
+  Stretch { enter: max(@enter, min(a, b)), leave: min(@leave, max(a, b)) }
 }

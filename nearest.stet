@@ -1,7 +1,7 @@
 // Searches a tree of nodes for the nearest one that a point can see.
 
 import ./box_tree { Bounded, BoxTree, Subtree }
-import ./geometry { Bounds, Point }
+import ./geometry { Bounds, Point, distance_squared }
 import ./obstacles { Obstacle }
 import ./scene { Scene }
 
@@ -14,9 +14,19 @@ pub Site is Bounded {
 
 pub data Sighting { node: Size, distance_squared: F64 }
 
+spec fn is_sighting(sites: [Site], node: Size, away: F64, target: Point) -> Bool {
+  any site in sites {
+    site.node == node and identical(away, distance_squared(site.position, target))
+  }
+}
+
 // Returns the nearest node that the target can see, and the oldest of several that tie. It ignores
 // those whose squared distance is over `limit`.
 pub fn find_nearest(sites: BoxTree<Site>, target: Point, limit: F64, scene: Scene) -> Sighting? {
+  claim if result is some(found) {
+    is_sighting(sites.items, found.node, found.distance_squared, target)
+  }
+
   whole = try sites.whole()
   var search = Search { limit }
   search.improve(whole, whole.bounds().distance_squared(target), target, scene)
@@ -28,7 +38,13 @@ type Search { limit: F64, node: Size? = none, last_blocker: Obstacle? = none }
 
 // `away` is the squared distance to the subtree's box.
 fn Search.improve(edit self, sites: Subtree<Site>, away: F64, target: Point, scene: Scene) {
+  proved require scene.is_hint(@last_blocker)
+  proved require identical(away, sites.bounds().distance_squared(target))
   decreases sites.items.size
+
+  claim scene.is_hint(@last_blocker)
+  claim (@node == old @node and identical(@limit, old @limit))
+    or (@node is some(node) and is_sighting(sites.items, node, @limit, target))
 
   if away > @limit { return }
   if sites.items.size == 1 {

@@ -30,6 +30,8 @@ internal fn Obstacle.is_valid(self) -> Bool {
 
 pub Obstacle is Bounded {
   fn bounds(self) -> Bounds {
+    claim if @is_valid() { result.is_proper() }
+
     match self {
       :ball(center, radius) => Bounds.at(center).widened(radius)
       :rod(a, b, radius) => Bounds.between(a, b).widened(radius)

@@ -4,12 +4,33 @@ import ./box_tree { BoxTree }
 import ./geometry { Point, Segment }
 import ./obstacles { Obstacle }
 
-pub type Scene { tree: BoxTree<Obstacle> }
+pub type Scene { tree: BoxTree<Obstacle>, pub readonly obstacles: ProofOnly<List<Obstacle>> }
+  claim is_permutation(@tree.items, @obstacles)
 
-pub fn Scene.new(obstacles: [Obstacle]) -> Scene { Scene { tree: BoxTree(obstacles) } }
+// Whether the straight way between two points passes the test of each obstacle.
+pub spec fn misses_all(obstacles: [Obstacle], from: Point, to: Point) -> Bool {
+  every obstacle in obstacles { not obstacle.stops(Segment { from, to }) }
+}
+
+pub fn Scene.new(obstacles: [Obstacle]) -> Scene {
+  proved require every obstacle in obstacles { obstacle.is_valid() }
+  claim identical(result.obstacles, obstacles)
+
+  Scene { tree: BoxTree(obstacles), obstacles: proof_only(obstacles) }
+}
 
 // Whether the straight way between two points misses every obstacle.
-pub fn Scene.is_clear(self, from: Point, to: Point) -> Bool { @find_blocker(from, to) is none }
+pub fn Scene.is_clear(self, from: Point, to: Point) -> Bool {
+  claim result == misses_all(@obstacles, from, to)
+
+  @find_blocker(from, to) is none
+}
+
+pub spec fn Scene.is_hint(self, hint: Obstacle?) -> Bool {
+  if hint is some(blocker) {
+    any obstacle in @obstacles { identical(obstacle, blocker) }
+  }
+}
 
 // Like `is_clear`, but first tries the obstacle that was in the way last time, and updates that.
 // One obstacle usually hides many nodes in a row from the same point.
@@ -19,12 +40,19 @@ pub fn Scene.is_clear_with_hint(
   to: Point,
   edit last_blocker: Obstacle?,
 ) -> Bool {
+  proved require @is_hint(last_blocker)
+  claim @is_hint(last_blocker)
+  claim result == misses_all(@obstacles, from, to)
+
   if last_blocker is some(obstacle) and obstacle.stops(Segment { from, to }) { return false }
   last_blocker = @find_blocker(from, to)
   last_blocker is none
 }
 
 fn Scene.find_blocker(self, from: Point, to: Point) -> Obstacle? {
+  claim @is_hint(result)
+  claim (result is none) == misses_all(@obstacles, from, to)
+
   segment = Segment { from, to }
   @tree.find_along(segment, obstacle => obstacle.blocks(segment))
 }

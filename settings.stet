@@ -23,7 +23,13 @@ pub BadSetting is Shown {
   }
 }
 
+internal spec fn Settings.is_valid(self) -> Bool {
+  min_length <= @step <= max_length and min_length <= @reach <= max_length and @reach <= @sight
+}
+
 internal fn Settings.validate(self) fails BadSetting {
+  claim succeeds == @is_valid()
+
   if not min_length <= @step <= max_length { fail :step }
   if not min_length <= @reach <= max_length { fail :reach }
   if not @sight >= @reach { fail :sight }

@@ -27,6 +27,7 @@ fn Thickness.radius(self, tips: Size) -> F64 { @tip_radius * F64(tips).pow(1.0 /
 
 pub type Skeleton { pub readonly joints: List<Joint>, pub readonly root_count: Size }
   claim @root_count <= @joints.size
+  claim every joint in @joints { joint.position.is_finite() }
   claim every at, joint in @joints {
     if joint.parent is some(parent) {
       at >= @root_count and parent < at and joint.root == @joints[parent].root
@@ -36,6 +37,7 @@ pub type Skeleton { pub readonly joints: List<Joint>, pub readonly root_count: S
   }
 
 pub fn Skeleton.new(roots: [Point]) -> Skeleton {
+  proved require every root in roots { root.is_finite() }
   claim result.root_count == roots.size and result.joints.size == roots.size
   claim every at, root in roots { identical(result.joints[at].position, root) }
 
@@ -49,6 +51,7 @@ pub fn Skeleton.new(roots: [Point]) -> Skeleton {
 
 pub fn Skeleton.sprout(edit self, parent: Size, position: Point, round: Size) {
   require parent < @joints.size
+  proved require position.is_finite()
 
   claim @root_count == old @root_count
   claim identical(

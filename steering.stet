@@ -5,8 +5,10 @@
 // a step is only taken if it's a real gain for some point, and otherwise the node heads straight
 // for one of them.
 
+part proofs/steering
+
 import ./geometry { Point, distance, distance_squared, point }
-import ./scene { Scene }
+import ./scene { Scene, misses_all }
 import ./settings { Settings }
 
 // The part of a step by which a new node has to be closer to some point. This bounds how many nodes
@@ -15,7 +17,8 @@ const least_gain = 0.25
 
 // Returns none if no step gets anywhere. The pullers all have to be out of reach of `from`.
 pub fn next_position(from: Point, pullers: [Point], settings: Settings, scene: Scene) -> Point? {
-  claim if result is some(to) { scene.is_clear(from, to) }
+  proved require settings.is_valid()
+  claim if result is some(to) { to.is_finite() and misses_all(scene.obstacles, from, to) }
 
   var pull = point(0.0, 0.0), length = settings.step
   for puller in pullers {
@@ -42,7 +45,15 @@ pub fn next_position(from: Point, pullers: [Point], settings: Settings, scene: S
 }
 
 fn is_gain(from: Point, to: Point, puller: Point, settings: Settings, scene: Scene) -> Bool {
+  proved require settings.is_valid()
+  claim if result { to.is_finite() }
+
   is_closer = settings.is_in_reach(distance_squared(to, puller))
     or distance(from, puller) - distance(to, puller) >= least_gain * settings.step
+  proof {
+    gain_is_finite(distance_squared(from, puller), distance_squared(to, puller), settings)
+    finite_distance_has_finite_end(to, puller)
+  }
+
   is_closer and scene.is_clear(to, puller)
 }

@@ -10,8 +10,18 @@ import ./skeleton { Joint }
 // A search tree over a run of nodes.
 pub data NodeRun { first: Size, end: Size, tree: BoxTree<Site> }
 
+// Whether each of the run's nodes exists, and is where the run has it.
+pub spec fn NodeRun.agrees_with(self, joints: [Joint]) -> Bool {
+  every site in @tree.items {
+    site.node < joints.size and identical(site.position, joints[site.node].position)
+  }
+}
+
 // Indexes the nodes from `first` on.
 pub fn NodeRun.new(joints: [Joint], first: Size) -> NodeRun {
+  proved require every joint in joints { joint.position.is_finite() }
+  claim result.agrees_with(joints)
+
   var sites = List<Site>()
   for node in first..joints.size { sites.push(Site { node, position: joints[node].position }) }
   NodeRun { first, end: joints.size, tree: BoxTree(sites) }
@@ -49,6 +59,7 @@ pub fn Target.look(
   settings: Settings,
   scene: Scene,
 ) -> Bool {
+  proved require run.agrees_with(joints)
   claim identical(@position, old @position)
   claim if (old self).agrees_with(joints) { @agrees_with(joints) }
   claim if result { @remoteness() < (old self).remoteness() } else { identical(self, old self) }

@@ -1,0 +1,60 @@
+// Rounding never makes a box seem harder to get to than a box inside it. That's what lets a search
+// skip all that a box holds.
+
+part of geometry
+
+pub proof fn touches_outer_box(outer: Bounds, inner: Bounds, segment: Segment) {
+  require outer.holds(inner)
+
+  claim if inner.may_touch(segment) { outer.may_touch(segment) }
+
+  (from, to) = (segment.from, segment.to)
+  whole = Stretch { enter: 0.0, leave: 1.0 }
+  wide_x = whole.clipped(from.x, to.x, outer.low.x, outer.high.x)
+  narrow_x = whole.clipped(from.x, to.x, inner.low.x, inner.high.x)
+  wide_y = wide_x.clipped(from.y, to.y, outer.low.y, outer.high.y)
+  narrow_y = narrow_x.clipped(from.y, to.y, inner.low.y, inner.high.y)
+  clips_less(whole, whole, from.x, to.x, outer.low.x, inner.low.x, inner.high.x, outer.high.x)
+  clips_less(wide_x, narrow_x, from.y, to.y, outer.low.y, inner.low.y, inner.high.y, outer.high.y)
+  clips_less(wide_y, narrow_y, from.z, to.z, outer.low.z, inner.low.z, inner.high.z, outer.high.z)
+  wide = wide_y.clipped(from.z, to.z, outer.low.z, outer.high.z)
+  narrow = narrow_y.clipped(from.z, to.z, inner.low.z, inner.high.z)
+  adding_keeps_order(narrow.leave, wide.leave, rounding)
+}
+
+proof fn adding_keeps_order(less: F64, more: F64, extra: F64) {
+  claim if less <= more and extra.is_finite() { less + extra <= more + extra }
+}
+
+spec fn Stretch.holds(self, inner: Stretch) -> Bool {
+  @enter.is_nan() or @leave.is_nan() or (@enter <= inner.enter and inner.leave <= @leave)
+}
+
+// The sides a and d are around b and c.
+proof fn clips_less(
+  wide: Stretch,
+  narrow: Stretch,
+  from: F64,
+  to: F64,
+  a: F64,
+  b: F64,
+  c: F64,
+  d: F64,
+) {
+  require wide.holds(narrow), a <= b <= c <= d
+
+  claim wide.clipped(from, to, a, d).holds(narrow.clipped(from, to, b, c))
+
+  run = to - from
+  if run != 0.0 and not ((a - from) / run).is_nan() and not ((d - from) / run).is_nan() {
+    prove from.is_finite()
+    prove a - from <= b - from <= c - from <= d - from
+    prove if run > 0.0 {
+      (a - from) / run <= (b - from) / run <= (c - from) / run <= (d - from) / run
+    }
+
+    prove if run < 0.0 {
+      (a - from) / run >= (b - from) / run >= (c - from) / run >= (d - from) / run
+    }
+  }
+}
