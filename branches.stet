@@ -31,6 +31,12 @@ pub fn point(x: F64, y: F64, z: F64 = 0.0) -> Point { geometry.point(x, y, z) }
 
 // Returns the walls around a polygon, which keep branches in or out. Each is a rod of this radius.
 pub fn outline(corners: [Point], radius: F64 = 0.0) -> List<Obstacle> {
+  // Each wall ends exactly where the next begins, so there's no gap.
+  claim result.size == corners.size
+  claim every at, wall in result {
+    identical(wall, Obstacle.rod(corners[at], corners.get(at + 1) else corners[0], radius))
+  }
+
   List.filled_by(
     corners.size,
     at => Obstacle.rod(corners[at], corners[(at + 1) % corners.size], radius),
