@@ -86,7 +86,7 @@ pub type Growth {
       misses_all(@scene.obstacles, @skeleton.joints[parent].position, joint.position)
     }
   }
-  claim every target in @targets { target.agrees_with(@skeleton.joints) }
+  claim every target in @targets { target.agrees_with(@skeleton.joints, @settings, @scene) }
   claim every run in @runs { run.agrees_with(@skeleton.joints) }
   // No call changes the world, or moves or removes a node or a point.
   claim every pub method {
@@ -250,6 +250,7 @@ pub fn Growth.reached_by(self, index: Size) -> Size? {
     node < @skeleton.joints.size
       and distance_squared(@skeleton.joints[node].position, @targets[index].position)
         <= @settings.reach * @settings.reach
+      and misses_all(@scene.obstacles, @skeleton.joints[node].position, @targets[index].position)
   }
 
   @targets[index].reached_by(@settings)

@@ -3,7 +3,7 @@
 import ./box_tree { Bounded, BoxTree, Subtree }
 import ./geometry { Bounds, Point, distance_squared }
 import ./obstacles { Obstacle }
-import ./scene { Scene }
+import ./scene { Scene, misses_all }
 
 // Where a node is.
 pub data Site { node: Size, position: Point }
@@ -14,9 +14,12 @@ pub Site is Bounded {
 
 pub data Sighting { node: Size, distance_squared: F64 }
 
-spec fn is_sighting(sites: [Site], node: Size, away: F64, target: Point) -> Bool {
+// Whether the node is one of the sites, is this far from the target, and isn't hidden from it.
+spec fn Sighting.is_among(self, sites: [Site], target: Point, scene: Scene) -> Bool {
   any site in sites {
-    site.node == node and identical(away, distance_squared(site.position, target))
+    site.node == @node
+      and identical(@distance_squared, distance_squared(site.position, target))
+      and misses_all(scene.obstacles, site.position, target)
   }
 }
 
@@ -24,7 +27,7 @@ spec fn is_sighting(sites: [Site], node: Size, away: F64, target: Point) -> Bool
 // those whose squared distance is over `limit`.
 pub fn find_nearest(sites: BoxTree<Site>, target: Point, limit: F64, scene: Scene) -> Sighting? {
   claim if result is some(found) {
-    is_sighting(sites.items, found.node, found.distance_squared, target)
+    found.is_among(sites.items, target, scene) and found.distance_squared <= limit
   }
 
   whole = try sites.whole()
@@ -44,9 +47,11 @@ fn Search.improve(edit self, sites: Subtree<Site>, away: F64, target: Point, sce
 
   claim scene.is_hint(@last_blocker)
   claim (@node == old @node and identical(@limit, old @limit))
-    or (@node is some(node) and is_sighting(sites.items, node, @limit, target))
+    or (@node is some(node)
+      and @limit <= old @limit
+      and Sighting { node, distance_squared: @limit }.is_among(sites.items, target, scene))
 
-  if away > @limit { return }
+  if not away <= @limit { return }
   if sites.items.size == 1 {
     site = sites.items[0]
     if away == @limit and @node is some(other) and other < site.node { return }

@@ -3,7 +3,7 @@
 import ./box_tree { BoxTree }
 import ./geometry { Point, distance_squared }
 import ./nearest { Sighting, Site, find_nearest }
-import ./scene { Scene }
+import ./scene { Scene, misses_all }
 import ./settings { Settings }
 import ./skeleton { Joint }
 
@@ -29,10 +29,17 @@ pub fn NodeRun.new(joints: [Joint], first: Size) -> NodeRun {
 
 pub data Target { position: Point, nearest: Sighting? = none }
 
-// Whether the target's nearest node exists, and is as far away as the target has recorded.
-pub spec fn Target.agrees_with(self, joints: [Joint]) -> Bool {
+// Whether a node at this position is in sight, with nothing in between.
+pub spec fn Target.sees(self, node: Point, settings: Settings, scene: Scene) -> Bool {
+  distance_squared(node, @position) <= settings.sight * settings.sight
+    and misses_all(scene.obstacles, node, @position)
+}
+
+// Whether the target's nearest node exists, is visible, and is as far away as it has recorded.
+pub spec fn Target.agrees_with(self, joints: [Joint], settings: Settings, scene: Scene) -> Bool {
   if @nearest is some(nearest) {
     nearest.node < joints.size
+      and @sees(joints[nearest.node].position, settings, scene)
       and identical(
         nearest.distance_squared,
         distance_squared(joints[nearest.node].position, @position),
@@ -61,7 +68,7 @@ pub fn Target.look(
 ) -> Bool {
   proved require run.agrees_with(joints)
   claim identical(@position, old @position)
-  claim if (old self).agrees_with(joints) { @agrees_with(joints) }
+  claim if (old self).agrees_with(joints, settings, scene) { @agrees_with(joints, settings, scene) }
   claim if result { @remoteness() < (old self).remoteness() } else { identical(self, old self) }
 
   limit = @nearest?.distance_squared else settings.sight * settings.sight
