@@ -86,7 +86,9 @@ pub type Growth {
       misses_all(@scene.obstacles, @skeleton.joints[parent].position, joint.position)
     }
   }
-  claim every target in @targets { target.agrees_with(@skeleton.joints, @settings, @scene) }
+  claim every target in @targets {
+    target.position.is_finite() and target.agrees_with(@skeleton.joints, @settings, @scene)
+  }
   claim every run in @runs { run.agrees_with(@skeleton.joints) }
   // No call changes the world, or moves or removes a node or a point.
   claim every pub method {

@@ -1,7 +1,7 @@
 // Searches a tree of nodes for the nearest one that a point can see.
 
 import ./box_tree { Bounded, BoxTree, Subtree }
-import ./geometry { Bounds, Point, distance_squared }
+import ./geometry { Bounds, Point, box_is_no_further, distance_squared }
 import ./obstacles { Obstacle }
 import ./scene { Scene, misses_all }
 
@@ -10,6 +10,10 @@ pub data Site { node: Size, position: Point }
 
 pub Site is Bounded {
   fn bounds(self) -> Bounds { Bounds.at(@position) }
+}
+
+pub spec fn Site.is_seen(self, target: Point, limit: F64, scene: Scene) -> Bool {
+  distance_squared(@position, target) <= limit and misses_all(scene.obstacles, @position, target)
 }
 
 pub data Sighting { node: Size, distance_squared: F64 }
@@ -26,8 +30,15 @@ spec fn Sighting.is_among(self, sites: [Site], target: Point, scene: Scene) -> B
 // Returns the nearest node that the target can see, and the oldest of several that tie. It ignores
 // those whose squared distance is over `limit`.
 pub fn find_nearest(sites: BoxTree<Site>, target: Point, limit: F64, scene: Scene) -> Sighting? {
+  proved require target.is_finite()
   claim if result is some(found) {
     found.is_among(sites.items, target, scene) and found.distance_squared <= limit
+  }
+
+  claim every site in sites.items {
+    if site.is_seen(target, limit, scene) {
+      result is some(found) and found.distance_squared <= distance_squared(site.position, target)
+    }
   }
 
   whole = try sites.whole()
@@ -41,7 +52,7 @@ type Search { limit: F64, node: Size? = none, last_blocker: Obstacle? = none }
 
 // `away` is the squared distance to the subtree's box.
 fn Search.improve(edit self, sites: Subtree<Site>, away: F64, target: Point, scene: Scene) {
-  proved require scene.is_hint(@last_blocker)
+  proved require target.is_finite(), scene.is_hint(@last_blocker)
   proved require identical(away, sites.bounds().distance_squared(target))
   decreases sites.items.size
 
@@ -50,6 +61,16 @@ fn Search.improve(edit self, sites: Subtree<Site>, away: F64, target: Point, sce
     or (@node is some(node)
       and @limit <= old @limit
       and Sighting { node, distance_squared: @limit }.is_among(sites.items, target, scene))
+
+  claim every site in sites.items {
+    if site.is_seen(target, old @limit, scene) {
+      @node is not none and @limit <= distance_squared(site.position, target)
+    }
+  }
+
+  prove every site in sites.items { away <= distance_squared(site.position, target) } by {
+    box_is_no_further(sites.bounds(), site.position, target)
+  }
 
   if not away <= @limit { return }
   if sites.items.size == 1 {

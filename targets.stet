@@ -8,11 +8,14 @@ import ./settings { Settings }
 import ./skeleton { Joint }
 
 // A search tree over a run of nodes.
-pub data NodeRun { first: Size, end: Size, tree: BoxTree<Site> }
+pub type NodeRun { pub readonly first: Size, pub readonly end: Size, tree: BoxTree<Site> }
+  claim every node in @first..@end {
+    any site in @tree.items { site.node == node }
+  }
 
 // Whether each of the run's nodes exists, and is where the run has it.
 pub spec fn NodeRun.agrees_with(self, joints: [Joint]) -> Bool {
-  every site in @tree.items {
+  @end <= joints.size and every site in @tree.items {
     site.node < joints.size and identical(site.position, joints[site.node].position)
   }
 }
@@ -20,7 +23,7 @@ pub spec fn NodeRun.agrees_with(self, joints: [Joint]) -> Bool {
 // Indexes the nodes from `first` on.
 pub fn NodeRun.new(joints: [Joint], first: Size) -> NodeRun {
   proved require every joint in joints { joint.position.is_finite() }
-  claim result.agrees_with(joints)
+  claim result.first == first and result.end == joints.size and result.agrees_with(joints)
 
   var sites = List<Site>()
   for node in first..joints.size { sites.push(Site { node, position: joints[node].position }) }
@@ -47,6 +50,13 @@ pub spec fn Target.agrees_with(self, joints: [Joint], settings: Settings, scene:
   }
 }
 
+// Whether a node at this position would be no better than the nearest that the target knows of.
+pub spec fn Target.can_ignore(self, node: Point, settings: Settings, scene: Scene) -> Bool {
+  if @sees(node, settings, scene) {
+    @nearest is some(nearest) and nearest.distance_squared <= distance_squared(node, @position)
+  }
+}
+
 // A whole number that falls whenever the target finds a nearer node, which shows that growth ends.
 pub spec fn Target.remoteness(self) -> Int {
   if @nearest is some(nearest) { Int(nearest.distance_squared.ordered_bits()) } else { 1 << 64 }
@@ -66,9 +76,17 @@ pub fn Target.look(
   settings: Settings,
   scene: Scene,
 ) -> Bool {
-  proved require run.agrees_with(joints)
+  proved require run.agrees_with(joints),
+    @agrees_with(joints, settings, scene),
+    @position.is_finite()
   claim identical(@position, old @position)
-  claim if (old self).agrees_with(joints, settings, scene) { @agrees_with(joints, settings, scene) }
+  claim @agrees_with(joints, settings, scene)
+  claim every node, joint in joints {
+    if run.first <= node < run.end or (old self).can_ignore(joint.position, settings, scene) {
+      @can_ignore(joint.position, settings, scene)
+    }
+  }
+
   claim if result { @remoteness() < (old self).remoteness() } else { identical(self, old self) }
 
   limit = @nearest?.distance_squared else settings.sight * settings.sight

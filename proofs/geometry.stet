@@ -58,3 +58,47 @@ proof fn clips_less(
     }
   }
 }
+
+pub proof fn box_is_no_further(outer: Bounds, inner: Point, target: Point) {
+  require outer.holds(Bounds.at(inner)), target.is_finite()
+
+  claim outer.distance_squared(target) <= distance_squared(inner, target)
+
+  x = gap(target.x, outer.low.x, outer.high.x)
+  y = gap(target.y, outer.low.y, outer.high.y)
+  z = gap(target.z, outer.low.z, outer.high.z)
+  way = target - inner
+  gap_is_no_longer(target.x, outer.low.x, inner.x, outer.high.x)
+  gap_is_no_longer(target.y, outer.low.y, inner.y, outer.high.y)
+  gap_is_no_longer(target.z, outer.low.z, inner.z, outer.high.z)
+  sums_keep_order(x * x, way.x * way.x, y * y, way.y * way.y)
+  sums_keep_order(x * x + y * y, way.x * way.x + way.y * way.y, z * z, way.z * way.z)
+}
+
+proof fn gap_is_no_longer(x: F64, low: F64, inner: F64, high: F64) {
+  require low <= inner <= high, x.is_finite()
+
+  claim 0.0 <= gap(x, low, high) * gap(x, low, high) <= (x - inner) * (x - inner)
+
+  prove if x <= low { x - inner <= x - low <= 0.0 }
+  prove if x >= high { 0.0 <= x - high <= x - inner }
+
+  squares_keep_order(gap(x, low, high), x - inner)
+}
+
+proof fn squares_keep_order(short: F64, long: F64) {
+  require 0.0 <= short <= long or long <= short <= 0.0
+
+  claim 0.0 <= short * short <= long * long
+
+  prove if short > 0.0 { short * short <= short * long <= long * long }
+  prove if short < 0.0 { short * short <= short * long <= long * long }
+}
+
+proof fn sums_keep_order(a: F64, more_a: F64, b: F64, more_b: F64) {
+  require 0.0 <= a <= more_a, 0.0 <= b <= more_b
+
+  claim 0.0 <= a + b <= more_a + more_b
+
+  prove a + b <= more_a + b
+}
