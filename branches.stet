@@ -89,7 +89,23 @@ pub type Growth {
   claim every target in @targets {
     target.position.is_finite() and target.agrees_with(@skeleton.joints, @settings, @scene)
   }
-  claim every run in @runs { run.agrees_with(@skeleton.joints) }
+  // Each open target pulls on the nearest node that it can see, if there is one.
+  claim every index in @open {
+    index < @targets.size
+      and @targets[index].reached_by(@settings) is none
+      and @targets[index].has_looked_at(@skeleton.joints, @settings, @scene)
+  }
+  // A target is only dropped if it's reached, or is in an obstacle.
+  claim every index, target in @targets {
+    @open.has(index)
+      or target.reached_by(@settings) is not none
+      or (target.nearest is none
+        and not misses_all(@scene.obstacles, target.position, target.position))
+  }
+  // The runs start at the first node, and leave no gaps.
+  claim every at, run in @runs {
+    run.agrees_with(@skeleton.joints) and run.first == if at == 0 { 0 } else { @runs[at - 1].end }
+  }
   // No call changes the world, or moves or removes a node or a point.
   claim every pub method {
     identical(@scene, old @scene)
@@ -145,7 +161,18 @@ pub fn Growth.add_points(edit self, points: [Point]) fails BadInput {
   for position in points {
     var target = Target { position }
     if not @scene.covers(position) {
-      for run in @runs { _ = target.look(run, @skeleton.joints, @settings, @scene) }
+      for done, run in @runs {
+        invariant identical(target.position, position)
+          and target.agrees_with(@skeleton.joints, @settings, @scene)
+        invariant if done > 0 {
+          every node in 0..@runs[done - 1].end {
+            target.can_ignore(@skeleton.joints[node].position, @settings, @scene)
+          }
+        }
+
+        _ = target.look(run, @skeleton.joints, @settings, @scene)
+      }
+
       if target.reached_by(@settings) is none { @open.push(@targets.size) }
     }
 
@@ -156,6 +183,8 @@ pub fn Growth.add_points(edit self, points: [Point]) fails BadInput {
 // Makes the runs cover every node. Each is kept over twice as long as the next, so there are few to
 // search, and a caller who often adds points doesn't pay to index the whole skeleton each time.
 fn Growth.update_runs(edit self) {
+  claim (@runs.last()?.end else 0) == @skeleton.joints.size
+
   count = @skeleton.joints.size
   var first = @runs.last()?.end else 0
   if first == count { return }
@@ -188,7 +217,15 @@ pub fn Growth.grow_round(edit self) -> Bool {
 
   newborn = NodeRun(@skeleton.joints, first_new)
   var is_closer = false
-  for index in @open {
+  for done, index in @open {
+    invariant every waiting in @open {
+      @targets[waiting].has_looked_at(old @skeleton.joints, @settings, @scene)
+    }
+
+    invariant every at in 0..done {
+      @targets[@open[at]].has_looked_at(@skeleton.joints, @settings, @scene)
+    }
+
     invariant @targets.sum(target => target.remoteness()) + Int(is_closer)
       <= (old self).remoteness()
 
@@ -268,6 +305,8 @@ pub fn Growth.unreached(self) -> List<Unreached> {
     listed.index < @point_count() and identical(listed.position, @targets[listed.index].position)
   }
 
+  claim every listed in result { @is_true_reason(listed.reason, @targets[listed.index]) }
+
   var listed = List<Unreached>()
   for index, target in @targets {
     if target.reached_by(@settings) is not none { continue }
@@ -283,4 +322,19 @@ pub fn Growth.unreached(self) -> List<Unreached> {
   }
 
   listed
+}
+
+spec fn Growth.is_true_reason(self, reason: Reason, target: Target) -> Bool {
+  match reason {
+    :in_obstacle => not misses_all(@scene.obstacles, target.position, target.position)
+    :unseen => every joint in @skeleton.joints {
+      not target.sees(joint.position, @settings, @scene)
+    }
+    :pulling => (any joint in @skeleton.joints { target.sees(joint.position, @settings, @scene) })
+      and every joint in @skeleton.joints {
+        if target.sees(joint.position, @settings, @scene) {
+          not @settings.is_in_reach(distance_squared(joint.position, target.position))
+        }
+      }
+  }
 }

@@ -57,6 +57,10 @@ pub spec fn Target.can_ignore(self, node: Point, settings: Settings, scene: Scen
   }
 }
 
+pub spec fn Target.has_looked_at(self, joints: [Joint], settings: Settings, scene: Scene) -> Bool {
+  every joint in joints { @can_ignore(joint.position, settings, scene) }
+}
+
 // A whole number that falls whenever the target finds a nearer node, which shows that growth ends.
 pub spec fn Target.remoteness(self) -> Int {
   if @nearest is some(nearest) { Int(nearest.distance_squared.ordered_bits()) } else { 1 << 64 }
