@@ -200,6 +200,9 @@ fn Growth.update_runs(edit self) {
 pub fn Growth.grow(edit self) {
   claim terminates
 
+  // Nothing is left to do, so another round would change nothing.
+  claim @is_finished() and @plan_sprouts().is_empty()
+
   while @grow_round() {
     decreases @remoteness()
   }
@@ -208,7 +211,14 @@ pub fn Growth.grow(edit self) {
 // Grows one step from each node that a point pulls on, and returns whether that brought a branch
 // closer to any point. Call this in place of `grow` to animate the growth, or to stop it early.
 pub fn Growth.grow_round(edit self) -> Bool {
+  claim result == not (old self).plan_sprouts().is_empty()
   claim if result { @remoteness() < (old self).remoteness() }
+  claim if not result { identical(self, old self) and @is_finished() }
+
+  // No node is grown for nothing.
+  claim every node in old @skeleton.joints.size..@skeleton.joints.size {
+    (old self).is_wanted(@skeleton.joints[node].position)
+  }
 
   first_new = @skeleton.joints.size
   for (parent, position) in @plan_sprouts() { @skeleton.sprout(parent, position, @rounds + 1) }
@@ -218,6 +228,7 @@ pub fn Growth.grow_round(edit self) -> Bool {
   newborn = NodeRun(@skeleton.joints, first_new)
   var is_closer = false
   for done, index in @open {
+    invariant is_closer or identical(@targets, old @targets)
     invariant every waiting in @open {
       @targets[waiting].has_looked_at(old @skeleton.joints, @settings, @scene)
     }
@@ -238,12 +249,70 @@ pub fn Growth.grow_round(edit self) -> Bool {
 
 spec fn Growth.remoteness(self) -> Int { @targets.sum(target => target.remoteness()) }
 
+// Whether each point that still pulls does so on a node that can't step toward it.
+spec fn Growth.is_finished(self) -> Bool {
+  every target in @targets {
+    if target.reached_by(@settings) is none and target.nearest is some(nearest) {
+      steering.is_stuck(@skeleton.joints[nearest.node].position, target.position, @settings, @scene)
+    }
+  }
+}
+
+// Whether some point that isn't reached would see a node here, and nearer than any that it sees
+// now.
+spec fn Growth.is_wanted(self, position: Point) -> Bool {
+  any index in @open { not @targets[index].can_ignore(position, @settings, @scene) }
+}
+
 // Returns the parent and the position of each node that this round adds, oldest parent first.
 fn Growth.plan_sprouts(self) -> List<(Size, Point)> {
   claim every sprout in result {
     sprout.0 < @skeleton.joints.size
       and sprout.1.is_finite()
       and misses_all(@scene.obstacles, @skeleton.joints[sprout.0].position, sprout.1)
+  }
+
+  claim every sprout in result { @is_wanted(sprout.1) }
+  claim if result.is_empty() { @is_finished() }
+
+  pulls = @pulls()
+  var sprouts = List<(Size, Point)>()
+  groups = pulls.chunks_by(pull => pull.0)
+  for done, group in groups {
+    invariant if sprouts.is_empty() {
+      every at in 0..done {
+        every pull in groups[at] {
+          steering.is_stuck(@skeleton.joints[pull.0].position, pull.1, @settings, @scene)
+        }
+      }
+    }
+
+    parent = group[0].0
+    from = @skeleton.joints[parent].position
+    if steering.next_position(from, group.map(pull => pull.1), @settings, @scene) is some(to) {
+      sprouts.push((parent, to))
+    }
+  }
+
+  prove every pull in pulls {
+    any group in groups {
+      any other in group { identical(other, pull) }
+    }
+  }
+
+  sprouts
+}
+
+// Returns each point that pulls, beside the node that it pulls on, oldest node first.
+fn Growth.pulls(self) -> List<(Size, Point)> {
+  claim every pull in result {
+    pull.0 < @skeleton.joints.size and any index in @open { @targets[index].makes(pull) }
+  }
+
+  claim every index in @open {
+    if @targets[index].nearest is not none {
+      any pull in result { @targets[index].makes(pull) }
+    }
   }
 
   var pulls = List<(Size, Point)>()
@@ -253,16 +322,7 @@ fn Growth.plan_sprouts(self) -> List<(Size, Point)> {
   }
 
   pulls.sort_by_int(pull => pull.0)
-  var sprouts = List<(Size, Point)>()
-  for group in pulls.chunks_by(pull => pull.0) {
-    parent = group[0].0
-    from = @skeleton.joints[parent].position
-    if steering.next_position(from, group.map(pull => pull.1), @settings, @scene) is some(to) {
-      sprouts.push((parent, to))
-    }
-  }
-
-  sprouts
+  pulls
 }
 
 // Returns the skeleton as it stands, in order of birth.

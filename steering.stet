@@ -15,10 +15,42 @@ import ./settings { Settings }
 // a point can cause.
 const least_gain = 0.25
 
+// Whether a step straight toward the point would be blocked, or wouldn't get anywhere. If the point
+// can see `from`, only rounding can cause that.
+pub spec fn is_stuck(from: Point, puller: Point, settings: Settings, scene: Scene) -> Bool {
+  opaque
+
+  away = distance(from, puller)
+  to = if away <= settings.step { puller } else { from + (puller - from) / away * settings.step }
+  not misses_all(scene.obstacles, from, to)
+    or not misses_all(scene.obstacles, to, puller)
+    or not (settings.is_in_reach(distance_squared(to, puller))
+      or away - distance(to, puller) >= 0.25 * settings.step)
+}
+
+// Whether a point that's out of reach of `from` would find `to` nearer, and not hidden.
+pub spec fn is_nearer(
+  from: Point,
+  to: Point,
+  puller: Point,
+  settings: Settings,
+  scene: Scene,
+) -> Bool {
+  before = distance_squared(from, puller)
+  if not before.is_nan() and not settings.is_in_reach(before) {
+    distance_squared(to, puller) < before and misses_all(scene.obstacles, to, puller)
+  }
+}
+
 // Returns none if no step gets anywhere. The pullers all have to be out of reach of `from`.
 pub fn next_position(from: Point, pullers: [Point], settings: Settings, scene: Scene) -> Point? {
   proved require settings.is_valid()
   claim if result is some(to) { to.is_finite() and misses_all(scene.obstacles, from, to) }
+  claim if result is some(to) {
+    any puller in pullers { is_nearer(from, to, puller, settings, scene) }
+  } else {
+    every puller in pullers { is_stuck(from, puller, settings, scene) }
+  }
 
   var pull = point(0.0, 0.0), length = settings.step
   for puller in pullers {
@@ -35,23 +67,30 @@ pub fn next_position(from: Point, pullers: [Point], settings: Settings, scene: S
     }
   }
 
-  for puller in pullers.sorted_by(puller => distance_squared(from, puller)) {
+  nearest_first = pullers.sorted_by(puller => distance_squared(from, puller))
+  for done, puller in nearest_first {
+    invariant every at in 0..done { is_stuck(from, nearest_first[at], settings, scene) }
+
     away = distance(from, puller)
     to = if away <= settings.step { puller } else { from + (puller - from) / away * settings.step }
     if scene.is_clear(from, to) and is_gain(from, to, puller, settings, scene) { return to }
   }
 
+  proof permutation_has_same_items(pullers, nearest_first)
   none
 }
 
 fn is_gain(from: Point, to: Point, puller: Point, settings: Settings, scene: Scene) -> Bool {
   proved require settings.is_valid()
-  claim if result { to.is_finite() }
+  claim if result {
+    to.is_finite() and is_nearer(from, to, puller, settings, scene)
+  }
 
   is_closer = settings.is_in_reach(distance_squared(to, puller))
     or distance(from, puller) - distance(to, puller) >= least_gain * settings.step
   proof {
     gain_is_finite(distance_squared(from, puller), distance_squared(to, puller), settings)
+    gain_is_nearer(distance_squared(from, puller), distance_squared(to, puller), settings)
     finite_distance_has_finite_end(to, puller)
   }
 

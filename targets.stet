@@ -61,6 +61,10 @@ pub spec fn Target.has_looked_at(self, joints: [Joint], settings: Settings, scen
   every joint in joints { @can_ignore(joint.position, settings, scene) }
 }
 
+pub spec fn Target.makes(self, pull: (Size, Point)) -> Bool {
+  @nearest is some(nearest) and nearest.node == pull.0 and identical(@position, pull.1)
+}
+
 // A whole number that falls whenever the target finds a nearer node, which shows that growth ends.
 pub spec fn Target.remoteness(self) -> Int {
   if @nearest is some(nearest) { Int(nearest.distance_squared.ordered_bits()) } else { 1 << 64 }

@@ -15,3 +15,14 @@ proof fn gain_is_finite(before: F64, after: F64, settings: Settings) {
 proof fn finite_distance_has_finite_end(from: Point, to: Point) {
   claim if distance_squared(from, to) < F64.infinity() { from.is_finite() }
 }
+
+proof fn gain_is_nearer(before: F64, after: F64, settings: Settings) {
+  require settings.is_valid()
+
+  claim if settings.is_in_reach(after) and not settings.is_in_reach(before) { not before <= after }
+  claim if before.sqrt() - after.sqrt() >= least_gain * settings.step { after < before }
+
+  prove least_gain * settings.step > 0.0
+  prove if before.sqrt() - after.sqrt() > 0.0 { before.sqrt() > after.sqrt() }
+  prove if 0.0 <= before <= after { before.sqrt() <= after.sqrt() }
+}
