@@ -31,6 +31,8 @@ pub fn point(x: F64, y: F64, z: F64 = 0.0) -> Point { geometry.point(x, y, z) }
 
 // Returns the walls around a polygon, which keep branches in or out. Each is a rod of this radius.
 pub fn outline(corners: [Point], radius: F64 = 0.0) -> List<Obstacle> {
+  claim never panics
+
   // Each wall ends exactly where the next begins, so there's no gap.
   claim result.size == corners.size
   claim every at, wall in result {
@@ -80,6 +82,7 @@ pub type Growth {
   pub readonly rounds: Size = 0,  // How many rounds have grown something.
 }
   claim @settings.is_valid()
+  claim @rounds <= @skeleton.joints.size
   // Every segment has passed the test against each obstacle.
   claim every joint in @skeleton.joints {
     if joint.parent is some(parent) {
@@ -119,6 +122,7 @@ pub type Growth {
 
 pub fn Growth.new(roots: [Point], settings: Settings, obstacles: [Obstacle] = []) -> Growth
     fails BadInput | settings.BadSetting {
+  claim never panics except ["deep recursion"]
   claim if succeeds {
     result.skeleton.root_count == roots.size
       and (every at, root in roots { identical(result.skeleton.joints[at].position, root) })
@@ -145,6 +149,7 @@ pub fn Growth.new(roots: [Point], settings: Settings, obstacles: [Obstacle] = []
 
 // Adds attraction points, before, during or after growth. If it fails, none of them is added.
 pub fn Growth.add_points(edit self, points: [Point]) fails BadInput {
+  claim never panics except ["deep recursion"]
   claim fails == points.any(position => not is_in_range(position))
   claim if fails { identical(self, old self) }
   claim if succeeds {
@@ -198,6 +203,7 @@ fn Growth.update_runs(edit self) {
 
 // Grows until every point is reached, or no branch can get closer to those that are left.
 pub fn Growth.grow(edit self) {
+  claim never panics except ["deep recursion"]
   claim terminates
 
   // Nothing is left to do, so another round would change nothing.
@@ -211,6 +217,7 @@ pub fn Growth.grow(edit self) {
 // Grows one step from each node that a point pulls on, and returns whether that brought a branch
 // closer to any point. Call this in place of `grow` to animate the growth, or to stop it early.
 pub fn Growth.grow_round(edit self) -> Bool {
+  claim never panics except ["deep recursion"]
   claim result == not (old self).plan_sprouts().is_empty()
   claim if result { @remoteness() < (old self).remoteness() }
   claim if not result { identical(self, old self) and @is_finished() }
@@ -327,6 +334,7 @@ fn Growth.pulls(self) -> List<(Size, Point)> {
 
 // Returns the skeleton as it stands, in order of birth.
 pub fn Growth.nodes(self, thickness: Thickness) -> List<Node> {
+  claim never panics
   claim describes(result, @skeleton.joints)
   claim leads_to_roots(result, @skeleton.root_count)
   claim tips_add_up(result)
@@ -345,6 +353,7 @@ pub fn Growth.point_count(self) -> Size { @targets.size }
 pub fn Growth.reached_by(self, index: Size) -> Size? {
   require index < @point_count()
 
+  claim never panics
   claim if result is some(node) {
     node < @skeleton.joints.size
       and distance_squared(@skeleton.joints[node].position, @targets[index].position)
@@ -357,6 +366,7 @@ pub fn Growth.reached_by(self, index: Size) -> Size? {
 
 // Lists the points that haven't been reached, in the order that they were added.
 pub fn Growth.unreached(self) -> List<Unreached> {
+  claim never panics except ["deep recursion"]
   claim every index in 0..@point_count() {
     result.count(listed => listed.index == index) == if @reached_by(index) is none { 1 } else { 0 }
   }
@@ -369,6 +379,11 @@ pub fn Growth.unreached(self) -> List<Unreached> {
 
   var listed = List<Unreached>()
   for index, target in @targets {
+    invariant every entry in listed { entry.index < index }
+    invariant every done in 0..index {
+      listed.count(entry => entry.index == done) == if @reached_by(done) is none { 1 } else { 0 }
+    }
+
     if target.reached_by(@settings) is not none { continue }
     reason: Reason = if target.nearest is not none {
       :pulling

@@ -118,6 +118,8 @@ fn plainly_crosses(a: Segment, b: Segment) -> Bool {
 
 // 1 for a point on the left of the line, -1 for one on the right, and 0 if it's too close to tell.
 fn turn(line: Segment, target: Point) -> Int {
+  claim -1 <= result <= 1
+
   left = (line.to.x - line.from.x) * (target.y - line.from.y)
   right = (line.to.y - line.from.y) * (target.x - line.from.x)
   doubt = rounding * (left.abs() + right.abs())

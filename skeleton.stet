@@ -82,6 +82,7 @@ pub fn Skeleton.nodes(self, thickness: Thickness) -> List<Node> {
       nodes[done].tips == max(1, tips_under(done, nodes[at..]))
     }
 
+    invariant nodes[..at].sum(node => node.tips) <= nodes.size - at
     invariant every left in 0..at { nodes[left].tips == tips_under(left, nodes[at..]) }
 
     spec done = nodes[at + 1..]
