@@ -7,6 +7,9 @@
 
 pub module
 
+// This has every index and sum proved, so that a user isn't warned of any.
+must only panic explicitly
+
 import ./geometry { distance_squared, is_in_range, max_length }
 import ./obstacles
 import ./scene { Scene, misses_all }
@@ -228,9 +231,10 @@ pub fn Growth.grow_round(edit self) -> Bool {
   }
 
   first_new = @skeleton.joints.size
-  for (parent, position) in @plan_sprouts() { @skeleton.sprout(parent, position, @rounds + 1) }
+  round: Size = @rounds + 1
+  for (parent, position) in @plan_sprouts() { @skeleton.sprout(parent, position, round) }
   if @skeleton.joints.size == first_new { return false }
-  @rounds += 1
+  @rounds = round
 
   newborn = NodeRun(@skeleton.joints, first_new)
   var is_closer = false
