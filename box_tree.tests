@@ -26,3 +26,16 @@ test "a segment finds each box that it touches" (
     expect if box.may_touch(segment) { found == wanted } else { found is none }
   }
 }
+
+// No proof depends on this, but searches would be slow without it.
+test "a split puts the lower half first, even if centers tie" (first: Spot, rest: List<Spot>) {
+  var entries = ([first] + rest).map(spot => {
+    box = Bounds.at(spot.point())
+    Entry { item: Crate { number: 0, box }, bounds: box }
+  })
+
+  split_along(edit entries, 1)
+  heights = entries.map(entry => entry.bounds.low.y)
+  half = heights.size / 2
+  expect heights[..half].sorted() == heights.sorted()[..half]
+}
