@@ -85,21 +85,13 @@ fn add_cells<Item: Bounded + Plain>(edit entries: [Entry<Item>], edit cells: Lis
   spec split = entries
   add_cells(edit entries[..half], edit cells)
   spec first = entries[..half]
-  spec first_cells = cells[old cells.size + 1..]
-  prove identical(cells, old cells + [bounds] + first_cells)
-  prove identical(entries[half..], split[half..])
   add_cells(edit entries[half..], edit cells)
   spec second = entries[half..]
-  spec second_cells = cells[old cells.size + 2 * half..]
   proof {
     prove identical(entries, first + second)
     prove identical(split, split[..half] + split[half..])
     join_permutations(first, split[..half], second, split[half..])
-    permutation_transitive(entries, split, old entries)
     prove every entry in entries { bounds.holds(entry.item.bounds()) }
-    prove identical(cells, old cells + [bounds] + first_cells + second_cells)
-    prove identical(cells[old cells.size..], [bounds] + first_cells + second_cells)
-    join_trees(bounds, first_cells, first, second_cells, second)
   }
 }
 
@@ -126,8 +118,6 @@ inline fn move_to_front<T: Plain>(edit items: [T], start: Size, passes: fn(T) ->
 
   var end = start
   for at in start..items.size {
-    invariant is_permutation(items, old items)
-
     if passes(items[at]) {
       items.swap(at, end)
       end += 1
@@ -147,7 +137,6 @@ fn measure<Item: Bounded + Plain>(entries: [Entry<Item>]) -> (Bounds, Bounds) {
   var bounds = entries[0].bounds, centers = Bounds.at(bounds.center())
   for done, entry in entries {
     invariant bounds.is_proper() and every at in 0..done { bounds.holds(entries[at].bounds) }
-    invariant if done <= 1 { identical(bounds, entries[0].bounds) }
 
     bounds = bounds.join(entry.bounds)
     centers = centers.join(Bounds.at(entry.bounds.center()))

@@ -384,9 +384,6 @@ pub fn Growth.unreached(self) -> List<Unreached> {
   var listed = List<Unreached>()
   for index, target in @targets {
     invariant every entry in listed { entry.index < index }
-    invariant every done in 0..index {
-      listed.count(entry => entry.index == done) == if @reached_by(done) is none { 1 } else { 0 }
-    }
 
     if target.reached_by(@settings) is not none { continue }
     reason: Reason = if target.nearest is not none {

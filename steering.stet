@@ -76,7 +76,6 @@ pub fn next_position(from: Point, pullers: [Point], settings: Settings, scene: S
     if scene.is_clear(from, to) and is_gain(from, to, puller, settings, scene) { return to }
   }
 
-  proof permutation_has_same_items(pullers, nearest_first)
   none
 }
 

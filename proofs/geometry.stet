@@ -72,6 +72,8 @@ pub proof fn box_is_no_further(outer: Bounds, inner: Point, target: Point) {
   gap_is_no_longer(target.y, outer.low.y, inner.y, outer.high.y)
   gap_is_no_longer(target.z, outer.low.z, inner.z, outer.high.z)
   sums_keep_order(x * x, way.x * way.x, y * y, way.y * way.y)
+
+  // Each sum is rounded, so the third square is added by itself.
   sums_keep_order(x * x + y * y, way.x * way.x + way.y * way.y, z * z, way.z * way.z)
 }
 

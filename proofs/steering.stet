@@ -22,7 +22,5 @@ proof fn gain_is_nearer(before: F64, after: F64, settings: Settings) {
   claim if settings.is_in_reach(after) and not settings.is_in_reach(before) { not before <= after }
   claim if before.sqrt() - after.sqrt() >= least_gain * settings.step { after < before }
 
-  prove least_gain * settings.step > 0.0
   prove if before.sqrt() - after.sqrt() > 0.0 { before.sqrt() > after.sqrt() }
-  prove if 0.0 <= before <= after { before.sqrt() <= after.sqrt() }
 }
