@@ -7,8 +7,9 @@
 
 pub module
 
-// This has every index and sum proved, so that a user isn't warned of any.
+// These have a user's build check the proofs of every index, sum and loop, and not warn of them.
 must only panic explicitly
+must terminate
 
 import ./geometry { distance_squared, is_in_range, max_length }
 import ./obstacles
