@@ -127,6 +127,11 @@ pub type Growth {
 pub fn Growth.new(roots: [Point], settings: Settings, obstacles: [Obstacle] = []) -> Growth
     fails BadInput | settings.BadSetting {
   claim never panics except ["deep recursion"]
+  claim succeeds
+    == (settings.is_valid()
+      and obstacles.all(obstacle => obstacle.is_valid())
+      and roots.all(root => is_in_range(root) and misses_all(obstacles, root, root)))
+
   claim if succeeds {
     result.skeleton.root_count == roots.size
       and (every at, root in roots { identical(result.skeleton.joints[at].position, root) })

@@ -100,7 +100,7 @@ pub fn Bounds.may_touch(self, segment: Segment) -> Bool {
     .clipped(segment.from.x, segment.to.x, @low.x, @high.x)
     .clipped(segment.from.y, segment.to.y, @low.y, @high.y)
     .clipped(segment.from.z, segment.to.z, @low.z, @high.z)
-  not inside.enter > inside.leave + rounding
+  not inside.enter > inside.leave + rounding  // A NaN counts as doubt.
 }
 
 // A part of a segment, which starts at 0 and ends at 1.

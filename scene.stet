@@ -26,6 +26,7 @@ pub fn Scene.is_clear(self, from: Point, to: Point) -> Bool {
   @find_blocker(from, to) is none
 }
 
+// A hint is none, or one of the scene's own obstacles.
 pub spec fn Scene.is_hint(self, hint: Obstacle?) -> Bool {
   if hint is some(blocker) {
     any obstacle in @obstacles { identical(obstacle, blocker) }

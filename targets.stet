@@ -57,10 +57,12 @@ pub spec fn Target.can_ignore(self, node: Point, settings: Settings, scene: Scen
   }
 }
 
+// Whether the target can see no node that's nearer than the one it knows of.
 pub spec fn Target.has_looked_at(self, joints: [Joint], settings: Settings, scene: Scene) -> Bool {
   every joint in joints { @can_ignore(joint.position, settings, scene) }
 }
 
+// Whether a pull is this target's, on its nearest node.
 pub spec fn Target.makes(self, pull: (Size, Point)) -> Bool {
   @nearest is some(nearest) and nearest.node == pull.0 and identical(@position, pull.1)
 }

@@ -26,6 +26,7 @@ proof fn adding_keeps_order(less: F64, more: F64, extra: F64) {
   claim if less <= more and extra.is_finite() { less + extra <= more + extra }
 }
 
+// A NaN counts as doubt, so a stretch that has one rules nothing out.
 spec fn Stretch.holds(self, inner: Stretch) -> Bool {
   @enter.is_nan() or @leave.is_nan() or (@enter <= inner.enter and inner.leave <= @leave)
 }
