@@ -5,7 +5,7 @@ A Stet package that grows trees, roots and veins by space colonization, in two o
 You give it roots, obstacles, and points scattered through the shape that you want to fill. In each round, every point pulls on the nearest node that it can see, and each node that's pulled grows one step. A point stops pulling once it's reached. You get back a skeleton with thicknesses and birth order, and a list of the points that weren't reached.
 
 ## Using it
-Add the package to your program with `stet add PATH/TO/THIS/FOLDER plants/branches`.
+Add the package to your program with `stet add PATH/TO/THIS/FOLDER plants/branches`. That checks the package's proofs, which takes about a minute the first time on each machine.
 
 ```stet
 import random
@@ -57,22 +57,37 @@ demo/ draws a leaf, a tree, or roots among stones:
     tmp/demo leaf > leaf.svg    # or tree, or roots
 
 ## Speed
-With a sight of 10 steps, 100,000 points take 1 to 4 seconds on one core, and a million take up to about a minute and 400 MB. bench/ has the program that measures this.
+With a sight of 10 steps, 100,000 points take 1 to 4 seconds on one core, and a million take up to about a minute and 430 MB. bench/ has the program that measures this.
 
 **Set `sight` if obstacles hide many points,** since a hidden point is tested against every node in sight. With no limit on sight, 20,000 points take under a second in open space, but 10 to 30 seconds among stones or around a closed mesh.
 
 ## What's proved
-- Every node leads back, through older nodes, to exactly one of the roots that you gave.
-- A node's tips are the sum of its children's, or 1 if it has none.
-- Every segment has passed the test against the obstacles. That this test catches every crossing is only tested.
-- Every point is either reached or listed once, and never both. The node that reached a point is within `reach` of it.
-- `grow` always ends. The proof doesn't say how soon.
-- No call moves or removes a node or a point, and a batch of points that's refused changes nothing.
+Here a line is *clear* if it passes the crossing test against each one of the obstacles that you gave. A point *sees* a node if the line between them is clear and no longer than `sight`.
 
-The proofs don't rule out a panic. Indexes and counts are checked at run time.
+- Every node leads back, through older nodes, to exactly one of the roots that you gave, and has finite coordinates.
+- A node's tips are the sum of its children's, or 1 if it has none.
+- Every segment is clear, however many obstacles there are.
+- `outline` joins each corner to the next, and the last to the first, by a rod of your radius.
+- Every point is either reached or listed once, and never both. A point sees the node that reached it, which is within `reach`.
+- A listed point's reason is true. If it's `:in_obstacle`, its own position isn't clear. If it's `:unseen`, it sees no node. If it's `:pulling`, it sees a node but none within `reach`, and pulls on the nearest that it sees.
+- `grow` always ends, and then another round would change nothing. A point is only still `:pulling` if a step straight toward it wouldn't be clear, would be hidden from it, or would neither reach it nor gain a quarter of a step. The same holds whenever `grow_round` returns false.
+- No node is grown for nothing. Some unreached point sees it, and sees no node from an earlier round that's as near.
+- No call moves or removes a node or a point, and a batch of points that's refused changes nothing.
+- Input is refused just when a number fails its range check, or a root's position isn't clear.
+- No method of `Growth` panics, provided that `reached_by` is given the index of a point.
+
+### Where the proofs stop
+- They take the crossing test for one segment and one obstacle as it is. That it catches every real crossing, and blocks little else, is only tested.
+- Their distances are the ones that floating point gives.
+- They don't say how soon growth ends, or rule out running out of memory or stack. Building and searching a tree of n obstacles or nodes recurses about log2(n) deep.
+
+## What's checked at run time
+A `Thickness` with a bad radius or exponent panics, and so does `reached_by` with an index that's too large.
 
 ## What's only tested
 - The crossing test, against a numerical search for the distance, and on segments that exactly touch a shape at sizes where the arithmetic rounds.
-- That each point pulls on its nearest visible node and isn't reached through an obstacle, by comparing random worlds with a slow version.
-- That every point which can see a node is reached in the end, with a bounded number of nodes.
-- The radii, the rounds of birth, and the reasons that points are listed.
+- That grown segments really miss the obstacles, by geometry that shares no code with the package. That covers random worlds with every kind of obstacle in two and three dimensions, walls on a grid in exact arithmetic, and a field of 10,000 discs.
+- That closed meshes and outlines keep branches in or out, and can't be seen through at their seams.
+- That every point which can see a node is reached in the end, with a bounded number of nodes. Rounding can prevent that where coordinates are huge beside a step.
+- The direction and length of each step, and which of two equally near nodes is pulled, by examples and by comparison with slow versions.
+- The radii, the rounds of birth, and the limits in the range checks.
