@@ -131,6 +131,14 @@ test "a hidden node doesn't hide another whose line of sight just clears the sam
   expect grown([grazing, hidden], [point(3.0, -3.0)], long_reach, [slanted]).reached_by(0) == 0
 }
 
+fn on_slope(x: F64, y: F64) -> Point { point(x, y, 50_000.0 + 0.3 * x + 0.1 * y) }
+
+test "a triangle doesn't hide a point that's in front of it, on the same slope" {
+  triangle = Obstacle.triangle(on_slope(0.0, 0.0), on_slope(8.0, 0.0), on_slope(0.0, 8.0))
+  target = on_slope(each(5.0, 6.0, 7.0), each(5.0, 6.0, 7.0))
+  expect grown([on_slope(8.0, 8.0)], [target], obstacles: [triangle]).reasons() == []
+}
+
 test "a point in an obstacle is listed as that" {
   growth = grown([origin], [point(0.0, 9.0), point(1.0, 5.0)], obstacles: [
     wall,
