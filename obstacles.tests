@@ -97,6 +97,11 @@ fn room(obstacle: Obstacle, p: Point) -> F64 {
   }
 }
 
+// One of each kind of shape.
+fn shapes(a: Point, b: Point, c: Point, radius: F64) -> List<Obstacle> {
+  [:ball(a, radius), :rod(a, b, radius), :box(a, b), :triangle(a, b, c)]
+}
+
 // On so small a grid, things are often parallel, in one plane or of no size, and two that don't
 // touch are well over 1e-4 apart.
 test "a segment is blocked just when a search finds no room" (seed: u32, is_flat: Bool) {
@@ -106,16 +111,38 @@ test "a segment is blocked just when a search finds no room" (seed: u32, is_flat
     p = List.filled_by(5, _ => whole_point(edit rng, 2) * depth)
     segment = Segment { from: p[0], to: p[1] }
     radius = F64(rng.below(3))
-    obstacles: List<Obstacle> = [
-      :ball(p[2], radius),
-      :rod(p[2], p[3], radius),
-      :box(p[2], p[3]),
-      :triangle(p[2], p[3], p[4]),
-    ]
-
-    for obstacle in obstacles {
+    for obstacle in shapes(p[2], p[3], p[4], radius) {
       is_touching = least(t => room(obstacle, p[0].mix(p[1], t))) < 1e-5
       expect if is_touching { obstacle.stops(segment) } else { not obstacle.blocks(segment) }
+    }
+  }
+}
+
+// A way to turn and move a scene. Its rounding leaves things nearly parallel, or nearly in one
+// plane, where they were exactly so.
+data Frame { origin: Point, x: Point, y: Point }
+
+fn random_frame(edit rng: Rng) -> Frame {
+  x = whole_point(edit rng, 1 << 40).normalize() else panic("a random vector isn't 0")
+  y = x.cross(whole_point(edit rng, 1 << 40)).normalize() else panic("nor parallel to another")
+  Frame { origin: whole_point(edit rng, 1 << rng.below(24)), x, y }
+}
+
+fn Frame.place(self, p: Point) -> Point { @origin + (@x * p.x + @y * p.y + @x.cross(@y) * p.z) }
+
+test "a segment with plenty of room is clear, however the scene is turned and moved" (
+  seed: u32,
+  is_flat: Bool,
+) {
+  var rng = random.new(seed)
+  depth = point(1.0, 1.0, if is_flat { 0.0 } else { 1.0 })
+  for _ in 0..10 {
+    frame = random_frame(edit rng)
+    p = List.filled_by(5, _ => frame.place(whole_point(edit rng, 2) * depth))
+    for obstacle in shapes(p[2], p[3], p[4], F64(rng.below(3))) {
+      if obstacle.blocks(Segment { from: p[0], to: p[1] }) {
+        expect least(t => room(obstacle, p[0].mix(p[1], t))) < 1e-4
+      }
     }
   }
 }
