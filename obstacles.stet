@@ -126,12 +126,17 @@ fn turn(line: Segment, target: Point) -> Int {
   Int(left - right > doubt) - Int(right - left > doubt)
 }
 
-// Whether the segment's line passes through the triangle, and not close to an edge.
+// Whether the segment passes through the triangle, and not close to an edge or to its own ends.
 fn plainly_pierces(segment: Segment, a: Point, b: Point, c: Point) -> Bool {
   along = segment.to - segment.from
   (u, v, w) = (a - segment.from, b - segment.from, c - segment.from)
   size = u.length_squared() + v.length_squared() + w.length_squared()
-  doubt = rounding * size * along.length()
-  twists = [along.dot(u.cross(v)), along.dot(v.cross(w)), along.dot(w.cross(u))]
-  twists.all(twist => twist > doubt) or twists.all(twist => twist < -doubt)
+  doubt = rounding * size * (along.length() + size.sqrt())
+
+  // Three volumes say which way the segment's line passes each edge. The other two say that the
+  // triangle's plane comes after the segment's start, and before its end.
+  (ab, bc, ca) = (along.dot(u.cross(v)), along.dot(v.cross(w)), along.dot(w.cross(u)))
+  to_plane = u.dot(v.cross(w))
+  volumes = [ab, bc, ca, to_plane, ab + bc + ca - to_plane]
+  volumes.all(volume => volume > doubt) or volumes.all(volume => volume < -doubt)
 }
