@@ -139,6 +139,23 @@ test "a triangle doesn't hide a point that's in front of it, on the same slope" 
   expect grown([on_slope(8.0, 8.0)], [target], obstacles: [triangle]).reasons() == []
 }
 
+// Turns a position so that it follows none of the axes.
+fn askew(x: F64, y: F64, z: F64) -> Point {
+  (point(2.0, 3.0, 6.0) * x + point(3.0, -6.0, 2.0) * y + point(6.0, 2.0, -3.0) * z) / 7.0
+}
+
+test "a point just above a very thin triangle isn't in it" {
+  sliver = Obstacle.triangle(askew(-1.0, 0.0, 0.0), askew(1.0, -1e-8, 0.0), askew(1.0, 1e-8, 0.0))
+  expect grown([], [askew(0.0, 0.0, 1e-10)], obstacles: [sliver]).reasons() == [(0, :unseen)]
+}
+
+test "a point is seen along a wire that's just below the line of sight" {
+  slant = each(1e-9, 3e-9, 1e-8, 3e-8)
+  wire = Obstacle.rod(askew(-1.0, -slant, 0.0), askew(1.0, slant, 0.0), 0.0)
+  growth = grown([askew(-1.0, 0.0, 1e-10)], [askew(1.0, 0.0, 1e-10)], obstacles: [wire])
+  expect growth.reasons() == []
+}
+
 test "a point in an obstacle is listed as that" {
   growth = grown([origin], [point(0.0, 9.0), point(1.0, 5.0)], obstacles: [
     wall,
