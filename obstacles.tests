@@ -146,3 +146,24 @@ test "a segment with plenty of room is clear, however the scene is turned and mo
     }
   }
 }
+
+// The shape's corners are in a thin strip on one plane, and the segment is in the same strip on a
+// plane above, so the room between them is known however they're drawn.
+test "a segment is clear if its room is 1e-13 of its coordinates" (seed: u32) {
+  var rng = random.new(seed)
+  for _ in 0..50 {
+    frame = random_frame(edit rng)
+    scale = F64(1.0).ldexp(rng.between(-160, 130))
+    width = F64(1.0).ldexp(-rng.below(60))
+    radius = F64(rng.below(2))
+    height = radius + 1e-13 * (frame.origin.length() + 1.0)
+    p = [height, height, 0.0, 0.0, 0.0].map(z => {
+      frame.place(point(rng.float(), width * rng.float(), z)) * scale
+    })
+
+    // A box follows the axes, so it can't be turned with the rest.
+    for obstacle in shapes(p[2], p[3], p[4], radius * scale) {
+      expect obstacle is :box(_, _) or not obstacle.blocks(Segment { from: p[0], to: p[1] })
+    }
+  }
+}
