@@ -85,14 +85,19 @@ fn way_to(target: Point, segment: Segment) -> Point {
   along.cross(offset).cross(along)
 }
 
+// A direction that's square to two others. Where they're nearly parallel, rounding tilts their
+// cross product along them, so two more cross products take that tilt out.
+fn square_to_both(u: Point, v: Point) -> Point { u.cross(u.cross(v)).cross(u) }
+
 // Whether the segment is apart from a shape along the shortest way to one of its edges. That way
 // either is square to both, or starts at one of their four ends.
 inline fn is_apart_at_edge(segment: Segment, corners: [Point], radius: F64, edge: Segment) -> Bool {
+  along = segment.to - segment.from
   is_apart(segment, corners, radius, way_to(segment.from, edge))
     or is_apart(segment, corners, radius, way_to(segment.to, edge))
     or is_apart(segment, corners, radius, way_to(edge.from, segment))
     or is_apart(segment, corners, radius, way_to(edge.to, segment))
-    or is_apart(segment, corners, radius, (segment.to - segment.from).cross(edge.to - edge.from))
+    or is_apart(segment, corners, radius, square_to_both(along, edge.to - edge.from))
 }
 
 fn misses_rod(segment: Segment, rod: Segment, radius: F64) -> Bool {
@@ -101,7 +106,7 @@ fn misses_rod(segment: Segment, rod: Segment, radius: F64) -> Bool {
 
 fn misses_triangle(segment: Segment, a: Point, b: Point, c: Point) -> Bool {
   corners = [a, b, c]
-  if is_apart(segment, corners, 0.0, (b - a).cross(c - a)) { return true }
+  if is_apart(segment, corners, 0.0, square_to_both(b - a, c - a)) { return true }
   if plainly_pierces(segment, a, b, c) { return false }
   edges = [Segment { from: a, to: b }, Segment { from: b, to: c }, Segment { from: c, to: a }]
   edges.any(edge => is_apart_at_edge(segment, corners, 0.0, edge))
