@@ -65,7 +65,7 @@ With a sight of 10 steps, 100,000 points take 1 to 4 seconds on one core, and a 
 Here a line is *clear* if it passes the crossing test against each one of the obstacles that you gave. A point *sees* a node if the line between them is clear and no longer than `sight`.
 
 - Every node leads back, through older nodes, to exactly one of the roots that you gave, and has finite coordinates.
-- A node's tips are the sum of its children's, or 1 if it has none.
+- A node's tips are the sum of its children's, or 1 if it has none. Its radius is `tip_radius * tips^(1 / exponent)`.
 - Every segment is clear, however many obstacles there are.
 - `outline` joins each corner to the next, and the last to the first, by a rod of your radius.
 - Every point is either reached or listed once, and never both. A point sees the node that reached it, which is within `reach`.
@@ -78,7 +78,7 @@ Here a line is *clear* if it passes the crossing test against each one of the ob
 
 ### Where the proofs stop
 - They take the crossing test for one segment and one obstacle as it is. That it catches every real crossing, and blocks little else, is only tested.
-- Their distances are the ones that floating point gives.
+- Their distances and radii are the ones that floating point gives.
 - They don't say how soon growth ends, or rule out running out of memory or stack. Building and searching a tree of n obstacles or nodes recurses about log2(n) deep.
 
 ## What's checked at run time
@@ -90,4 +90,4 @@ A `Thickness` with a bad radius or exponent panics, and so does `reached_by` wit
 - That closed meshes and outlines keep branches in or out, and can't be seen through at their seams.
 - That every point which can see a node is reached in the end, with a bounded number of nodes. Rounding can prevent that where coordinates are huge beside a step.
 - The direction and length of each step, and which of two equally near nodes is pulled, by examples and by comparison with slow versions.
-- The radii, the rounds of birth, and the limits in the range checks.
+- The rounds of birth, and the limits in the range checks.

@@ -349,6 +349,10 @@ pub fn Growth.nodes(self, thickness: Thickness) -> List<Node> {
   claim leads_to_roots(result, @skeleton.root_count)
   claim tips_add_up(result)
   claim every node in result {
+    identical(node.radius, thickness.tip_radius * F64(node.tips).pow(1.0 / thickness.exponent))
+  }
+
+  claim every node in result {
     if node.parent is some(parent) {
       misses_all(@scene.obstacles, result[parent].position, node.position)
     }

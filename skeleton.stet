@@ -65,6 +65,7 @@ pub fn Skeleton.sprout(edit self, parent: Size, position: Point, round: Size) {
 pub fn Skeleton.nodes(self, thickness: Thickness) -> List<Node> {
   claim describes(result, @joints)
   claim tips_add_up(result)
+  claim every node in result { identical(node.radius, thickness.radius(node.tips)) }
 
   var nodes = @joints.map(joint => Node {
     position: joint.position,
@@ -80,6 +81,7 @@ pub fn Skeleton.nodes(self, thickness: Thickness) -> List<Node> {
     invariant describes(nodes, @joints)
     invariant every done in at..nodes.size {
       nodes[done].tips == max(1, tips_under(done, nodes[at..]))
+        and identical(nodes[done].radius, thickness.radius(nodes[done].tips))
     }
 
     invariant nodes[..at].sum(node => node.tips) <= nodes.size - at
