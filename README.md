@@ -71,7 +71,7 @@ Here a line is *clear* if it passes the crossing test against each one of the ob
 - Every point is either reached or listed once, and never both. A point sees the node that reached it, which is within `reach`.
 - A listed point's reason is true. If it's `:in_obstacle`, its own position isn't clear. If it's `:unseen`, it sees no node. If it's `:pulling`, it sees a node but none within `reach`, and pulls on the nearest that it sees.
 - `grow` always ends, and then another round would change nothing. A point is only still `:pulling` if a step straight toward it wouldn't be clear, would be hidden from it, or would neither reach it nor gain a quarter of a step. The same holds whenever `grow_round` returns false.
-- No node is grown for nothing. Some unreached point sees it, and sees no node from an earlier round that's as near.
+- Each node grows toward a point that pulled on its parent. That point sees it, and sees no node from an earlier round that's as near.
 - No call moves or removes a node or a point, and a batch of points that's refused changes nothing.
 - Input is refused just when a number fails its range check, or a root's position isn't clear.
 - No method of `Growth` panics, provided that `reached_by` is given the index of a point.
@@ -79,6 +79,7 @@ Here a line is *clear* if it passes the crossing test against each one of the ob
 ### Where the proofs stop
 - They take the crossing test for one segment and one obstacle as it is. That it catches every real crossing, and blocks little else, is only tested.
 - Their distances and radii are the ones that floating point gives.
+- They don't say that every branch reaches a point. Another may get there first, and leave it as a dead end.
 - They don't say how soon growth ends, or rule out running out of memory or stack. Building and searching a tree of n obstacles or nodes recurses about log2(n) deep.
 
 ## What's checked at run time

@@ -231,9 +231,10 @@ pub fn Growth.grow_round(edit self) -> Bool {
   claim if result { @remoteness() < (old self).remoteness() }
   claim if not result { identical(self, old self) and @is_finished() }
 
-  // No node is grown for nothing.
+  // Each new node is a gain for a point that pulled on its parent.
   claim every node in old @skeleton.joints.size..@skeleton.joints.size {
-    (old self).is_wanted(@skeleton.joints[node].position)
+    @skeleton.joints[node].parent is some(parent)
+      and (old self).is_wanted(parent, @skeleton.joints[node].position)
   }
 
   first_new = @skeleton.joints.size
@@ -275,10 +276,13 @@ spec fn Growth.is_finished(self) -> Bool {
   }
 }
 
-// Whether some point that isn't reached would see a node here, and nearer than any that it sees
+// Whether some point that pulls on `parent` would see a node here, and nearer than any that it sees
 // now.
-spec fn Growth.is_wanted(self, position: Point) -> Bool {
-  any index in @open { not @targets[index].can_ignore(position, @settings, @scene) }
+spec fn Growth.is_wanted(self, parent: Size, position: Point) -> Bool {
+  any index in @open {
+    @targets[index].nearest?.node == parent
+      and not @targets[index].can_ignore(position, @settings, @scene)
+  }
 }
 
 // Returns the parent and the position of each node that this round adds, oldest parent first.
@@ -289,7 +293,7 @@ fn Growth.plan_sprouts(self) -> List<(Size, Point)> {
       and misses_all(@scene.obstacles, @skeleton.joints[sprout.0].position, sprout.1)
   }
 
-  claim every sprout in result { @is_wanted(sprout.1) }
+  claim every sprout in result { @is_wanted(sprout.0, sprout.1) }
   claim if result.is_empty() { @is_finished() }
 
   pulls = @pulls()
