@@ -65,6 +65,7 @@ With a sight of 10 steps, 100,000 points take 1 to 4 seconds on one core, and a 
 Here a line is *clear* if it passes the crossing test against each one of the obstacles that you gave. A point *sees* a node if the line between them is clear and no longer than `sight`.
 
 - Every node leads back, through older nodes, to exactly one of the roots that you gave, and has finite coordinates.
+- A node's `round` is the one that grew it, or 0 for a root. It's later than its parent's, and the nodes are listed in order of their rounds.
 - A node's tips are the sum of its children's, or 1 if it has none. Its radius is `tip_radius * tips^(1 / exponent)`.
 - Every segment is clear, however many obstacles there are.
 - `outline` joins each corner to the next, and the last to the first, by a rod of your radius.
@@ -91,4 +92,4 @@ A `Thickness` with a bad radius or exponent panics, and so does `reached_by` wit
 - That closed meshes and outlines keep branches in or out, and can't be seen through at their seams.
 - That every point which can see a node is reached in the end, with a bounded number of nodes. Rounding can prevent that where coordinates are huge beside a step.
 - The direction and length of each step, and which of two equally near nodes is pulled, by examples and by comparison with slow versions.
-- The rounds of birth, and the limits in the range checks.
+- The limits in the range checks.

@@ -87,6 +87,16 @@ pub type Growth {
 }
   claim @settings.is_valid()
   claim @rounds <= @skeleton.joints.size
+  // The nodes are in order of birth, and each is born in a later round than its parent.
+  claim every at, joint in @skeleton.joints {
+    joint.round <= @rounds
+      and if joint.parent is some(parent) {
+        @skeleton.joints[parent].round < joint.round
+          and @skeleton.joints[at - 1].round <= joint.round
+      } else {
+        joint.round == 0
+      }
+  }
   // Every segment has passed the test against each obstacle.
   claim every joint in @skeleton.joints {
     if joint.parent is some(parent) {
@@ -230,6 +240,10 @@ pub fn Growth.grow_round(edit self) -> Bool {
   claim result == not (old self).plan_sprouts().is_empty()
   claim if result { @remoteness() < (old self).remoteness() }
   claim if not result { identical(self, old self) and @is_finished() }
+  claim @rounds == old @rounds + Int(result)
+  claim every node in old @skeleton.joints.size..@skeleton.joints.size {
+    @skeleton.joints[node].round == @rounds
+  }
 
   // Each new node is a gain for a point that pulled on its parent.
   claim every node in old @skeleton.joints.size..@skeleton.joints.size {
