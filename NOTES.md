@@ -19,7 +19,7 @@
 - Of two nodes that are equally near a point, the older one is pulled. Within a round, the children of older nodes are born first. So the same calls always give the same skeleton.
 - A point that's listed as unseen stays in play, and pulls as soon as a branch comes into view.
 - A segment also counts as touching an obstacle if it's too close to tell, which is about 1e-14 of the size of their coordinates.
-- Where coordinates are so large that rounding swallows a step, growth stalls, and the point stays listed as pulling.
+- Where rounding swallows a step, or moves it too close to an obstacle that the line of sight only just clears, growth toward that point stalls. It stays listed as pulling, and doesn't turn to a further node.
 - Coordinates and radii have to be within 1e50 of 0, and `step` and `reach` from 1e-50 to 1e50, so that the geometry can't overflow. `sight` can't be less than `reach`.
 - There's no limit on the number of nodes. A visible point that's a billion steps away gets a billion nodes.
 - There may be no roots, no points, or several at one place. A root with no children counts as a tip.

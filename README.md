@@ -90,6 +90,6 @@ A `Thickness` with a bad radius or exponent panics, and so does `reached_by` wit
 - The crossing test, against a numerical search for the distance, and on segments that exactly touch a shape at sizes where the arithmetic rounds.
 - That grown segments really miss the obstacles, by geometry that shares no code with the package. That covers random worlds with every kind of obstacle in two and three dimensions, walls on a grid in exact arithmetic, and a field of 10,000 discs.
 - That closed meshes and outlines keep branches in or out, and can't be seen through at their seams.
-- That every point which can see a node is reached in the end, with a bounded number of nodes. Rounding can prevent that where coordinates are huge beside a step.
+- That every point which can see a node is reached in the end, with a bounded number of nodes. Rounding can prevent that where coordinates are huge beside a step, or where a line of sight only just counts as clear.
 - The direction and length of each step, and which of two equally near nodes is pulled, by examples and by comparison with slow versions.
 - The limits in the range checks.

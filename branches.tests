@@ -80,6 +80,12 @@ test "growth that's stalled by rounding stops, and lists its point" {
   expect not growth.grow_round() and growth.nodes(thin).size == 1
 }
 
+test "a point is listed if its line of sight only just clears a wall, and a step along it doesn't" {
+  post = Obstacle.rod(point(107.0, 103.0), point(107.0, 95.0), 0.0)
+  var growth = grown([point(100.0, 100.0)], [point(114.0, 106.00000000000308)], obstacles: [post])
+  expect growth.reasons() == [(0, :pulling)] and not growth.grow_round()
+}
+
 test "growth works at the smallest and the largest scale" {
   scale = each(1e-50, 1e48)
   points = [point(-5.0, 20.0) * scale, point(5.0, 20.0, 7.0) * scale]
