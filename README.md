@@ -46,6 +46,7 @@ fn main() {
 | `nodes(thickness)` | Returns the skeleton in order of birth. Each node has a `position`, `parent`, `root`, `round`, `tips` and `radius`. |
 | `unreached()` | Lists the points that aren't reached, each with a reason: `:in_obstacle`, `:unseen` or `:pulling`. |
 | `reached_by(index)` | Returns the node that reached a point, if any has. |
+| `point_count()`, `rounds` | How many points have been added, and how many rounds have grown something. |
 
 - **Settings.** `step` is how far a branch grows in a round. A point is reached once it sees a node within `reach`, so a longer reach gives fewer twigs. `sight` is how far a point can see, which has no limit by default.
 - **Obstacles** are `ball(center, radius)`, `rod(a, b, radius)`, `box(corner, corner)` and `triangle(a, b, c)`. In a flat drawing a ball is a disc and a rod is a wall, and `outline(corners)` makes the walls of a polygon. Give a mesh as its triangles. Branches don't plan a way around an obstacle, so they need points beside it to lead them there.
@@ -59,7 +60,9 @@ demo/ draws a leaf, a tree, or roots among stones:
 ## Speed
 With a sight of 10 steps, 100,000 points take 1 to 4 seconds on one core, and a million take up to about a minute and 430 MB. bench/ has the program that measures this.
 
-**Set `sight` if obstacles hide many points,** since a hidden point is tested against every node in sight. With no limit on sight, 20,000 points take under a second in open space, but 10 to 30 seconds among stones or around a closed mesh.
+**Set `sight` if obstacles hide many points,** since a hidden point is tested against every node in sight. With no limit on sight, 20,000 points take under a second in open space, but 10 to 30 seconds among stones or around a closed mesh, and twice as many take nearly four times as long. It also gives a cleaner drawing. With no limit, far points pull on whichever nodes they glimpse between the obstacles, which makes dead ends and branches that cross.
+
+Each round visits every point that's still to be reached, so a long, thin shape is slow too. A line of 40,000 points, a step apart, takes about 5 seconds.
 
 ## What's proved
 Here a line is *clear* if it passes the crossing test against each one of the obstacles that you gave. A point *sees* a node if the line between them is clear and no longer than `sight`.
@@ -88,6 +91,7 @@ A `Thickness` with a bad radius or exponent panics, and so does `reached_by` wit
 
 ## What's only tested
 - The crossing test, against a numerical search for the distance, and on segments that exactly touch a shape at sizes where the arithmetic rounds.
+- That it passes a segment with room to spare, however the scene is turned or moved, and one whose room is only 1e-13 of its coordinates, even beside a thin triangle or a nearly parallel rod.
 - That grown segments really miss the obstacles, by geometry that shares no code with the package. That covers random worlds with every kind of obstacle in two and three dimensions, walls on a grid in exact arithmetic, and a field of 10,000 discs.
 - That closed meshes and outlines keep branches in or out, and can't be seen through at their seams.
 - That every point which can see a node is reached in the end, with a bounded number of nodes. Rounding can prevent that where coordinates are huge beside a step, or where a line of sight only just counts as clear.
