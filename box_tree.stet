@@ -89,7 +89,6 @@ fn add_cells<Item: Bounded + Plain>(edit entries: [Entry<Item>], edit cells: Lis
   spec second = entries[half..]
   proof {
     prove identical(entries, first + second)
-    prove identical(split, split[..half] + split[half..])
     join_permutations(first, split[..half], second, split[half..])
     prove every entry in entries { bounds.holds(entry.item.bounds()) }
   }
