@@ -75,6 +75,7 @@ Here a line is *clear* if it passes the crossing test against each one of the ob
 - Every point is either reached or listed once, and never both. A point sees the node that reached it, which is within `reach`.
 - A listed point's reason is true. If it's `:in_obstacle`, its own position isn't clear. If it's `:unseen`, it sees no node. If it's `:pulling`, it sees a node but none within `reach`, and pulls on the nearest that it sees.
 - `grow` always ends, and then another round would change nothing. A point is only still `:pulling` if a step straight toward it wouldn't be clear, would be hidden from it, or would neither reach it nor gain a quarter of a step. The same holds whenever `grow_round` returns false.
+- In each round, every node that a point pulls on grows, unless a step straight toward that point would fail in one of those three ways.
 - Each node grows toward a point that pulled on its parent. That point sees it, and sees no node from an earlier round that's as near.
 - No call moves or removes a node or a point, and a batch of points that's refused changes nothing.
 - Input is refused just when a number fails its range check, or a root's position isn't clear.
@@ -95,5 +96,5 @@ A `Thickness` with a bad radius or exponent panics, and so does `reached_by` wit
 - That grown segments really miss the obstacles, by geometry that shares no code with the package. That covers random worlds with every kind of obstacle in two and three dimensions, walls on a grid in exact arithmetic, and a field of 10,000 discs.
 - That closed meshes and outlines keep branches in or out, and can't be seen through at their seams.
 - That every point which can see a node is reached in the end, with a bounded number of nodes. Rounding can prevent that where coordinates are huge beside a step, or where a line of sight only just counts as clear.
-- The direction and length of each step, and which of two equally near nodes is pulled, by examples and by comparison with slow versions.
+- The direction and length of each step, that a node grows only one in a round, and which of two equally near nodes is pulled, by examples and by comparison with slow versions.
 - The limits in the range checks.

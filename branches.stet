@@ -251,9 +251,32 @@ pub fn Growth.grow_round(edit self) -> Bool {
       and (old self).is_wanted(parent, @skeleton.joints[node].position)
   }
 
+  // Each node that a point pulled on has grown, unless it couldn't step toward that point.
+  claim every target in old @targets {
+    if (old self).is_waiting(target) {
+      any node in old @skeleton.joints.size..@skeleton.joints.size {
+        @skeleton.joints[node].parent == target.nearest?.node
+      }
+    }
+  }
+
   first_new = @skeleton.joints.size
   round: Size = @rounds + 1
-  for (parent, position) in @plan_sprouts() { @skeleton.sprout(parent, position, round) }
+  sprouts = @plan_sprouts()
+  for done, (parent, position) in sprouts {
+    invariant @skeleton.joints.size == first_new + done
+    invariant every at in 0..done {
+      @skeleton.joints[first_new + at].parent == sprouts[at].0
+        and identical(@skeleton.joints[first_new + at].position, sprouts[at].1)
+    }
+
+    @skeleton.sprout(parent, position, round)
+  }
+
+  prove every sprout in sprouts {
+    any node in first_new..@skeleton.joints.size { @skeleton.joints[node].parent == sprout.0 }
+  }
+
   if @skeleton.joints.size == first_new { return false }
   @rounds = round
 
@@ -275,6 +298,13 @@ pub fn Growth.grow_round(edit self) -> Bool {
     if @targets[index].look(newborn, @skeleton.joints, @settings, @scene) { is_closer = true }
   }
 
+  // Some point wanted the first new node, and has now looked at it.
+  prove is_closer by {
+    spec first = @skeleton.joints[first_new].position
+    prove (old self).is_wanted(sprouts[0].0, first)
+    prove every index in @open { @targets[index].can_ignore(first, @settings, @scene) }
+  }
+
   @open.retain(index => @targets[index].reached_by(@settings) is none)
   is_closer
 }
@@ -283,11 +313,19 @@ spec fn Growth.remoteness(self) -> Int { @targets.sum(target => target.remotenes
 
 // Whether each point that still pulls does so on a node that can't step toward it.
 spec fn Growth.is_finished(self) -> Bool {
-  every target in @targets {
-    if target.reached_by(@settings) is none and target.nearest is some(nearest) {
-      steering.is_stuck(@skeleton.joints[nearest.node].position, target.position, @settings, @scene)
-    }
-  }
+  every target in @targets { not @is_waiting(target) }
+}
+
+// Whether the point pulls on a node that can step toward it.
+spec fn Growth.is_waiting(self, target: Target) -> Bool {
+  target.reached_by(@settings) is none
+    and target.nearest is some(nearest)
+    and not steering.is_stuck(
+      @skeleton.joints[nearest.node].position,
+      target.position,
+      @settings,
+      @scene,
+    )
 }
 
 // Whether some point that pulls on `parent` would see a node here, and nearer than any that it sees
@@ -308,17 +346,20 @@ fn Growth.plan_sprouts(self) -> List<(Size, Point)> {
   }
 
   claim every sprout in result { @is_wanted(sprout.0, sprout.1) }
-  claim if result.is_empty() { @is_finished() }
+  claim every target in @targets {
+    if @is_waiting(target) {
+      any sprout in result { sprout.0 == target.nearest?.node }
+    }
+  }
 
   pulls = @pulls()
   var sprouts = List<(Size, Point)>()
   groups = pulls.chunks_by(pull => pull.0)
   for done, group in groups {
-    invariant if sprouts.is_empty() {
-      every at in 0..done {
-        every pull in groups[at] {
-          steering.is_stuck(@skeleton.joints[pull.0].position, pull.1, @settings, @scene)
-        }
+    invariant every at in 0..done {
+      every pull in groups[at] {
+        steering.is_stuck(@skeleton.joints[pull.0].position, pull.1, @settings, @scene)
+          or any sprout in sprouts { sprout.0 == pull.0 }
       }
     }
 
@@ -333,6 +374,11 @@ fn Growth.plan_sprouts(self) -> List<(Size, Point)> {
     any group in groups {
       any other in group { identical(other, pull) }
     }
+  }
+
+  prove every pull in pulls {
+    steering.is_stuck(@skeleton.joints[pull.0].position, pull.1, @settings, @scene)
+      or any sprout in sprouts { sprout.0 == pull.0 }
   }
 
   sprouts
