@@ -1,12 +1,7 @@
 # Notes
 
 ## Open questions about the spec
-- **Should `sight` have a limit by default?** It has none, since the spec has each point pull on its nearest visible branch. Among obstacles, that takes time that grows nearly as the square of the points, and leaves dead ends. With 5,000 points among 199 stones, 29% of the nodes were on branches that reached no point, against 1% with a sight of 10 steps. But with a default limit, nothing would grow from a root that's far from its points. A third way is to make the caller choose.
-- **May branches cross each other?** Yes, since the spec only has them avoid obstacles. Those same stones gave 763 crossings with no limit on sight, and none with 10 steps. The alternative is to treat each segment as a wall.
-- **Should there be a limit on the number of nodes?** There's none, so a stray point that's visible and a billion steps away has `grow` fill the memory. A caller can set `sight`, or count calls of `grow_round`. The alternative is a limit in the settings.
-- **Is a point's "nearest branch" a node, or any place along a segment?** A node, as in the usual space colonization algorithm. Nodes are at most a step apart.
-- **Does touching an obstacle count as crossing it?** Yes. Otherwise a branch could slip through the seam between two walls or triangles. So a root on an obstacle could never grow, and it's refused.
-- **Does a branch's thickness have to clear obstacles too?** No, only its center line, since thickness changes as the branch grows.
+None.
 
 ## Rules that must always hold
 1. Every branch leads back to exactly one of my roots.
@@ -15,8 +10,18 @@
 4. Every point that I gave is either reached or listed, and never both. A point is only called reached if a branch is really near it, with nothing in between.
 5. Growth always stops, and doesn't pile up nodes that bring no point closer.
 6. Adding points, or growing further, never moves or removes what has already grown.
+7. A finished drawing keeps rules 1 to 4, by its own nodes and its own account of the points.
+8. Every segment of a drawing is in exactly one stroke, strokes have no other segments, and there are as many strokes as tips.
+9. With dead ends cut, every tip of a drawing, except a bare root, is in reach of a point that sees it.
+10. Finishing never changes the growth, or what grows next.
 
 ## Other rules
+### Growing
+- `sight` has no limit by default, and the number of nodes has none at all. So a stray point that's visible and a billion steps away has `grow` fill the memory.
+- Branches may cross each other.
+- A point's nearest branch is a node, and not a place along a segment.
+- Touching an obstacle counts as crossing it, so a root on an obstacle is refused.
+- Only a branch's center line has to clear obstacles, and not its thickness.
 - A node steps along the average of the directions to its points, each of which pulls equally hard. The step is cut short if one of them is less than a step away.
 - A step has to be clear, and has to end where one of those points sees it, either in reach or a quarter of a step closer. If the average step isn't like that, the node heads straight for the nearest point for which it is. If there's none, the node doesn't grow.
 - Of two nodes that are equally near a point, the older one is pulled. Within a round, the children of older nodes are born first. So the same calls always give the same skeleton.
@@ -26,3 +31,21 @@
 - Coordinates and radii have to be within 1e50 of 0, and `step` and `reach` from 1e-50 to 1e50, so that the geometry can't overflow. `sight` can't be less than `reach`.
 - If `reach` is less than the rounding of the coordinates, a branch may end in a segment that's only as long as that rounding.
 - There may be no roots, no points, or several at one place. A root with no children counts as a tip.
+
+### Finishing
+- A drawing can be asked for at any time. Its three options are off by default, and apply in the order of the next three lines.
+- Cutting dead ends keeps only the roots, the nodes that reached a point in the growth, and their ancestors.
+- A child's length is the longest way along segments from its parent, through it, to a tip. Each node's longest child stays, the older on a tie. Any other that's shorter than the shortest twig goes, with all that it carries.
+- A pass of smoothing takes the nodes youngest first, and moves each halfway to its parent. Roots and tips never move. A node stays put for that pass if its segment to its parent or to any child would touch an obstacle.
+- A twig length that's negative or not a number, or passes outside 0 to 16, is a failure that names the option. If both are bad, it names the twig length. An infinite length is allowed.
+- Lengths are compared as floating point gives them, so a slanted twig of one step may be a hair shorter than a step.
+- A drawing's nodes are in order of birth, renumbered from 0, and each gives its number in the growth. Tips and radii count only what's kept.
+- Every root begins a stroke, which carries on through the child with the most tips, the older on a tie, and ends at a tip. Every other child begins a side stroke, whose first node is the fork and whose first radius is the same as its second. Roots' strokes come first, in order, then the rest by their second node.
+- In a drawing, a point is reached by the nearest node that it sees within reach, the older on a tie. That needn't be the node that reached it in the growth, and smoothing may bring a node to a point that the growth missed.
+- Any other point is listed, in order, as trimmed if the growth had reached it, or else with the growth's reason. That reason describes the growth, so the node that a point pulls on may not be in the drawing.
+- Finishing 100,000 points with 4 passes takes no longer than about what growing them does.
+
+### The package
+- A bad `Thickness` may panic.
+- Adding the package may take a minute.
+- Only Stet programs need to call it.
