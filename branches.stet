@@ -7,6 +7,8 @@
 
 pub module
 
+part drawing
+
 // These have a user's build check the proofs of every index, sum and loop, and not warn of them.
 must only panic explicitly
 must terminate
@@ -17,6 +19,7 @@ import ./scene { Scene, misses_all }
 import ./settings
 import ./skeleton { Skeleton, describes, leads_to_roots, tips_add_up }
 import ./steering
+import ./strokes
 import ./targets { NodeRun, Target }
 
 pub type Exponent = skeleton.Exponent
@@ -29,6 +32,7 @@ pub type BadSetting = settings.BadSetting
 pub type Obstacle = obstacles.Obstacle
 pub type Node = skeleton.Node
 pub type Thickness = skeleton.Thickness
+pub type Stroke = strokes.Stroke
 
 // Leave z out for a flat drawing. If every root and point has the same z, so does every node.
 pub fn point(x: F64, y: F64, z: F64 = 0.0) -> Point { geometry.point(x, y, z) }

@@ -1,0 +1,69 @@
+// Small drawings whose every node is known.
+
+import branches { Drawing, Growth, Obstacle, Point, Settings, Stroke, Thickness, point }
+
+const origin = point(0.0, 0.0)
+const settings = Settings { step: 1.0, reach: 0.25 }
+const thickness = Thickness { tip_radius: 1.0 }
+
+// Adds the points one at a time, with a full growth after each.
+fn grown(points: [Point], obstacles: [Obstacle] = []) -> Growth {
+  var growth = Growth([origin], settings, obstacles)
+  for target in points {
+    growth.add_points([target])
+    growth.grow()
+  }
+
+  growth
+}
+
+// A trunk of four steps, with twigs of one step and of three.
+fn two_twigs() -> Growth { grown([point(0.0, 4.0), point(1.0, 2.0), point(-3.0, 1.0)]) }
+
+// A trunk of six steps, with a shorter side branch that forks.
+fn forked_side() -> Growth { grown([point(0.0, 6.0), point(3.0, 1.0), point(2.0, 2.0)]) }
+
+// The first root takes a step toward a point, which the second then reaches from around a wall.
+fn race() -> Growth {
+  wall = Obstacle.rod(point(5.0, 1.0), point(6.25, 1.0), 0.0)
+  var growth = Growth([origin, point(6.0, 2.0)], settings, [wall])
+  growth.add_points([point(6.0, 0.0), point(7.0, 2.0)])
+  growth.grow()
+  growth
+}
+
+fn paths(drawing: Drawing) -> List<List<Size>> { drawing.strokes.map(stroke => stroke.nodes) }
+
+fn parents(drawing: Drawing) -> List<Size?> { drawing.strokes.map(stroke => stroke.parent) }
+
+test "with no options, the growth's own nodes are joined into strokes" {
+  growth = two_twigs()
+  drawing = growth.drawing(thickness)
+  expect drawing.nodes.size == 9 and drawing.nodes == growth.nodes(thickness)
+  (root_2, root_3) = (F64(2.0).sqrt(), F64(3.0).sqrt())
+  expect drawing.strokes == [
+    Stroke { nodes: [0, 1, 2, 3, 4], radii: [root_3, root_3, root_2, 1.0, 1.0], parent: none },
+    Stroke { nodes: [2, 5], radii: [1.0, 1.0], parent: 0 },
+    Stroke { nodes: [1, 6, 7, 8], radii: [1.0, 1.0, 1.0, 1.0], parent: 0 },
+  ]
+}
+
+test "a stroke carries on through the child with the most tips, and not the longest" {
+  drawing = forked_side().drawing(thickness)
+  expect paths(drawing) == [[0, 1, 7, 8, 9], [1, 2, 3, 4, 5, 6], [8, 10]]
+  expect parents(drawing) == [none, 0, 0]
+}
+
+test "every root begins a stroke" {
+  drawing = race().drawing(thickness)
+  expect drawing.nodes.size == 6 and drawing.nodes[2].position == point(1.0, 0.0)
+  expect paths(drawing) == [[0, 2], [1, 3, 4, 5]] and parents(drawing) == [none, none]
+  expect grown([]).drawing(thickness).strokes == [Stroke { nodes: [0], radii: [1.0], parent: none }]
+}
+
+test "a side stroke can leave a root, or another side stroke" {
+  drawing =
+    grown([point(0.0, 3.0), point(-1.0, 2.0), point(3.0, 0.0), point(2.0, -1.0)]).drawing(thickness)
+  expect paths(drawing) == [[0, 1, 2, 3], [2, 4], [0, 5, 6, 7], [6, 8]]
+  expect parents(drawing) == [none, 0, 0, 2]
+}
