@@ -79,6 +79,7 @@ pub type Reason =
   | in_obstacle  // It's inside an obstacle or touches one, so it can never be reached.
   | unseen       // Every node is hidden from it, or further away than `sight`.
   | pulling      // It pulls on a node. If growth has stopped, that node couldn't get any closer.
+  | trimmed      // Only in a drawing: the growth reached it, but pruning or smoothing undid that.
 
 pub type Growth {
   settings: Settings,
@@ -464,18 +465,20 @@ pub fn Growth.unreached(self) -> List<Unreached> {
     invariant every entry in listed { entry.index < index }
 
     if target.reached_by(@settings) is not none { continue }
-    reason: Reason = if target.nearest is not none {
-      :pulling
-    } else if @scene.covers(target.position) {
-      :in_obstacle
-    } else {
-      :unseen
-    }
-
-    listed.push(Unreached { index, position: target.position, reason })
+    listed.push(Unreached { index, position: target.position, reason: @why_unreached(target) })
   }
 
   listed
+}
+
+fn Growth.why_unreached(self, target: Target) -> Reason {
+  if target.nearest is not none {
+    :pulling
+  } else if @scene.covers(target.position) {
+    :in_obstacle
+  } else {
+    :unseen
+  }
 }
 
 spec fn Growth.is_true_reason(self, reason: Reason, target: Target) -> Bool {
@@ -490,5 +493,6 @@ spec fn Growth.is_true_reason(self, reason: Reason, target: Target) -> Bool {
           not @settings.is_in_reach(distance_squared(joint.position, target.position))
         }
       }
+    :trimmed => false
   }
 }

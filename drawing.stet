@@ -5,10 +5,36 @@ part of branches
 pub data Drawing {
   nodes: List<Node>,  // In order of birth.
   strokes: List<Stroke>,
+  reached_by: List<Size?>,  // For each point, the nearest of these nodes that it sees within reach.
+  unreached: List<Unreached>,  // The points that have no such node, in order.
 }
 
 // Returns a finished drawing of what has grown so far.
 pub fn Growth.drawing(self, thickness: Thickness) -> Drawing {
   nodes = @skeleton.nodes(thickness)
-  Drawing { nodes, strokes: strokes.join(nodes) }
+  (reached_by, unreached) = @account(@skeleton)
+  Drawing { nodes, strokes: strokes.join(nodes), reached_by, unreached }
+}
+
+// Returns which of a drawing's nodes reaches each point, and lists the points that none does. What
+// the growth recorded won't do, since a point stops looking once it's reached.
+fn Growth.account(self, drawn: Skeleton) -> (List<Size?>, List<Unreached>) {
+  run = NodeRun(drawn.joints, 0)
+  only_in_reach = Settings { ..@settings, sight: @settings.reach }
+  var reached_by = List<Size?>(), unreached = List<Unreached>()
+  for index, target in @targets {
+    reason = @reason_if_missed(target)
+    var fresh = Target { position: target.position }
+    if reason != :in_obstacle { _ = fresh.look(run, drawn.joints, only_in_reach, @scene) }
+    reached_by.push(fresh.nearest?.node)
+    if fresh.nearest is none {
+      unreached.push(Unreached { index, position: target.position, reason })
+    }
+  }
+
+  (reached_by, unreached)
+}
+
+fn Growth.reason_if_missed(self, target: Target) -> Reason {
+  if target.reached_by(@settings) is none { @why_unreached(target) } else { :trimmed }
 }

@@ -1,6 +1,6 @@
 // Small drawings whose every node is known.
 
-import branches { Drawing, Growth, Obstacle, Point, Settings, Stroke, Thickness, point }
+import branches { Drawing, Growth, Obstacle, Point, Reason, Settings, Stroke, Thickness, point }
 
 const origin = point(0.0, 0.0)
 const settings = Settings { step: 1.0, reach: 0.25 }
@@ -36,6 +36,10 @@ fn paths(drawing: Drawing) -> List<List<Size>> { drawing.strokes.map(stroke => s
 
 fn parents(drawing: Drawing) -> List<Size?> { drawing.strokes.map(stroke => stroke.parent) }
 
+fn reasons(drawing: Drawing) -> List<(Size, Reason)> {
+  drawing.unreached.map(listed => (listed.index, listed.reason))
+}
+
 test "with no options, the growth's own nodes are joined into strokes" {
   growth = two_twigs()
   drawing = growth.drawing(thickness)
@@ -46,6 +50,8 @@ test "with no options, the growth's own nodes are joined into strokes" {
     Stroke { nodes: [2, 5], radii: [1.0, 1.0], parent: 0 },
     Stroke { nodes: [1, 6, 7, 8], radii: [1.0, 1.0, 1.0, 1.0], parent: 0 },
   ]
+
+  expect drawing.reached_by == [4, 5, 8] and drawing.unreached.is_empty()
 }
 
 test "a stroke carries on through the child with the most tips, and not the longest" {
@@ -66,4 +72,23 @@ test "a side stroke can leave a root, or another side stroke" {
     grown([point(0.0, 3.0), point(-1.0, 2.0), point(3.0, 0.0), point(2.0, -1.0)]).drawing(thickness)
   expect paths(drawing) == [[0, 1, 2, 3], [2, 4], [0, 5, 6, 7], [6, 8]]
   expect parents(drawing) == [none, 0, 0, 2]
+}
+
+test "a point is reached by the nearest node, even if that grew after it was first reached" {
+  var growth = Growth([origin], Settings { step: 1.0, reach: 1.0 })
+  growth.add_points([point(0.0, 2.0), point(0.0, 2.5), point(0.0, 5.0)])
+  growth.grow()
+  expect growth.reached_by(0) == 1
+
+  // Nodes 2 and 3 are equally near the second point.
+  expect growth.drawing(thickness).reached_by == [2, 2, 4]
+}
+
+test "a point that the growth missed is listed with the growth's reason" {
+  wall = Obstacle.rod(point(-4.0, 0.1), point(4.0, 0.1), 0.0)
+  var growth = Growth([origin], settings, [wall])
+  growth.add_points([point(0.0, 0.2), point(0.0, -0.25), point(0.0, 0.1), point(0.0, -3.0)])
+  drawing = growth.drawing(thickness)
+  expect drawing.reached_by == [none, 0, none, none] and drawing.unreached == growth.unreached()
+  expect reasons(drawing) == [(0, :unseen), (2, :in_obstacle), (3, :pulling)]
 }
