@@ -15,6 +15,7 @@ must terminate
 
 import ./geometry { distance_squared, is_in_range, max_length }
 import ./obstacles
+import ./pruning
 import ./scene { Scene, misses_all }
 import ./settings
 import ./skeleton { Skeleton, describes, leads_to_roots, tips_add_up }

@@ -2,17 +2,30 @@
 
 part of branches
 
+// How to finish a drawing. The options are all off by default, and apply in this order.
+pub data Finish {
+  // Keeps only the roots, the nodes that reached a point, and their ancestors.
+  cut_dead_ends: Bool = false,
+}
+
 pub data Drawing {
-  nodes: List<Node>,  // In order of birth.
+  nodes: List<Node>,  // In order of birth, and renumbered from 0.
   strokes: List<Stroke>,
   reached_by: List<Size?>,  // For each point, the nearest of these nodes that it sees within reach.
   unreached: List<Unreached>,  // The points that have no such node, in order.
 }
 
 // Returns a finished drawing of what has grown so far.
-pub fn Growth.drawing(self, thickness: Thickness) -> Drawing {
-  nodes = @skeleton.nodes(thickness)
-  (reached_by, unreached) = @account(@skeleton)
+pub fn Growth.drawing(self, thickness: Thickness, finish: Finish = Finish {}) -> Drawing {
+  kept = if finish.cut_dead_ends {
+    pruning.leading_to(@skeleton, @targets.filter_map(target => target.reached_by(@settings)))
+  } else {
+    List.filled(@skeleton.joints.size, true)
+  }
+
+  drawn = @skeleton.only(kept)
+  nodes = drawn.nodes(thickness)
+  (reached_by, unreached) = @account(drawn)
   Drawing { nodes, strokes: strokes.join(nodes), reached_by, unreached }
 }
 

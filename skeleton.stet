@@ -3,16 +3,17 @@
 import ./geometry { Point, max_length }
 
 // What's fixed about a node when it's born.
-pub data Joint { position: Point, parent: Size?, root: Size, round: Size }
+pub data Joint { position: Point, parent: Size?, root: Size, round: Size, grown_as: Size }
 
 // A root, or the far end of a segment that starts at the node's parent. Nodes are numbered in order
 // of birth, and the roots come first.
 pub data Node {
   position: Point,
-  parent: Size?,  // This is none for a root.
-  root: Size,     // The root that the node's parents lead back to.
-  round: Size,    // The round of growth in which it was born, which is 0 for a root.
-  tips: Size,     // How many tips it carries. A node with no children is one tip.
+  parent: Size?,   // This is none for a root.
+  root: Size,      // The root that the node's parents lead back to.
+  round: Size,     // The round of growth in which it was born, which is 0 for a root.
+  grown_as: Size,  // Its number in the growth, which a pruned drawing may have changed.
+  tips: Size,      // How many tips it carries. A node with no children is one tip.
   radius: F64,
 }
 
@@ -43,7 +44,7 @@ pub fn Skeleton.new(roots: [Point]) -> Skeleton {
 
   var joints = List<Joint>()
   for at, position in roots {
-    joints.push(Joint { position, parent: none, root: at, round: 0 })
+    joints.push(Joint { position, parent: none, root: at, round: 0, grown_as: at })
   }
 
   Skeleton { joints, root_count: roots.size }
@@ -56,10 +57,38 @@ pub fn Skeleton.sprout(edit self, parent: Size, position: Point, round: Size) {
   claim @root_count == old @root_count
   claim identical(
     @joints,
-    old @joints + [Joint { position, parent, root: (old @joints)[parent].root, round }],
+    old @joints + [
+      Joint {
+        position,
+        parent,
+        root: (old @joints)[parent].root,
+        round,
+        grown_as: old @joints.size,
+      },
+    ],
   )
 
-  @joints.push(Joint { position, parent, root: @joints[parent].root, round })
+  @joints.push(Joint {
+    position,
+    parent,
+    root: @joints[parent].root,
+    round,
+    grown_as: @joints.size,
+  })
+}
+
+// Returns just the joints that are kept, in the same order and renumbered from 0.
+pub fn Skeleton.only(self, kept: [Bool]) -> Skeleton {
+  var joints = List<Joint>()
+  var numbers = List<Size>()  // Where each joint goes, if it's kept.
+  for at, joint in @joints {
+    numbers.push(joints.size)
+    if kept[at] {
+      joints.push(Joint { ..joint, parent: joint.parent.map(parent => numbers[parent]) })
+    }
+  }
+
+  Skeleton { joints, root_count: @root_count }
 }
 
 pub fn Skeleton.nodes(self, thickness: Thickness) -> List<Node> {
@@ -72,6 +101,7 @@ pub fn Skeleton.nodes(self, thickness: Thickness) -> List<Node> {
     parent: joint.parent,
     root: joint.root,
     round: joint.round,
+    grown_as: joint.grown_as,
     tips: 0,
     radius: 0.0,
   })
@@ -122,6 +152,7 @@ pub spec fn describes(nodes: [Node], joints: [Joint]) -> Bool {
       and node.parent == joints[at].parent
       and node.root == joints[at].root
       and node.round == joints[at].round
+      and node.grown_as == joints[at].grown_as
   }
 }
 

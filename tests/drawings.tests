@@ -1,6 +1,8 @@
 // Small drawings whose every node is known.
 
-import branches { Drawing, Growth, Obstacle, Point, Reason, Settings, Stroke, Thickness, point }
+import branches {
+  Drawing, Finish, Growth, Obstacle, Point, Reason, Settings, Stroke, Thickness, point,
+}
 
 const origin = point(0.0, 0.0)
 const settings = Settings { step: 1.0, reach: 0.25 }
@@ -32,6 +34,8 @@ fn race() -> Growth {
   growth
 }
 
+fn grown_as(drawing: Drawing) -> List<Size> { drawing.nodes.map(node => node.grown_as) }
+
 fn paths(drawing: Drawing) -> List<List<Size>> { drawing.strokes.map(stroke => stroke.nodes) }
 
 fn parents(drawing: Drawing) -> List<Size?> { drawing.strokes.map(stroke => stroke.parent) }
@@ -44,6 +48,7 @@ test "with no options, the growth's own nodes are joined into strokes" {
   growth = two_twigs()
   drawing = growth.drawing(thickness)
   expect drawing.nodes.size == 9 and drawing.nodes == growth.nodes(thickness)
+  expect grown_as(drawing) == [0, 1, 2, 3, 4, 5, 6, 7, 8]
   (root_2, root_3) = (F64(2.0).sqrt(), F64(3.0).sqrt())
   expect drawing.strokes == [
     Stroke { nodes: [0, 1, 2, 3, 4], radii: [root_3, root_3, root_2, 1.0, 1.0], parent: none },
@@ -91,4 +96,23 @@ test "a point that the growth missed is listed with the growth's reason" {
   drawing = growth.drawing(thickness)
   expect drawing.reached_by == [none, 0, none, none] and drawing.unreached == growth.unreached()
   expect reasons(drawing) == [(0, :unseen), (2, :in_obstacle), (3, :pulling)]
+}
+
+test "cutting dead ends removes a branch that lost the race to a point" {
+  drawing = race().drawing(thickness, Finish { cut_dead_ends: true })
+  expect grown_as(drawing) == [0, 1, 3, 4, 5]
+  expect paths(drawing) == [[0], [1, 2, 3, 4]] and parents(drawing) == [none, none]
+  expect drawing.reached_by == [4, 2] and drawing.unreached.is_empty()
+}
+
+test "a branch that's still on its way is a dead end, and grows on afterward" {
+  var growth = Growth([origin], settings)
+  growth.add_points([point(0.0, 5.0)])
+  expect growth.grow_round() and growth.grow_round()
+  drawing = growth.drawing(thickness, Finish { cut_dead_ends: true })
+  expect drawing.nodes.map(node => node.tips) == [1] and paths(drawing) == [[0]]
+  expect reasons(drawing) == [(0, :pulling)]
+
+  growth.grow()
+  expect growth.nodes(thickness).size == 6 and growth.reached_by(0) == 5
 }
