@@ -6,6 +6,20 @@ part of branches
 pub data Finish {
   // Keeps only the roots, the nodes that reached a point, and their ancestors.
   cut_dead_ends: Bool = false,
+
+  // A child goes, with all that it carries, if the longest way from its parent through it to a tip
+  // is shorter than this. But each node keeps its longest child.
+  shortest_twig: F64 = 0.0,
+}
+
+pub type BadFinish = shortest_twig
+
+BadFinish is Shown {
+  fn text(self) -> Text {
+    match self {
+      :shortest_twig => "shortest_twig has to be at least 0"
+    }
+  }
 }
 
 pub data Drawing {
@@ -16,13 +30,17 @@ pub data Drawing {
 }
 
 // Returns a finished drawing of what has grown so far.
-pub fn Growth.drawing(self, thickness: Thickness, finish: Finish = Finish {}) -> Drawing {
-  kept = if finish.cut_dead_ends {
+pub fn Growth.drawing(self, thickness: Thickness, finish: Finish = Finish {}) -> Drawing
+    fails BadFinish {
+  if not finish.shortest_twig >= 0.0 { fail :shortest_twig }
+
+  var kept = if finish.cut_dead_ends {
     pruning.leading_to(@skeleton, @targets.filter_map(target => target.reached_by(@settings)))
   } else {
     List.filled(@skeleton.joints.size, true)
   }
 
+  pruning.cut_twigs(@skeleton, edit kept, finish.shortest_twig)
   drawn = @skeleton.only(kept)
   nodes = drawn.nodes(thickness)
   (reached_by, unreached) = @account(drawn)

@@ -1,7 +1,7 @@
 // Small drawings whose every node is known.
 
 import branches {
-  Drawing, Finish, Growth, Obstacle, Point, Reason, Settings, Stroke, Thickness, point,
+  BadFinish, Drawing, Finish, Growth, Obstacle, Point, Reason, Settings, Stroke, Thickness, point,
 }
 
 const origin = point(0.0, 0.0)
@@ -115,4 +115,43 @@ test "a branch that's still on its way is a dead end, and grows on afterward" {
 
   growth.grow()
   expect growth.nodes(thickness).size == 6 and growth.reached_by(0) == 5
+}
+
+test "a twig goes only if it's shorter than the shortest twig" {
+  growth = two_twigs()
+  expect growth.drawing(thickness, Finish { shortest_twig: 1.0 }) == growth.drawing(thickness)
+
+  drawing = growth.drawing(thickness, Finish { shortest_twig: 1.5 })
+  expect grown_as(drawing) == [0, 1, 2, 3, 4, 6, 7, 8] and drawing.nodes[0].tips == 2
+  expect paths(drawing) == [[0, 1, 2, 3, 4], [1, 5, 6, 7]]
+  expect reasons(drawing) == [(1, :trimmed)] and drawing.reached_by == [4, none, 7]
+}
+
+test "an infinite shortest twig leaves the longest child, and the older of two that tie" {
+  growth = two_twigs()
+  drawing = growth.drawing(thickness, Finish { shortest_twig: F64.infinity() })
+  expect grown_as(drawing) == [0, 1, 2, 3, 4] and paths(drawing) == [[0, 1, 2, 3, 4]]
+  expect reasons(drawing) == [(1, :trimmed), (2, :trimmed)]
+  expect growth.nodes(thickness).size == 9 and growth.unreached().is_empty()
+}
+
+test "the longer child stays, and the thicker one goes" {
+  drawing = forked_side().drawing(thickness, Finish { shortest_twig: 4.0 })
+  expect paths(drawing) == [[0, 1, 2, 3, 4, 5, 6]] and drawing.strokes[0].radii == [1.0; 7]
+  expect reasons(drawing) == [(1, :trimmed), (2, :trimmed)]
+}
+
+test "dead ends are cut before twigs are measured" {
+  var growth = grown([point(2.0, 0.0)])
+  growth.add_points([point(-9.0, 0.0)])
+  for _ in 0..3 { expect growth.grow_round() }
+  finish = Finish { shortest_twig: 2.5 }
+  expect grown_as(growth.drawing(thickness, finish)) == [0, 3, 4, 5]
+  expect grown_as(growth.drawing(thickness, Finish { ..finish, cut_dead_ends: true })) == [0, 1, 2]
+}
+
+test "a bad twig length is refused by name" {
+  finish = Finish { shortest_twig: each(-1.0, F64.nan(), -F64.infinity()) }
+  expect two_twigs().drawing(thickness, finish) fails BadFinish.shortest_twig
+  expect "{BadFinish.shortest_twig}" == "shortest_twig has to be at least 0"
 }
