@@ -19,6 +19,7 @@ import ./pruning
 import ./scene { Scene, misses_all }
 import ./settings
 import ./skeleton { Skeleton, describes, leads_to_roots, tips_add_up }
+import ./smoothing
 import ./steering
 import ./strokes
 import ./targets { NodeRun, Target }

@@ -10,14 +10,21 @@ pub data Finish {
   // A child goes, with all that it carries, if the longest way from its parent through it to a tip
   // is shorter than this. But each node keeps its longest child.
   shortest_twig: F64 = 0.0,
+
+  // From 0 to 16. Each pass moves every node but the roots and tips halfway to its parent, unless
+  // a segment would then touch an obstacle.
+  smoothing_passes: Int = 0,
 }
 
-pub type BadFinish = shortest_twig
+const max_passes = 16
+
+pub type BadFinish = shortest_twig | smoothing_passes
 
 BadFinish is Shown {
   fn text(self) -> Text {
     match self {
       :shortest_twig => "shortest_twig has to be at least 0"
+      :smoothing_passes => "smoothing_passes has to be from 0 to {max_passes}"
     }
   }
 }
@@ -33,6 +40,7 @@ pub data Drawing {
 pub fn Growth.drawing(self, thickness: Thickness, finish: Finish = Finish {}) -> Drawing
     fails BadFinish {
   if not finish.shortest_twig >= 0.0 { fail :shortest_twig }
+  if not 0 <= finish.smoothing_passes <= max_passes { fail :smoothing_passes }
 
   var kept = if finish.cut_dead_ends {
     pruning.leading_to(@skeleton, @targets.filter_map(target => target.reached_by(@settings)))
@@ -41,7 +49,9 @@ pub fn Growth.drawing(self, thickness: Thickness, finish: Finish = Finish {}) ->
   }
 
   pruning.cut_twigs(@skeleton, edit kept, finish.shortest_twig)
-  drawn = @skeleton.only(kept)
+  var drawn = @skeleton.only(kept)
+  for _ in 0..finish.smoothing_passes { smoothing.smooth(edit drawn, @scene) }
+
   nodes = drawn.nodes(thickness)
   (reached_by, unreached) = @account(drawn)
   Drawing { nodes, strokes: strokes.join(nodes), reached_by, unreached }

@@ -77,6 +77,14 @@ pub fn Skeleton.sprout(edit self, parent: Size, position: Point, round: Size) {
   })
 }
 
+// This is for a drawing's own skeleton. A growth never moves a joint.
+pub fn Skeleton.move(edit self, at: Size, position: Point) {
+  require at < @joints.size
+  proved require position.is_finite()
+
+  @joints[at].position = position
+}
+
 // Returns just the joints that are kept, in the same order and renumbered from 0.
 pub fn Skeleton.only(self, kept: [Bool]) -> Skeleton {
   var joints = List<Joint>()

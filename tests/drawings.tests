@@ -36,6 +36,10 @@ fn race() -> Growth {
 
 fn grown_as(drawing: Drawing) -> List<Size> { drawing.nodes.map(node => node.grown_as) }
 
+fn places(drawing: Drawing) -> List<(F64, F64)> {
+  drawing.nodes.map(node => (node.position.x, node.position.y))
+}
+
 fn paths(drawing: Drawing) -> List<List<Size>> { drawing.strokes.map(stroke => stroke.nodes) }
 
 fn parents(drawing: Drawing) -> List<Size?> { drawing.strokes.map(stroke => stroke.parent) }
@@ -154,4 +158,57 @@ test "a bad twig length is refused by name" {
   finish = Finish { shortest_twig: each(-1.0, F64.nan(), -F64.infinity()) }
   expect two_twigs().drawing(thickness, finish) fails BadFinish.shortest_twig
   expect "{BadFinish.shortest_twig}" == "shortest_twig has to be at least 0"
+}
+
+test "each pass of smoothing moves a node halfway to its parent, but not a root or a tip" {
+  growth = grown([point(0.0, 2.0), point(2.0, 2.0)])
+  once = growth.drawing(thickness, Finish { smoothing_passes: 1 })
+  twice = growth.drawing(thickness, Finish { smoothing_passes: 2 })
+  expect places(once) == [(0.0, 0.0), (0.0, 0.5), (0.0, 1.5), (0.5, 2.0), (2.0, 2.0)]
+  expect places(twice) == [(0.0, 0.0), (0.0, 0.25), (0.0, 1.0), (0.25, 1.75), (2.0, 2.0)]
+  for drawing in [once, twice] {
+    expect reasons(drawing) == [(0, :trimmed)] and drawing.reached_by == [none, 4]
+  }
+}
+
+test "a corner stays put if moving would make its child's segment touch an obstacle" {
+  growth = grown([point(0.0, 2.0), point(2.0, 2.0)], [:ball(point(0.25, 1.75), 0.125)])
+  drawing = growth.drawing(thickness, Finish { smoothing_passes: 1 })
+  expect places(drawing) == [(0.0, 0.0), (0.0, 0.5), (0.0, 2.0), (0.5, 2.0), (2.0, 2.0)]
+  expect drawing.reached_by == [2, 4] and drawing.unreached.is_empty()
+}
+
+test "a fork stays put for any one of its children" {
+  side = each(-1.0, 1.0)
+  growth = grown(
+    [point(0.0, 2.0), point(-1.0, 2.0), point(1.0, 2.0)],
+    [:ball(point(0.5 * side, 1.75), 0.125)],
+  )
+
+  drawing = growth.drawing(thickness, Finish { smoothing_passes: 1 })
+  expect places(drawing) == [(0.0, 0.0), (0.0, 0.5), (0.0, 2.0), (-1.0, 2.0), (1.0, 2.0)]
+}
+
+test "smoothing can bring a node to a point that the growth hasn't reached" {
+  var growth = grown([point(0.0, 2.0)])
+  growth.add_points([point(0.0, 0.5)])
+  expect growth.reached_by(1) is none
+  drawing = growth.drawing(thickness, Finish { smoothing_passes: 1 })
+  expect drawing.reached_by == [2, 1] and drawing.unreached.is_empty()
+}
+
+test "a bad number of passes is refused by name" {
+  finish = Finish { smoothing_passes: each(17, -1, Int.max_value()) }
+  expect two_twigs().drawing(thickness, finish) fails BadFinish.smoothing_passes
+  expect "{BadFinish.smoothing_passes}" == "smoothing_passes has to be from 0 to 16"
+}
+
+test "with no roots there's nothing to draw, and every point is listed" {
+  var growth = Growth([], settings)
+  growth.add_points([point(1.0, 1.0)])
+  growth.grow()
+  finish = Finish { cut_dead_ends: true, shortest_twig: 2.0, smoothing_passes: 16 }
+  drawing = growth.drawing(thickness, finish)
+  expect drawing.nodes.is_empty() and drawing.strokes.is_empty()
+  expect reasons(drawing) == [(0, :unseen)]
 }
