@@ -1,6 +1,6 @@
 // Random worlds to grow in, and a textbook test for crossing that shares no code with the package.
 
-import branches { Obstacle, Point, Settings, point }
+import branches { Finish, Obstacle, Point, Settings, point }
 import random { Rng }
 
 pub data World {
@@ -33,6 +33,16 @@ pub fn random_world(seed: u32, is_flat: Bool) -> World {
     roots: roots.filter(root => is_clear(obstacles, root, root)),
     obstacles,
     batches,
+  }
+}
+
+// Any mix of the options, each of which is often off.
+pub fn random_finish(seed: u32) -> Finish {
+  var rng = random.new(~seed)
+  Finish {
+    cut_dead_ends: rng.chance(0.5),
+    shortest_twig: [0.0, 2.0 * rng.float(), 8.0 * rng.float(), F64.infinity()][rng.below(4)],
+    smoothing_passes: if rng.chance(0.3) { 0 } else { 1 + rng.below(16) },
   }
 }
 
