@@ -2,7 +2,7 @@
 // exactly through the ends of walls.
 
 import big { Integer }
-import branches { Growth, Obstacle, Point, Settings, Thickness, point }
+import branches { Finish, Growth, Obstacle, Point, Settings, Thickness, point }
 import random { Rng }
 
 fn grid_point(edit rng: Rng, corner: Point) -> Point {
@@ -38,6 +38,8 @@ fn check_grid(seed: u32, is_far: Bool) {
 
   nodes = growth.nodes(Thickness { tip_radius: 1.0 })
   expect not growth.grow_round() and growth.nodes(Thickness { tip_radius: 1.0 }) == nodes
+  drawing =
+    growth.drawing(Thickness { tip_radius: 1.0 }, Finish { smoothing_passes: 1 + rng.below(16) })
   for (a, b) in ends {
     for node in nodes {
       expect not meet(a, b, nodes[node.parent else continue].position, node.position)
@@ -45,6 +47,14 @@ fn check_grid(seed: u32, is_far: Bool) {
 
     for index, target in points {
       expect not meet(a, b, nodes[growth.reached_by(index) else continue].position, target)
+    }
+
+    for node in drawing.nodes {
+      expect not meet(a, b, drawing.nodes[node.parent else continue].position, node.position)
+    }
+
+    for index, target in points {
+      expect not meet(a, b, drawing.nodes[drawing.reached_by[index] else continue].position, target)
     }
   }
 }

@@ -1,7 +1,7 @@
 // Checks the rules in NOTES.md on random worlds, using only what a caller can see.
 
-import branches { Growth, Node, Point, Thickness }
-import ./worlds { World, distance, is_clear, random_world }
+import branches { Drawing, Growth, Node, Point, Thickness }
+import ./worlds { World, distance, is_clear, random_finish, random_world }
 
 const thickness = Thickness { tip_radius: 1.0 }
 
@@ -24,6 +24,11 @@ test "the rules hold while growing, and at the end" (seed: u32, is_flat: Bool) {
   growth.grow()
   nodes = growth.nodes(thickness)
   check_skeleton(world, nodes)
+  for node in nodes {
+    from = nodes[node.parent else continue].position
+    expect 0.0 < distance(from, node.position) <= world.settings.step + 1e-12
+  }
+
   check_points(world, growth, points)
   expect not is_flat or nodes.all(node => node.position.z == 0.0)
 
@@ -43,7 +48,6 @@ fn check_skeleton(world: World, nodes: [Node]) {
     if node.parent is some(parent) {
       expect parent < at and node.root == nodes[parent].root
       expect nodes[parent].round < node.round and nodes[at - 1].round <= node.round
-      expect 0.0 < distance(nodes[parent].position, node.position) <= world.settings.step + 1e-12
       expect is_clear(world.obstacles, nodes[parent].position, node.position)
     } else {
       expect node.root == at and node.position == world.roots[at] and node.round == 0
@@ -72,4 +76,61 @@ fn check_points(world: World, growth: Growth, points: [Point]) {
 
 fn is_seen(world: World, node: Node, target: Point, limit: F64) -> Bool {
   distance(node.position, target) <= limit and is_clear(world.obstacles, node.position, target)
+}
+
+test "a drawing keeps the rules, and changes nothing that grows" (seed: u32, is_flat: Bool) {
+  world = random_world(seed, is_flat)
+  finish = random_finish(seed)
+  var growth = Growth(world.roots, world.settings, world.obstacles), points = List<Point>()
+  var never_drawn = Growth(world.roots, world.settings, world.obstacles)
+  for batch in world.batches {
+    growth.add_points(batch.points)
+    never_drawn.add_points(batch.points)
+    points.extend(batch.points)
+    for _ in 0..batch.rounds { expect growth.grow_round() == never_drawn.grow_round() }
+
+    drawing = growth.drawing(thickness, finish)
+    check_skeleton(world, drawing.nodes)
+    check_strokes(drawing)
+    check_account(world, drawing, points)
+    expect not is_flat or drawing.nodes.all(node => node.position.z == 0.0)
+    for at, node in drawing.nodes {
+      if finish.cut_dead_ends and node.parent is not none and is_tip(drawing, at) {
+        expect points.any(target => is_seen(world, node, target, world.settings.reach))
+      }
+    }
+
+    expect growth.nodes(thickness) == never_drawn.nodes(thickness)
+    expect growth.unreached() == never_drawn.unreached()
+  }
+}
+
+fn is_tip(drawing: Drawing, at: Size) -> Bool { not drawing.nodes.any(node => node.parent == at) }
+
+fn check_strokes(drawing: Drawing) {
+  var segments = List<(Size, Size)>(), tips = List<Size>()
+  for at, node in drawing.nodes {
+    if node.parent is some(parent) { segments.push((parent, at)) }
+    if is_tip(drawing, at) { tips.push(at) }
+  }
+
+  drawn = drawing.strokes.flat_map(stroke => {
+    List.filled_by(stroke.nodes.size - 1, at => (stroke.nodes[at], stroke.nodes[at + 1]))
+  })
+
+  expect drawn.sorted() == segments.sorted()
+  expect drawing.strokes.map(stroke => stroke.nodes[stroke.nodes.size - 1]).sorted() == tips
+}
+
+fn check_account(world: World, drawing: Drawing, points: [Point]) {
+  expect drawing.reached_by.size == points.size
+  for index, target in points {
+    listed = drawing.unreached.filter(each => each.index == index)
+    if drawing.reached_by[index] is some(node) {
+      expect listed.is_empty() and is_seen(world, drawing.nodes[node], target, world.settings.reach)
+    } else {
+      expect listed.size == 1 and listed[0].position == target
+      expect not drawing.nodes.any(node => is_seen(world, node, target, world.settings.reach))
+    }
+  }
 }
