@@ -1,11 +1,12 @@
-// Times several kinds of growth. The arguments are how many points each gets, and their sight in
-// steps.
+// Times several kinds of growth, and finishing each. The arguments are how many points each gets,
+// and their sight in steps.
 
-import branches { Growth, Obstacle, Point, Settings, Thickness, outline, point }
+import branches { Finish, Growth, Obstacle, Point, Settings, Thickness, outline, point }
 import math { pi, tau }
 import random
 
 const origin = point(0.0, 0.0)
+const finish = Finish { cut_dead_ends: true, shortest_twig: 1.5, smoothing_passes: 4 }
 
 // Points in a square or a cube around the origin, about two steps apart.
 data Cloud { points: List<Point>, side: F64 }
@@ -55,7 +56,7 @@ fn stones(flat: Cloud) -> List<Obstacle> {
   centers.map(center => Obstacle.ball(center, flat.side / 80.0))
 }
 
-// Adds the points in batches, and grows after each.
+// Adds the points in batches, grows after each, and then finishes a drawing.
 fn time(
   name: Str,
   points: [Point],
@@ -73,6 +74,12 @@ fn time(
   nodes = growth.nodes(Thickness { tip_radius: 1.0 })
   counts = "{nodes.size} nodes, {growth.rounds} rounds, {growth.unreached().size} unreached"
   Console.print("{name.pad_end(18)} {(Clock.monotonic() - start).ms()} ms, {counts}")
+
+  grown = Clock.monotonic()
+  drawing = growth.drawing(Thickness { tip_radius: 1.0 }, finish)
+  kept =
+    "{drawing.nodes.size} nodes, {drawing.strokes.size} strokes, {drawing.unreached.size} unreached"
+  Console.print("{"  finishing".pad_end(18)} {(Clock.monotonic() - grown).ms()} ms, {kept}")
 }
 
 fn usage() -> u8 {
