@@ -1,6 +1,6 @@
 // Prints an SVG picture of a leaf, a tree or some roots.
 
-import branches { Growth, Obstacle, Point, Settings, Thickness, outline, point }
+import branches { Finish, Growth, Obstacle, Point, Settings, Thickness, outline, point }
 import math { pi }
 import random { Rng }
 import ./picture { Picture }
@@ -44,9 +44,14 @@ fn leaf(edit rng: Rng) -> Picture {
     growth.grow()
   }
 
+  drawing = growth.drawing(
+    Thickness { tip_radius: 0.35, exponent: 2.7 },
+    Finish { cut_dead_ends: true, shortest_twig: 4.0, smoothing_passes: 2 },
+  )
+
   var picture = Picture()
   picture.polygon(edge, "#3f7d3a")
-  picture.branches(growth.nodes(Thickness { tip_radius: 0.35, exponent: 2.7 }), "#e2f0b6")
+  picture.strokes(drawing, "#e2f0b6")
   picture
 }
 
@@ -62,13 +67,17 @@ fn tree(edit rng: Rng) -> Picture {
   growth.add_points(crown)
   growth.grow()
 
-  nodes = growth.nodes(Thickness { tip_radius: 0.5, exponent: 2.1 })
+  drawing = growth.drawing(
+    Thickness { tip_radius: 0.5, exponent: 2.1 },
+    Finish { cut_dead_ends: true, shortest_twig: 8.0, smoothing_passes: 3 },
+  )
+
   var picture = Picture()
-  for node in nodes {
+  for node in drawing.nodes {
     if node.tips == 1 and rng.chance(0.6) { picture.disc(node.position, 7.0, "#c9dda0") }
   }
 
-  picture.branches(nodes, "#4a3626")
+  picture.strokes(drawing, "#4a3626")
   picture
 }
 
@@ -87,6 +96,10 @@ fn roots(edit rng: Rng) -> Picture {
   }))
 
   growth.grow()
+  drawing = growth.drawing(
+    Thickness { tip_radius: 0.4, exponent: 2.4 },
+    Finish { cut_dead_ends: true, shortest_twig: 5.0, smoothing_passes: 4 },
+  )
 
   var picture = Picture()
   picture.polygon(
@@ -94,8 +107,8 @@ fn roots(edit rng: Rng) -> Picture {
     "#33261c",
   )
   for (center, radius) in stones { picture.disc(center, radius, "#77726b") }
-  picture.branches(growth.nodes(Thickness { tip_radius: 0.4, exponent: 2.4 }), "#f0dfbd")
-  for missed in growth.unreached() { picture.disc(missed.position, 1.2, "#b5402f") }
+  picture.strokes(drawing, "#f0dfbd")
+  for missed in drawing.unreached { picture.disc(missed.position, 1.2, "#b5402f") }
   picture
 }
 

@@ -1,5 +1,6 @@
-test "each subject is drawn with many branches" {
+test "each subject is drawn with many strokes" {
   set_time_limit(120s)
   svg = draw(each(Subject.all)).svg()
-  expect svg.starts_with("<svg ") and svg.ends_with("</svg>") and svg.count("<line ") > 1000
+  expect svg.starts_with("<svg ") and svg.ends_with("</svg>") and svg.count("<path ") > 200
+  expect svg.count(" L") > 2000
 }

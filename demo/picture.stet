@@ -1,6 +1,6 @@
 // An SVG picture that shows x from -400 to 400, and y from 0 at the bottom to 800. It ignores z.
 
-import branches { Node, Point }
+import branches { Drawing, Point, point }
 import markup
 
 pub type Picture { shapes: List<Html> }
@@ -14,23 +14,38 @@ pub fn Picture.disc(edit self, center: Point, radius: F64, color: Str) {
 }
 
 pub fn Picture.polygon(edit self, corners: [Point], color: Str) {
-  points = corners.map(corner => "{x(corner)},{y(corner)}").join(" ")
+  points = corners.map(pair).join(" ")
   @shapes.push("<polygon points='{points}' fill='{color}'/>\n")
 }
 
-// Draws a segment from each node's parent to the node, as thick as the node.
-pub fn Picture.branches(edit self, nodes: [Node], color: Str) {
-  var lines = List<Html>()
-  for node in nodes {
-    from = nodes[node.parent else continue].position
-    to = node.position
-    width = (2.0 * node.radius).to_fixed(2)
-    lines.push(
-      "<line x1='{x(from)}' y1='{y(from)}' x2='{x(to)}' y2='{y(to)}' stroke-width='{width}'/>\n"
-    )
+// Draws each stroke as one filled path, since the width of an SVG line can't vary along it.
+pub fn Picture.strokes(edit self, drawing: Drawing, color: Str) {
+  var paths = List<Html>()
+  for stroke in drawing.strokes {
+    centers = stroke.nodes.map(node => drawing.nodes[node].position)
+    paths.push("<path d='{silhouette(centers, stroke.radii)}'/>\n")
   }
 
-  @shapes.push("<g stroke='{color}' stroke-linecap='round'>\n{lines}</g>\n")
+  @shapes.push("<g fill='{color}'>\n{paths}</g>\n")
+}
+
+// Goes up the left side of a stroke, around its tip, down its right side, and around its start.
+fn silhouette(centers: [Point], radii: [F64]) -> Text {
+  last = centers.size - 1
+  var left = List<Text>(), right = List<Text>()
+  for at, center in centers {
+    along = centers[min(at + 1, last)] - centers[max(at - 1, 0)]
+
+    // A bare root has no direction, and any will do to draw it as a disc.
+    across = (point(-along.y, along.x).normalize() else point(1.0, 0.0)) * radii[at]
+    left.push(pair(center + across))
+    right.push(pair(center - across))
+  }
+
+  // An arc whose radius is too small is scaled up to a half circle.
+  cap = "A0.01,0.01 0 0 1"
+  right.reverse()
+  "M{left.join(" L")} {cap} {right.join(" L")} {cap} {left[0]} Z"
 }
 
 pub fn Picture.svg(self) -> Text {
@@ -38,6 +53,8 @@ pub fn Picture.svg(self) -> Text {
   page.text()
 }
 
-fn x(position: Point) -> Text { (400.0 + position.x).to_fixed(1) }
+fn pair(position: Point) -> Text { "{x(position)},{y(position)}" }
 
-fn y(position: Point) -> Text { (800.0 - position.y).to_fixed(1) }
+fn x(position: Point) -> Text { (400.0 + position.x).to_fixed(2) }
+
+fn y(position: Point) -> Text { (800.0 - position.y).to_fixed(2) }
