@@ -2,14 +2,14 @@
 
 A Stet package that grows trees, roots and veins by space colonization, in two or three dimensions.
 
-You give it roots, obstacles, and points scattered through the shape that you want to fill. In each round, every point pulls on the nearest node that it can see, and each node that's pulled grows one step. A point stops pulling once it's reached. You get back a skeleton with thicknesses and birth order, and a list of the points that weren't reached.
+You give it roots, obstacles, and points scattered through the shape that you want to fill. In each round, every point pulls on the nearest node that it can see, and each node that's pulled grows one step. A point stops pulling once it's reached. You get back a skeleton with thicknesses and birth order, and a list of the points that weren't reached. At any time you can ask for a finished drawing, which is pruned, smoothed and joined into strokes.
 
 ## Using it
 Add the package to your program with `stet add PATH/TO/THIS/FOLDER plants/branches`. That checks the package's proofs, which takes about a minute the first time on each machine.
 
 ```stet
 import random
-import plants/branches { Growth, Obstacle, Settings, Thickness, point }
+import plants/branches { Finish, Growth, Obstacle, Settings, Thickness, point }
 
 fn main() {
   var growth = Growth(
@@ -26,13 +26,20 @@ fn main() {
   growth.add_points([point(50.0, 110.0)])
   growth.grow()
 
-  nodes = growth.nodes(Thickness { tip_radius: 0.1 })
-  for node in nodes {
-    parent = nodes[node.parent else continue]
-    Console.print("{parent.position} to {node.position}, radius {node.radius}")
+  drawing = growth.drawing(
+    Thickness { tip_radius: 0.1 },
+    Finish { cut_dead_ends: true, shortest_twig: 1.5, smoothing_passes: 4 },
+  )
+
+  // Draw each stroke as one path or tube.
+  for stroke in drawing.strokes {
+    Console.print("stroke")
+    for at, node in stroke.nodes {
+      Console.print("  {drawing.nodes[node].position}, radius {stroke.radii[at]}")
+    }
   }
 
-  for missed in growth.unreached() { Console.print("point {missed.index}: {missed.reason}") }
+  for missed in drawing.unreached { Console.print("point {missed.index}: {missed.reason}") }
 }
 ```
 
@@ -43,7 +50,8 @@ fn main() {
 | `add_points(points)` | Adds attraction points, which are numbered from 0 across all calls. If one has a bad coordinate, it fails and adds none. |
 | `grow()` | Grows until no branch can get closer to any point. |
 | `grow_round()` | Grows one round, and returns false if there's nothing more to do. Use it to animate, or to limit the work. |
-| `nodes(thickness)` | Returns the skeleton in order of birth. Each node has a `position`, `parent`, `root`, `round`, `tips` and `radius`. |
+| `nodes(thickness)` | Returns the skeleton in order of birth. Each node has a `position`, `parent`, `root`, `round`, `tips` and `radius`, and `grown_as` is its number in the growth. |
+| `drawing(thickness, finish)` | Returns a finished drawing, and leaves the growth as it was. `finish` is optional. It fails with a `BadFinish` that names a bad option. |
 | `unreached()` | Lists the points that aren't reached, each with a reason: `:in_obstacle`, `:unseen` or `:pulling`. |
 | `reached_by(index)` | Returns the node that reached a point, if any has. |
 | `point_count()`, `rounds` | How many points have been added, and how many rounds have grown something. |
@@ -52,13 +60,29 @@ fn main() {
 - **Obstacles** are `ball(center, radius)`, `rod(a, b, radius)`, `box(corner, corner)` and `triangle(a, b, c)`. In a flat drawing a ball is a disc and a rod is a wall, and `outline(corners)` makes the walls of a polygon. Give a mesh as its triangles. Branches don't plan a way around an obstacle, so they need points beside it to lead them there.
 - **Thickness.** A node's radius is `tip_radius * tips^(1 / exponent)`. The default exponent of 2 suits trees, and 3 suits veins. The radius has to be over 0 and the exponent at least 1, or making the `Thickness` panics.
 
-demo/ draws a leaf, a tree, or roots among stones:
+### Finished drawings
+The options of a `Finish` are all off by default, and apply in this order.
+
+| Option | What it does |
+|-|-|
+| `cut_dead_ends` | Keeps only the roots, the nodes that reached a point, and their ancestors. |
+| `shortest_twig` | Cuts a child, with all that it carries, if the longest way from its parent through it to a tip is shorter than this. Each node keeps its longest child. It can be infinite, but not negative or NaN. Choose a length between two whole numbers of steps, such as 1.5, or rounding decides which twigs go. |
+| `smoothing_passes` | From 0 to 16. Each pass moves every node but the roots and tips halfway to its parent, unless a segment would then touch an obstacle. Nodes drift toward the root, so the last segment before a tip gets longer than a step. |
+
+| A `Drawing`'s | What it holds |
+|-|-|
+| `nodes` | The nodes that are kept, in order of birth and renumbered from 0. Tips and radii count only these. |
+| `strokes` | One for each tip. A stroke has its `nodes` in order, the `radii` at them, and the `parent` stroke that it leaves, if any. It starts at a root or a fork, and carries on through the child with the most tips. A side stroke's first radius is the same as its second, and a bare root is a stroke of one node. The roots' strokes come first. |
+| `reached_by` | For each point, the drawing's nearest node that it sees within reach, or none. |
+| `unreached` | The other points, in order. Each has the growth's reason, or `:trimmed` if the growth had reached it. Smoothing can trim a point too, by moving a node out of its reach. |
+
+demo/ draws a leaf, a tree, or roots among stones, with one SVG path for each stroke:
 
     stet build demo/main.stet -o tmp/demo
     tmp/demo leaf > leaf.svg    # or tree, or roots
 
 ## Speed
-With a sight of 10 steps, 100,000 points take 1 to 4 seconds on one core, and a million take up to about a minute and 430 MB. bench/ has the program that measures this.
+With a sight of 10 steps, 100,000 points take 1 to 4 seconds on one core, and a million take up to about a minute and 430 MB. Finishing them with 4 passes takes 0.2 to 0.5 seconds more. bench/ has the program that measures this.
 
 **Set `sight` if obstacles hide many points,** since a hidden point is tested against every node in sight. With no limit on sight, 20,000 points take under a second in open space, but 10 to 30 seconds among stones or around a closed mesh, and twice as many take nearly four times as long. It also gives a cleaner drawing. With no limit, far points pull on whichever nodes they glimpse between the obstacles, which makes dead ends and branches that cross.
 

@@ -4,6 +4,7 @@
 //     growth.add_points([point(-8.0, 20.0), point(9.0, 22.0)])
 //     growth.grow()
 //     nodes = growth.nodes(Thickness { tip_radius: 0.1 })
+//     drawing = growth.drawing(Thickness { tip_radius: 0.1 }, Finish { smoothing_passes: 4 })
 
 pub module
 
