@@ -94,6 +94,7 @@ pub type Growth {
   pub readonly rounds: Size = 0,  // How many rounds have grown something.
 }
   claim @settings.is_valid()
+  claim @skeleton.is_whole()
   claim @rounds <= @skeleton.joints.size
   // The nodes are in order of birth, and each is born in a later round than its parent.
   claim every at, joint in @skeleton.joints {

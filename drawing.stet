@@ -39,6 +39,45 @@ pub data Drawing {
 // Returns a finished drawing of what has grown so far.
 pub fn Growth.drawing(self, thickness: Thickness, finish: Finish = Finish {}) -> Drawing
     fails BadFinish {
+  claim never panics except ["deep recursion"]
+  claim succeeds == (finish.shortest_twig >= 0.0 and 0 <= finish.smoothing_passes <= 16)
+
+  // A drawing keeps the skeleton's rules.
+  claim if succeeds { leads_to_roots(result.nodes, @skeleton.root_count) }
+  claim if succeeds { result.nodes.size >= @skeleton.root_count }
+  claim if succeeds { tips_add_up(result.nodes) }
+  claim if succeeds {
+    every node in result.nodes {
+      identical(node.radius, thickness.tip_radius * F64(node.tips).pow(1.0 / thickness.exponent))
+    }
+  }
+
+  claim if succeeds {
+    every node in result.nodes {
+      if node.parent is some(parent) {
+        misses_all(@scene.obstacles, result.nodes[parent].position, node.position)
+      }
+    }
+  }
+
+  // Its nodes are the growth's, in the same order and with the same parents.
+  claim if succeeds {
+    every at, node in result.nodes {
+      node.grown_as < @skeleton.joints.size
+        and (at == 0 or result.nodes[at - 1].grown_as < node.grown_as)
+        and node.round == @skeleton.joints[node.grown_as].round
+        and if node.parent is some(parent) {
+          @skeleton.joints[node.grown_as].parent == result.nodes[parent].grown_as
+        } else {
+          node.grown_as == at
+        }
+    }
+  }
+
+  claim if succeeds {
+    @is_true_account(result.reached_by, result.unreached, result.nodes.map(node => node.position))
+  }
+
   if not finish.shortest_twig >= 0.0 { fail :shortest_twig }
   if not 0 <= finish.smoothing_passes <= max_passes { fail :smoothing_passes }
 
@@ -60,10 +99,23 @@ pub fn Growth.drawing(self, thickness: Thickness, finish: Finish = Finish {}) ->
 // Returns which of a drawing's nodes reaches each point, and lists the points that none does. What
 // the growth recorded won't do, since a point stops looking once it's reached.
 fn Growth.account(self, drawn: Skeleton) -> (List<Size?>, List<Unreached>) {
+  claim @is_true_account(result.0, result.1, drawn.joints.map(joint => joint.position))
+
   run = NodeRun(drawn.joints, 0)
   only_in_reach = Settings { ..@settings, sight: @settings.reach }
   var reached_by = List<Size?>(), unreached = List<Unreached>()
   for index, target in @targets {
+    invariant reached_by.size == index
+    invariant every done, found in reached_by {
+      @is_nearest_in_reach(found, @targets[done], drawn.joints.map(joint => joint.position))
+    }
+
+    invariant every entry in unreached { entry.index < index and @is_true_entry(entry) }
+    invariant every at in 1..unreached.size { unreached[at - 1].index < unreached[at].index }
+    invariant every done, found in reached_by {
+      unreached.count(listed => listed.index == done) == Int(found is none)
+    }
+
     reason = @reason_if_missed(target)
     var fresh = Target { position: target.position }
     if reason != :in_obstacle { _ = fresh.look(run, drawn.joints, only_in_reach, @scene) }
@@ -78,4 +130,53 @@ fn Growth.account(self, drawn: Skeleton) -> (List<Size?>, List<Unreached>) {
 
 fn Growth.reason_if_missed(self, target: Target) -> Reason {
   if target.reached_by(@settings) is none { @why_unreached(target) } else { :trimmed }
+}
+
+// Whether each point is either reached by one of the nodes at these places or listed once, in
+// order.
+spec fn Growth.is_true_account(
+  self,
+  reached_by: [Size?],
+  unreached: [Unreached],
+  places: [Point],
+) -> Bool {
+  reached_by.size == @targets.size
+    and (every index, found in reached_by { @is_nearest_in_reach(found, @targets[index], places) })
+    and (every index, found in reached_by {
+      unreached.count(listed => listed.index == index) == Int(found is none)
+    })
+    and (every at in 1..unreached.size { unreached[at - 1].index < unreached[at].index })
+    and every listed in unreached { @is_true_entry(listed) }
+}
+
+// Whether `found` is the nearest node that the target sees within reach. It's none if there's no
+// such node, or if the target is in an obstacle.
+spec fn Growth.is_nearest_in_reach(self, found: Size?, target: Target, places: [Point]) -> Bool {
+  if found is some(node) {
+    node < places.size and @is_reached_from(places[node], target) and every place in places {
+      if @is_reached_from(place, target) {
+        distance_squared(places[node], target.position) <= distance_squared(place, target.position)
+      }
+    }
+  } else {
+    not misses_all(@scene.obstacles, target.position, target.position)
+      or every place in places { not @is_reached_from(place, target) }
+  }
+}
+
+spec fn Growth.is_reached_from(self, place: Point, target: Target) -> Bool {
+  distance_squared(place, target.position) <= @settings.reach * @settings.reach
+    and misses_all(@scene.obstacles, place, target.position)
+}
+
+// Whether a listed point is trimmed if the growth reached it, and otherwise has a reason that's
+// true of the growth.
+spec fn Growth.is_true_entry(self, listed: Unreached) -> Bool {
+  listed.index < @targets.size
+    and identical(listed.position, @targets[listed.index].position)
+    and if @targets[listed.index].reached_by(@settings) is none {
+      @is_true_reason(listed.reason, @targets[listed.index])
+    } else {
+      listed.reason == :trimmed
+    }
 }

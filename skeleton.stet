@@ -82,14 +82,47 @@ pub fn Skeleton.move(edit self, at: Size, position: Point) {
   require at < @joints.size
   proved require position.is_finite()
 
+  claim @root_count == old @root_count
+  claim identical(@joints, (old @joints).with_item_at(at, Joint { ..(old @joints)[at], position }))
+
   @joints[at].position = position
 }
 
 // Returns just the joints that are kept, in the same order and renumbered from 0.
 pub fn Skeleton.only(self, kept: [Bool]) -> Skeleton {
+  proved require @can_keep(kept), @is_whole()
+  claim result.is_part_of(self)
+  claim every joint in result.joints {
+    kept[joint.grown_as] and identical(joint.position, @joints[joint.grown_as].position)
+  }
+
+  claim every at, is_kept in kept {
+    if is_kept {
+      any joint in result.joints { joint.grown_as == at }
+    }
+  }
+
   var joints = List<Joint>()
   var numbers = List<Size>()  // Where each joint goes, if it's kept.
   for at, joint in @joints {
+    invariant numbers.size == at and joints.size <= at and min(at, @root_count) <= joints.size
+    invariant every done in 0..at {
+      if kept[done] {
+        numbers[done] < joints.size and joints[numbers[done]].grown_as == done
+      }
+    }
+
+    invariant every new, copied in joints {
+      copied.grown_as < at
+        and kept[copied.grown_as]
+        and numbers[copied.grown_as] == new
+        and identical(copied.position, @joints[copied.grown_as].position)
+        and (new < @root_count) == (copied.parent is none)
+        and if copied.parent is some(parent) { parent < new } else { copied.grown_as == new }
+    }
+
+    invariant are_copies(joints, @joints)
+
     numbers.push(joints.size)
     if kept[at] {
       joints.push(Joint { ..joint, parent: joint.parent.map(parent => numbers[parent]) })
@@ -144,6 +177,39 @@ pub spec fn leads_to_roots(nodes: [Node], root_count: Int) -> Bool {
     } else {
       at < root_count and node.root == at
     }
+  }
+}
+
+// Whether every joint has the number that it grew with.
+pub spec fn Skeleton.is_whole(self) -> Bool {
+  every at, joint in @joints { joint.grown_as == at }
+}
+
+// Whether the joints that are kept include every root, and each one's parent.
+pub spec fn Skeleton.can_keep(self, kept: [Bool]) -> Bool {
+  kept.size == @joints.size and every at, joint in @joints {
+    if joint.parent is some(parent) { kept[parent] or not kept[at] } else { kept[at] }
+  }
+}
+
+// Whether this has the other's roots and some of its branches, wherever their joints now are.
+pub spec fn Skeleton.is_part_of(self, whole: Skeleton) -> Bool {
+  @root_count == whole.root_count and are_copies(@joints, whole.joints)
+}
+
+// Whether the joints are in order of birth, and each has the parent, root and round that it grew
+// with.
+spec fn are_copies(joints: [Joint], whole: [Joint]) -> Bool {
+  every at, joint in joints {
+    joint.grown_as < whole.size
+      and (at == 0 or joints[at - 1].grown_as < joint.grown_as)
+      and joint.root == whole[joint.grown_as].root
+      and joint.round == whole[joint.grown_as].round
+      and if joint.parent is some(parent) {
+        parent < at and whole[joint.grown_as].parent == joints[parent].grown_as
+      } else {
+        whole[joint.grown_as].parent is none
+      }
   }
 }
 

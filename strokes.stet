@@ -9,12 +9,22 @@ pub data Stroke {
   parent: Size?,     // The stroke that this one leaves, which is none if it's a root's own.
 }
 
+pub spec fn parents_come_first(nodes: [Node]) -> Bool {
+  every at, node in nodes {
+    if node.parent is some(parent) { parent < at }
+  }
+}
+
 // Returns the roots' strokes in order, and then the side strokes in order of their second nodes.
 pub fn join(nodes: [Node]) -> List<Stroke> {
+  proved require parents_come_first(nodes)
+
   heirs = thickest_children(nodes)
   var strokes = List<Stroke>()
   var stroke_of = List<Size>()  // A fork counts as in the stroke that carries on through it.
   for at, node in nodes {
+    invariant every stroke in stroke_of { stroke < strokes.size }
+
     if node.parent is some(parent) and heirs[parent] == at {
       stroke_of.push(stroke_of[parent])
     } else {
@@ -39,6 +49,9 @@ pub fn join(nodes: [Node]) -> List<Stroke> {
 
 // Returns each node's child with the most tips, and the older of two that tie.
 fn thickest_children(nodes: [Node]) -> List<Size?> {
+  proved require parents_come_first(nodes)
+  claim result.size == nodes.size
+
   var heirs: List<Size?> = List.filled(nodes.size, none)
   for at, node in nodes {
     parent = node.parent else continue
