@@ -19,7 +19,7 @@ import ./obstacles
 import ./pruning
 import ./scene { Scene, misses_all }
 import ./settings
-import ./skeleton { Skeleton, describes, leads_to_roots, tips_add_up }
+import ./skeleton { Skeleton, describes, is_tip, leads_to_roots, tips_add_up }
 import ./smoothing
 import ./steering
 import ./strokes

@@ -78,6 +78,27 @@ pub fn Growth.drawing(self, thickness: Thickness, finish: Finish = Finish {}) ->
     @is_true_account(result.reached_by, result.unreached, result.nodes.map(node => node.position))
   }
 
+  // Every segment is in exactly one stroke, strokes have no others, and there's one for each tip.
+  claim if succeeds {
+    every stroke in result.strokes { stroke.follows(result.nodes) }
+  }
+
+  claim if succeeds {
+    every at, node in result.nodes {
+      strokes.times_drawn(result.strokes, at) == Int(node.parent is not none)
+    }
+  }
+
+  claim if succeeds {
+    every stroke in result.strokes {
+      stroke.nodes.last() is some(last) and is_tip(result.nodes, last)
+    }
+  }
+
+  claim if succeeds {
+    result.strokes.size == range_list(0, result.nodes.size).count(at => is_tip(result.nodes, at))
+  }
+
   if not finish.shortest_twig >= 0.0 { fail :shortest_twig }
   if not 0 <= finish.smoothing_passes <= max_passes { fail :smoothing_passes }
 

@@ -239,3 +239,7 @@ pub spec fn tips_add_up(nodes: [Node]) -> Bool {
 pub spec fn tips_under(parent: Int, nodes: [Node]) -> Int {
   nodes.sum(node => if node.parent == parent { node.tips } else { 0 })
 }
+
+pub spec fn is_tip(nodes: [Node], at: Int) -> Bool {
+  every node in nodes { node.parent != at }
+}
