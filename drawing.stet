@@ -99,8 +99,78 @@ pub fn Growth.drawing(self, thickness: Thickness, finish: Finish = Finish {}) ->
     result.strokes.size == range_list(0, result.nodes.size).count(at => is_tip(result.nodes, at))
   }
 
+  // Only smoothing moves a node, and never a root or a tip.
+  claim if succeeds {
+    every at, node in result.nodes {
+      if finish.smoothing_passes == 0 or node.parent is none or is_tip(result.nodes, at) {
+        identical(node.position, @skeleton.joints[node.grown_as].position)
+      }
+    }
+  }
+
+  // With dead ends cut, no branch ends out of reach of every point.
+  claim if succeeds and finish.cut_dead_ends {
+    every at, node in result.nodes {
+      if node.parent is not none and is_tip(result.nodes, at) {
+        any target in @targets { @is_reached_from(node.position, target) }
+      }
+    }
+  }
+
+  claim if succeeds {
+    every at in 0..@skeleton.joints.size {
+      if @must_keep(at, finish) {
+        any node in result.nodes { node.grown_as == at }
+      }
+    }
+  }
+
   if not finish.shortest_twig >= 0.0 { fail :shortest_twig }
   if not 0 <= finish.smoothing_passes <= max_passes { fail :smoothing_passes }
+
+  var drawn = @pruned(finish)
+  spec pruned = drawn
+  for pass in 0..finish.smoothing_passes {
+    invariant smoothing.is_clear(drawn, @scene) and smoothing.only_moves(drawn, pruned)
+    invariant pass > 0 or identical(drawn, pruned)
+
+    smoothing.smooth(edit drawn, @scene)
+  }
+
+  nodes = drawn.nodes(thickness)
+  prove every at in 0..nodes.size {
+    if is_tip(nodes, at) { not pruned.has_child(at) }
+  }
+
+  prove every at, node in nodes {
+    if is_tip(nodes, at) {
+      identical(node.position, pruned.joints[at].position)
+        and node.parent == pruned.joints[at].parent
+    }
+  }
+
+  (reached_by, unreached) = @account(drawn)
+  Drawing { nodes, strokes: strokes.join(nodes), reached_by, unreached }
+}
+
+// Returns the skeleton without the dead ends and twigs that the options cut.
+fn Growth.pruned(self, finish: Finish) -> Skeleton {
+  claim result.is_part_of(@skeleton) and smoothing.is_clear(result, @scene)
+  claim every joint in result.joints {
+    identical(joint.position, @skeleton.joints[joint.grown_as].position)
+  }
+
+  claim every at, joint in result.joints {
+    if finish.cut_dead_ends and joint.parent is not none and not result.has_child(at) {
+      any target in @targets { @is_reached_from(joint.position, target) }
+    }
+  }
+
+  claim every at in 0..@skeleton.joints.size {
+    if @must_keep(at, finish) {
+      any joint in result.joints { joint.grown_as == at }
+    }
+  }
 
   var kept = if finish.cut_dead_ends {
     pruning.leading_to(@skeleton, @targets.filter_map(target => target.reached_by(@settings)))
@@ -108,13 +178,21 @@ pub fn Growth.drawing(self, thickness: Thickness, finish: Finish = Finish {}) ->
     List.filled(@skeleton.joints.size, true)
   }
 
-  pruning.cut_twigs(@skeleton, edit kept, finish.shortest_twig)
-  var drawn = @skeleton.only(kept)
-  for _ in 0..finish.smoothing_passes { smoothing.smooth(edit drawn, @scene) }
+  prove every target in @targets {
+    if target.reached_by(@settings) is some(node) {
+      @is_reached_from(@skeleton.joints[node].position, target)
+    }
+  }
 
-  nodes = drawn.nodes(thickness)
-  (reached_by, unreached) = @account(drawn)
-  Drawing { nodes, strokes: strokes.join(nodes), reached_by, unreached }
+  pruning.cut_twigs(@skeleton, edit kept, finish.shortest_twig)
+  @skeleton.only(kept)
+}
+
+// Unless twigs are cut, a node that reached a point stays, and with no pruning they all do.
+spec fn Growth.must_keep(self, node: Int, finish: Finish) -> Bool {
+  finish.shortest_twig == 0.0
+    and (not finish.cut_dead_ends
+      or any target in @targets { target.reached_by(@settings) == node })
 }
 
 // Returns which of a drawing's nodes reaches each point, and lists the points that none does. What

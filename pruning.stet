@@ -8,10 +8,18 @@ import ./skeleton { Skeleton }
 pub fn leading_to(skeleton: Skeleton, goals: [Size]) -> List<Bool> {
   proved require every goal in goals { goal < skeleton.joints.size }
   claim skeleton.can_keep(result)
+  claim every goal in goals { result[goal] }
+  claim every at, joint in skeleton.joints {
+    if skeleton.is_kept_tip(result, at) { joint.parent is none or goals.has(at) }
+  }
 
   var kept = skeleton.joints.map(joint => joint.parent is none)
   for goal in goals { kept[goal] = true }
   for at, joint in reverse skeleton.joints {
+    invariant every node, other in skeleton.joints {
+      if skeleton.is_kept_tip(kept, node) { other.parent is none or goals.has(node) }
+    }
+
     invariant every done in at..kept.size {
       if kept[done] and skeleton.joints[done].parent is some(parent) { kept[parent] }
     }
@@ -27,9 +35,25 @@ pub fn leading_to(skeleton: Skeleton, goals: [Size]) -> List<Bool> {
 pub fn cut_twigs(skeleton: Skeleton, edit kept: List<Bool>, shortest: F64) {
   proved require skeleton.can_keep(kept)
   claim skeleton.can_keep(kept)
+  claim every at in 0..kept.size {
+    if skeleton.is_kept_tip(kept, at) { skeleton.is_kept_tip(old kept, at) }
+  }
+
+  claim if shortest == 0.0 { kept == old kept }
 
   (lengths, longest) = measure(skeleton, kept)
   for at, joint in skeleton.joints {
+    invariant kept.size == skeleton.joints.size
+    invariant every node, other in skeleton.joints {
+      kept[node]
+        == ((old kept)[node]
+          and if node < at and other.parent is some(parent) {
+            kept[parent] and not (lengths[node] < shortest and longest[parent] != node)
+          })
+    }
+
+    invariant if shortest == 0.0 { kept == old kept }
+
     parent = joint.parent else continue
     is_twig = lengths[at] < shortest and longest[parent] != at
     if is_twig or not kept[parent] { kept[at] = false }
@@ -41,13 +65,28 @@ pub fn cut_twigs(skeleton: Skeleton, edit kept: List<Bool>, shortest: F64) {
 fn measure(skeleton: Skeleton, kept: [Bool]) -> (List<F64>, List<Size?>) {
   proved require kept.size == skeleton.joints.size
   claim result.0.size == kept.size and result.1.size == kept.size
+  claim every length in result.0 { not length < 0.0 }
+  claim every at, longest in result.1 {
+    if longest is some(child) {
+      child < kept.size and kept[child] and skeleton.joints[child].parent == at
+    } else {
+      not kept[at] or skeleton.is_kept_tip(kept, at)
+    }
+  }
 
   joints = skeleton.joints
   var lengths = List.filled(joints.size, 0.0)
   var longest: List<Size?> = List.filled(joints.size, none)
   for at, joint in reverse joints {
-    invariant every entry in longest {
-      if entry is some(child) { child < joints.size }
+    invariant every length in lengths { not length < 0.0 }
+    invariant every node, entry in longest {
+      if entry is some(child) {
+        child < joints.size and kept[child] and joints[child].parent == node
+      }
+    }
+
+    invariant every done in at..joints.size {
+      if kept[done] and joints[done].parent is some(parent) { longest[parent] is not none }
     }
 
     if not kept[at] { continue }

@@ -102,6 +102,10 @@ pub fn Skeleton.only(self, kept: [Bool]) -> Skeleton {
     }
   }
 
+  claim every at, joint in result.joints {
+    result.has_child(at) or @is_kept_tip(kept, joint.grown_as)
+  }
+
   var joints = List<Joint>()
   var numbers = List<Size>()  // Where each joint goes, if it's kept.
   for at, joint in @joints {
@@ -126,6 +130,12 @@ pub fn Skeleton.only(self, kept: [Bool]) -> Skeleton {
     numbers.push(joints.size)
     if kept[at] {
       joints.push(Joint { ..joint, parent: joint.parent.map(parent => numbers[parent]) })
+    }
+  }
+
+  prove every child, joint in @joints {
+    if kept[child] and joint.parent is some(parent) {
+      joints[numbers[child]].parent == numbers[parent]
     }
   }
 
@@ -190,6 +200,16 @@ pub spec fn Skeleton.can_keep(self, kept: [Bool]) -> Bool {
   kept.size == @joints.size and every at, joint in @joints {
     if joint.parent is some(parent) { kept[parent] or not kept[at] } else { kept[at] }
   }
+}
+
+pub spec fn Skeleton.has_child(self, at: Int) -> Bool {
+  any joint in @joints { joint.parent == at }
+}
+
+// Whether a node is kept, and none of its children is.
+pub spec fn Skeleton.is_kept_tip(self, kept: [Bool], at: Int) -> Bool {
+  kept.get(at) == true
+    and every child, joint in @joints { joint.parent != at or kept.get(child) != true }
 }
 
 // Whether this has the other's roots and some of its branches, wherever their joints now are.

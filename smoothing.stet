@@ -15,13 +15,18 @@ pub spec fn is_clear(skeleton: Skeleton, scene: Scene) -> Bool {
   }
 }
 
-// Whether the two skeletons differ in nothing but positions.
+// Whether the two skeletons differ in nothing but the positions of nodes that aren't roots or tips.
 pub spec fn only_moves(after: Skeleton, before: Skeleton) -> Bool {
   after.root_count == before.root_count
     and after.joints.size == before.joints.size
     and every at, joint in after.joints {
       identical(joint, Joint { ..before.joints[at], position: joint.position })
+        and (can_move(before, at) or identical(joint.position, before.joints[at].position))
     }
+}
+
+pub spec fn can_move(skeleton: Skeleton, at: Int) -> Bool {
+  at >= skeleton.root_count and skeleton.has_child(at)
 }
 
 // Takes the nodes youngest first, and moves each halfway to its parent. Roots and tips stay put,
@@ -37,6 +42,7 @@ pub fn smooth(edit skeleton: Skeleton, scene: Scene) {
   for at in reverse 0..skeleton.joints.size {
     invariant is_clear(skeleton, scene) and only_moves(skeleton, old skeleton)
     invariant moves.size == skeleton.joints.size
+    invariant every node, move in moves { move is none or can_move(old skeleton, node) }
     invariant every move in moves {
       if move is some(to) { to.is_finite() }
     }
@@ -61,6 +67,7 @@ pub fn smooth(edit skeleton: Skeleton, scene: Scene) {
 // Returns where each node would go if nothing were in the way, or none for a root or a tip.
 fn plan_moves(skeleton: Skeleton) -> List<Point?> {
   claim result.size == skeleton.joints.size
+  claim every at, move in result { move is none or can_move(skeleton, at) }
   claim every move in result {
     if move is some(to) { to.is_finite() }
   }
