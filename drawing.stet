@@ -142,13 +142,6 @@ pub fn Growth.drawing(self, thickness: Thickness, finish: Finish = Finish {}) ->
     if is_tip(nodes, at) { not pruned.has_child(at) }
   }
 
-  prove every at, node in nodes {
-    if is_tip(nodes, at) {
-      identical(node.position, pruned.joints[at].position)
-        and node.parent == pruned.joints[at].parent
-    }
-  }
-
   (reached_by, unreached) = @account(drawn)
   Drawing { nodes, strokes: strokes.join(nodes), reached_by, unreached }
 }

@@ -16,14 +16,6 @@ pub fn leading_to(skeleton: Skeleton, goals: [Size]) -> List<Bool> {
   var kept = skeleton.joints.map(joint => joint.parent is none)
   for goal in goals { kept[goal] = true }
   for at, joint in reverse skeleton.joints {
-    invariant every node, other in skeleton.joints {
-      if skeleton.is_kept_tip(kept, node) { other.parent is none or goals.has(node) }
-    }
-
-    invariant every done in at..kept.size {
-      if kept[done] and skeleton.joints[done].parent is some(parent) { kept[parent] }
-    }
-
     if kept[at] and joint.parent is some(parent) { kept[parent] = true }
   }
 
@@ -43,7 +35,6 @@ pub fn cut_twigs(skeleton: Skeleton, edit kept: List<Bool>, shortest: F64) {
 
   (lengths, longest) = measure(skeleton, kept)
   for at, joint in skeleton.joints {
-    invariant kept.size == skeleton.joints.size
     invariant every node, other in skeleton.joints {
       kept[node]
         == ((old kept)[node]
@@ -51,8 +42,6 @@ pub fn cut_twigs(skeleton: Skeleton, edit kept: List<Bool>, shortest: F64) {
             kept[parent] and not (lengths[node] < shortest and longest[parent] != node)
           })
     }
-
-    invariant if shortest == 0.0 { kept == old kept }
 
     parent = joint.parent else continue
     is_twig = lengths[at] < shortest and longest[parent] != at

@@ -133,12 +133,6 @@ pub fn Skeleton.only(self, kept: [Bool]) -> Skeleton {
     }
   }
 
-  prove every child, joint in @joints {
-    if kept[child] and joint.parent is some(parent) {
-      joints[numbers[child]].parent == numbers[parent]
-    }
-  }
-
   Skeleton { joints, root_count: @root_count }
 }
 

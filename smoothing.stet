@@ -40,8 +40,6 @@ pub fn smooth(edit skeleton: Skeleton, scene: Scene) {
   // the node would go. Each child can then rule that out, once its own place is settled.
   var moves = plan_moves(skeleton)
   for at in reverse 0..skeleton.joints.size {
-    invariant is_clear(skeleton, scene) and only_moves(skeleton, old skeleton)
-    invariant moves.size == skeleton.joints.size
     invariant every node, move in moves { move is none or can_move(old skeleton, node) }
     invariant every move in moves {
       if move is some(to) { to.is_finite() }

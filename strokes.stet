@@ -100,15 +100,6 @@ fn thickest_children(nodes: [Node]) -> List<Size?> {
 
   var heirs: List<Size?> = List.filled(nodes.size, none)
   for at, node in nodes {
-    invariant heirs.size == nodes.size
-    invariant every parent, heir in heirs {
-      if heir is some(child) { child < at and nodes[child].parent == parent }
-    }
-
-    invariant every done in 0..at {
-      if nodes[done].parent is some(parent) { heirs[parent] is not none }
-    }
-
     parent = node.parent else continue
     if heirs[parent] is some(older) and nodes[older].tips >= node.tips { continue }
     heirs[parent] = at

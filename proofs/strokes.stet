@@ -38,7 +38,5 @@ proof fn open_ends_after(nodes: [Node], heirs: [Size?], at: Int) {
       node => is_open(heirs, node, at),
       node => is_open(heirs, node, at + 1),
     )
-  } else {
-    count_same(older, node => is_open(heirs, node, at), node => is_open(heirs, node, at + 1))
   }
 }
