@@ -18,7 +18,7 @@ pub spec fn parents_come_first(nodes: [Node]) -> Bool {
 }
 
 // Whether the stroke has a radius at each node, and goes from parent to child all the way.
-pub spec fn Stroke.follows(self, nodes: [Node]) -> Bool {
+internal spec fn Stroke.follows(self, nodes: [Node]) -> Bool {
   @nodes.size > 0
     and @radii.size == @nodes.size
     and (every node in @nodes { node < nodes.size })
