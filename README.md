@@ -82,7 +82,7 @@ demo/ draws a leaf, a tree, or roots among stones, with one SVG path for each st
     tmp/demo leaf > leaf.svg    # or tree, or roots
 
 ## Speed
-With a sight of 10 steps, 100,000 points take 1 to 4 seconds on one core, and a million take up to about a minute and 430 MB. Finishing them with 4 passes takes 0.2 to 0.5 seconds more. bench/ has the program that measures this.
+With a sight of 10 steps, 100,000 points take 1 to 4 seconds on one core, and a million take up to about a minute and 450 MB. Finishing with 4 passes adds 0.2 to 0.5 seconds for 100,000, and about 3 seconds and 330 MB for a million. bench/ has the program that measures this.
 
 **Set `sight` if obstacles hide many points,** since a hidden point is tested against every node in sight. With no limit on sight, 20,000 points take under a second in open space, but 10 to 30 seconds among stones or around a closed mesh, and twice as many take nearly four times as long. It also gives a cleaner drawing. With no limit, far points pull on whichever nodes they glimpse between the obstacles, which makes dead ends and branches that cross.
 
@@ -105,10 +105,21 @@ Here a line is *clear* if it passes the crossing test against each one of the ob
 - Input is refused just when a number fails its range check, or a root's position isn't clear.
 - No method of `Growth` panics, provided that `reached_by` is given the index of a point.
 
+Of a finished drawing, with any options and at any stage of growth:
+
+- It has every root, every node leads back to exactly one of them, and every segment is clear. Tips and radii follow the same rules as above, counting only its own nodes.
+- Its nodes are the growth's nodes that `grown_as` names, in the same order and with the same parents and rounds. Only smoothing moves any, and never a root or a tip.
+- Every point is either reached or listed once, in order, and never both. It's reached by the nearest node that it sees within `reach`, and only listed if there's none or its own position isn't clear. Its reason is `:trimmed` if the growth reached it, and otherwise is true of the growth.
+- Every segment is in exactly one stroke, and strokes have no other segments. Each stroke ends at a tip, and there are as many strokes as tips.
+- With dead ends cut, every tip but a bare root is in reach of a point that sees it.
+- With a shortest twig of 0, every node that reached a point is kept, and so is every other unless dead ends are cut.
+- It's refused just when the twig length is negative or NaN, or the passes aren't from 0 to 16.
+- Asking for it can't change the growth, since `drawing` can only read it.
+
 ### Where the proofs stop
 - They take the crossing test for one segment and one obstacle as it is. That it catches every real crossing, and blocks little else, is only tested.
 - Their distances and radii are the ones that floating point gives.
-- They don't say that every branch reaches a point. Another may get there first, and leave it as a dead end.
+- They don't say that every branch of a growth reaches a point. Another may get there first, and leave it as a dead end.
 - They don't say how soon growth ends, or rule out running out of memory or stack. Building and searching a tree of n obstacles or nodes recurses about log2(n) deep.
 
 ## What's checked at run time
@@ -122,3 +133,5 @@ A `Thickness` with a bad radius or exponent panics, and so does `reached_by` wit
 - That every point which can see a node is reached in the end, with a bounded number of nodes. Rounding can prevent that where coordinates are huge beside a step, or where a line of sight only just counts as clear.
 - The direction and length of each step, that a node grows only one in a round, and which of two equally near nodes is pulled, by examples and by comparison with slow versions.
 - The limits in the range checks.
+- In a drawing, which twigs are cut, where smoothing moves a node, and which of two equally near nodes reaches a point. So are the child that a stroke carries on through, and the strokes' order, radii and parents. Examples and a slow version check these, and that a refusal names the right option.
+- That smoothed segments really miss the obstacles, in the same random worlds, grids and field of discs, and that finishing 100,000 points in that field takes no longer than growing them.
