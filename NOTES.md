@@ -1,7 +1,8 @@
 # Notes
 
 ## Open questions about the spec
-None.
+- **What if a new obstacle touches a branch that has already grown?** Its batch is refused, since taking it would break rule 2, and cutting the branch would break rule 6. So a window can't be placed over stems. The alternative is a call that cuts them back.
+- **What if a new obstacle covers a point that was reached, or hides it from its node?** The batch is taken, and by rule 4 that node no longer reaches the point. So the point may be listed again, and its branch may become a dead end. The alternative is to refuse the batch.
 
 ## Rules that must always hold
 1. Every branch leads back to exactly one of my roots.
@@ -9,11 +10,13 @@ None.
 3. A branch carries as many tips as its children do together, and a branch with no children carries one.
 4. Every point that I gave is either reached or listed, and never both. A point is only called reached if a branch is really near it, with nothing in between.
 5. Growth always stops, and doesn't pile up nodes that bring no point closer.
-6. Adding points, or growing further, never moves or removes what has already grown.
+6. Adding points or obstacles, or growing further, never moves or removes what has already grown.
 7. A finished drawing keeps rules 1 to 4, by its own nodes and its own account of the points.
 8. Every segment of a drawing is in exactly one stroke, strokes have no other segments, and there are as many strokes as tips.
 9. With dead ends cut, every tip of a drawing, except a bare root, is in reach of a point that sees it.
 10. Finishing never changes the growth, or what grows next.
+11. Obstacles added before any point give just what they would have given at the start, however they're split into batches.
+12. A batch of obstacles that's refused, empty, or far from everything changes no answer, then or later.
 
 ## Other rules
 ### Growing
@@ -32,9 +35,17 @@ None.
 - If `reach` is less than the rounding of the coordinates, a branch may end in a segment that's only as long as that rounding.
 - There may be no roots, no points, or several at one place. A root with no children counts as a tip.
 
+### Adding obstacles
+- A batch of obstacles can be added at any time, and may be empty. From then on they count like those given at the start. Adding them grows nothing, and isn't a round.
+- A batch is refused whole if an obstacle has a bad number, or touches a root or a segment. The failure gives the place in the batch of the first with a bad number. If there's none, it gives the first that touches the oldest root or segment that any of them touches.
+- A point that's inside a new obstacle, or touches one, is at once listed as in an obstacle, even if it had been reached.
+- Any other point that still sees the node that it pulled on, or was reached by, keeps that node, even if a nearer one has grown since it was reached.
+- A point that no longer sees its node at once takes the nearest that it does see, the older on a tie. It's reached if that's within reach, and otherwise pulls on it. If it sees none, it's unseen.
+- Adding 1,000 discs in one batch, to a growth of 100,000 points with a sight of 10 steps, takes no longer than about what growing it did.
+
 ### Finishing
 - A drawing can be asked for at any time. Its three options are off by default, and apply in the order of the next three lines.
-- Cutting dead ends keeps only the roots, the nodes that reached a point in the growth, and their ancestors.
+- Cutting dead ends keeps only the roots, the nodes that now reach a point in the growth, and their ancestors.
 - A child's length is the longest way along segments from its parent, through it, to a tip. Each node's longest child stays, the older on a tie. Any other that's shorter than the shortest twig goes, with all that it carries.
 - A pass of smoothing takes the nodes youngest first, and moves each halfway to its parent. Roots and tips never move. A node stays put for that pass if its segment to its parent or to any child would touch an obstacle.
 - A twig length that's negative or not a number, or passes outside 0 to 16, is a failure that names the option. If both are bad, it names the twig length. An infinite length is allowed.
@@ -42,7 +53,7 @@ None.
 - A drawing's nodes are in order of birth, renumbered from 0, and each gives its number in the growth. Tips and radii count only what's kept.
 - Every root begins a stroke, which carries on through the child with the most tips, the older on a tie, and ends at a tip. Every other child begins a side stroke, whose first node is the fork and whose first radius is the same as its second. Roots' strokes come first, in order, then the rest by their second node.
 - In a drawing, a point is reached by the nearest node that it sees within reach, the older on a tie. That needn't be the node that reached it in the growth, and smoothing may bring a node to a point that the growth missed.
-- Any other point is listed, in order, as trimmed if the growth had reached it, or else with the growth's reason. That reason describes the growth, so the node that a point pulls on may not be in the drawing.
+- Any other point is listed, in order, as trimmed if the growth now reaches it, or else with the growth's reason. That reason describes the growth, so the node that a point pulls on may not be in the drawing.
 - Finishing 100,000 points with 4 passes takes no longer than about what growing them does.
 
 ### The package
