@@ -23,7 +23,7 @@ import ./skeleton { Skeleton, describes, is_tip, leads_to_roots, tips_add_up }
 import ./smoothing
 import ./steering
 import ./strokes
-import ./targets { NodeRun, Target }
+import ./targets { NodeRun, Target, are_consecutive }
 
 pub type Exponent = skeleton.Exponent
 
@@ -128,10 +128,7 @@ pub type Growth {
       or (target.nearest is none
         and not misses_all(@scene.obstacles, target.position, target.position))
   }
-  // The runs start at the first node, and leave no gaps.
-  claim every at, run in @runs {
-    run.agrees_with(@skeleton.joints) and run.first == if at == 0 { 0 } else { @runs[at - 1].end }
-  }
+  claim are_consecutive(@runs, @skeleton.joints)
   // No call changes the world, or moves or removes a node or a point.
   claim every pub method {
     identical(@scene, old @scene)
@@ -194,18 +191,7 @@ pub fn Growth.add_points(edit self, points: [Point]) fails BadInput {
   for position in points {
     var target = Target { position }
     if not @scene.covers(position) {
-      for done, run in @runs {
-        invariant identical(target.position, position)
-          and target.agrees_with(@skeleton.joints, @settings, @scene)
-        invariant if done > 0 {
-          every node in 0..@runs[done - 1].end {
-            target.can_ignore(@skeleton.joints[node].position, @settings, @scene)
-          }
-        }
-
-        _ = target.look(run, @skeleton.joints, @settings, @scene)
-      }
-
+      target.look_afresh(@runs, @skeleton.joints, @settings, @scene)
       if target.reached_by(@settings) is none { @open.push(@targets.size) }
     }
 

@@ -20,6 +20,13 @@ pub spec fn NodeRun.agrees_with(self, joints: [Joint]) -> Bool {
   }
 }
 
+// Whether the runs start at the first node, and leave no gaps.
+pub spec fn are_consecutive(runs: [NodeRun], joints: [Joint]) -> Bool {
+  every at, run in runs {
+    run.agrees_with(joints) and run.first == if at == 0 { 0 } else { runs[at - 1].end }
+  }
+}
+
 // Indexes the nodes from `first` on.
 pub fn NodeRun.new(joints: [Joint], first: Size) -> NodeRun {
   proved require every joint in joints { joint.position.is_finite() }
@@ -107,4 +114,30 @@ pub fn Target.look(
 
   @nearest = found
   true
+}
+
+// Forgets what the target knew, and finds the nearest of all the nodes that it can see. The oldest
+// run comes first, so the older node wins a tie.
+pub fn Target.look_afresh(
+  edit self,
+  runs: [NodeRun],
+  joints: [Joint],
+  settings: Settings,
+  scene: Scene,
+) {
+  proved require are_consecutive(runs, joints),
+    (runs.last()?.end else 0) == joints.size,
+    @position.is_finite()
+  claim identical(@position, old @position)
+  claim @agrees_with(joints, settings, scene) and @has_looked_at(joints, settings, scene)
+
+  @nearest = none
+  for done, run in runs {
+    invariant identical(@position, old @position) and @agrees_with(joints, settings, scene)
+    invariant if done > 0 {
+      every node in 0..runs[done - 1].end { @can_ignore(joints[node].position, settings, scene) }
+    }
+
+    _ = @look(run, joints, settings, scene)
+  }
 }
