@@ -62,6 +62,7 @@ pub type BadInput =
   | point_out_of_range(Size)
   | bad_obstacle(Size)
   | root_in_obstacle(Size)
+  | obstacle_on_branch(Size)
 
 BadInput is Shown {
   fn text(self) -> Text {
@@ -71,6 +72,7 @@ BadInput is Shown {
       :bad_obstacle(at) =>
         "obstacle {at} has a negative radius, or a number that isn't within {max_length} of 0"
       :root_in_obstacle(at) => "root {at} is inside an obstacle or touches one"
+      :obstacle_on_branch(at) => "obstacle {at} touches a root, or a branch that has already grown"
     }
   }
 }
@@ -90,7 +92,7 @@ pub type Growth {
   skeleton: Skeleton,
   targets: List<Target> = [],
   open: List<Size> = [],          // The targets that may yet be reached, in order.
-  runs: List<NodeRun> = [],       // These are for new points to search, oldest nodes first.
+  runs: List<NodeRun> = [],       // These are for a point to search afresh, oldest nodes first.
   pub readonly rounds: Size = 0,  // How many rounds have grown something.
 }
   claim @settings.is_valid()
@@ -129,11 +131,10 @@ pub type Growth {
         and not misses_all(@scene.obstacles, target.position, target.position))
   }
   claim are_consecutive(@runs, @skeleton.joints)
-  // No call changes the world, or moves or removes a node or a point.
+  claim every pub method except [add_obstacles] { identical(@scene, old @scene) }
+  // No call changes the settings, or moves or removes a node or a point.
   claim every pub method {
-    identical(@scene, old @scene)
-      and identical(@settings, old @settings)
-      and @skeleton.continues(old @skeleton)
+    identical(@settings, old @settings) and @skeleton.continues(old @skeleton)
   }
   claim every pub method {
     @targets.size >= old @targets.size
@@ -196,6 +197,43 @@ pub fn Growth.add_points(edit self, points: [Point]) fails BadInput {
     }
 
     @targets.push(target)
+  }
+}
+
+// Adds obstacles, before, during or after growth. What has grown stays as it is, so this fails if
+// one of them touches a root or a branch. If it fails, none of them is added.
+pub fn Growth.add_obstacles(edit self, obstacles: [Obstacle]) fails BadInput {
+  if obstacles.find_where(obstacle => not obstacle.is_valid()) is some(at) {
+    fail :bad_obstacle(at)
+  }
+
+  added = Scene(obstacles)
+  for node in 0..@skeleton.joints.size {
+    segment = @skeleton.segment_to(node)
+    if not added.is_clear(segment.from, segment.to)
+        and obstacles.find_where(obstacle => obstacle.stops(segment)) is some(at) {
+      fail :obstacle_on_branch(at)
+    }
+  }
+
+  @update_runs()
+  @scene.add(obstacles)
+
+  // A point that was reached may be cut off too, so all of them are gone through. One that still
+  // sees its node keeps it, since an obstacle can't bring another into view.
+  @open.clear()
+  for index, edit target in @targets {
+    if @scene.covers(target.position) {
+      target.nearest = none
+      continue
+    }
+
+    if target.nearest is some(nearest)
+        and not added.is_clear(@skeleton.joints[nearest.node].position, target.position) {
+      target.look_afresh(@runs, @skeleton.joints, @settings, @scene)
+    }
+
+    if target.reached_by(@settings) is none { @open.push(index) }
   }
 }
 

@@ -193,6 +193,8 @@ test "a bad obstacle is refused" {
   )
 
   expect Growth([], unit, [wall, bad]) fails BadInput.bad_obstacle(1)
+  var growth = Growth([], unit, [wall])
+  expect growth.add_obstacles([wall, bad]) fails :bad_obstacle(1)
 }
 
 test "a refusal says what was wrong, and where" {
@@ -200,6 +202,7 @@ test "a refusal says what was wrong, and where" {
   expect "{BadInput.root_out_of_range(3)}".starts_with("root 3 has a coordinate")
   expect "{BadInput.point_out_of_range(4)}".starts_with("point 4 has a coordinate")
   expect "{BadInput.bad_obstacle(5)}".starts_with("obstacle 5 has a negative radius")
+  expect "{BadInput.obstacle_on_branch(6)}".starts_with("obstacle 6 touches a root, or a branch")
   expect "{BadSetting.step}" == "step has to be from 1e-50 to 1e+50"
   expect "{BadSetting.reach}".starts_with("reach has to be")
   expect "{BadSetting.sight}" == "sight has to be at least as long as reach"

@@ -6,6 +6,7 @@ import ./obstacles { Obstacle }
 
 pub type Scene { tree: BoxTree<Obstacle>, pub readonly obstacles: ProofOnly<List<Obstacle>> }
   claim is_permutation(@tree.items, @obstacles)
+  claim every obstacle in @obstacles { obstacle.is_valid() }
 
 // Whether the straight way between two points passes the test of each obstacle.
 pub spec fn misses_all(obstacles: [Obstacle], from: Point, to: Point) -> Bool {
@@ -17,6 +18,16 @@ pub fn Scene.new(obstacles: [Obstacle]) -> Scene {
   claim identical(result.obstacles, obstacles)
 
   Scene { tree: BoxTree(obstacles), obstacles: proof_only(obstacles) }
+}
+
+// The whole tree is built again, so that searches are as fast as if these had always been there.
+pub fn Scene.add(edit self, obstacles: [Obstacle]) {
+  proved require every obstacle in obstacles { obstacle.is_valid() }
+  claim identical(@obstacles, old @obstacles + obstacles)
+
+  var all = copy @tree.items
+  all.extend(obstacles)
+  self = Scene { tree: BoxTree(all), obstacles: proof_only(@obstacles + obstacles) }
 }
 
 // Whether the straight way between two points misses every obstacle.

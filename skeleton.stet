@@ -1,6 +1,6 @@
 // The branches that have grown so far, and how thick each one is.
 
-import ./geometry { Point, max_length }
+import ./geometry { Point, Segment, max_length }
 
 // What's fixed about a node when it's born.
 pub data Joint { position: Point, parent: Size?, root: Size, round: Size, grown_as: Size }
@@ -75,6 +75,13 @@ pub fn Skeleton.sprout(edit self, parent: Size, position: Point, round: Size) {
     round,
     grown_as: @joints.size,
   })
+}
+
+// The way from a joint's parent to it. For a root, that's just the place where it is.
+pub fn Skeleton.segment_to(self, at: Size) -> Segment {
+  require at < @joints.size
+
+  Segment { from: @joints[@joints[at].parent else at].position, to: @joints[at].position }
 }
 
 // This is for a drawing's own skeleton. A growth never moves a joint.

@@ -85,7 +85,8 @@ pub fn Target.reached_by(self, settings: Settings) -> Size? {
 }
 
 // Looks in a run for a visible node that's nearer than any so far, and returns whether there was
-// one. Nodes and obstacles never move, so a run only has to be looked at once.
+// one. Nodes and obstacles never move, so a run only has to be looked at again if a new obstacle
+// hides the nearest node.
 pub fn Target.look(
   edit self,
   run: NodeRun,
