@@ -1,7 +1,7 @@
 // Compares drawings with a slow version, which follows the rules in NOTES.md word for word.
 
 import branches { Finish, Growth, Node, Point, Stroke, Thickness, Unreached }
-import ./worlds { World, distance, is_clear, random_finish, random_world }
+import ./worlds { World, changing_world, distance, is_clear, random_finish, random_world }
 
 const thickness = Thickness { tip_radius: 0.5, exponent: 3.0 }
 
@@ -135,13 +135,23 @@ fn compare(world: World, growth: Growth, points: [Point], finish: Finish) {
 
 test "a drawing matches the slow version" (seed: u32, is_flat: Bool) {
   set_time_limit(120s)
-  world = random_world(seed, is_flat)
+  grow_and_compare(random_world(seed, is_flat), random_finish(seed))
+}
+
+test "a drawing matches the slow version after obstacles are added" (seed: u32, is_flat: Bool) {
+  set_time_limit(120s)
+  grow_and_compare(changing_world(seed, is_flat), random_finish(seed))
+}
+
+fn grow_and_compare(start: World, finish: Finish) {
+  var world = copy start
   var growth = Growth(world.roots, world.settings, world.obstacles), points = List<Point>()
-  for batch in world.batches {
+  for batch in start.batches {
     growth.add_points(batch.points)
     points.extend(batch.points)
     for _ in 0..batch.rounds { _ = growth.grow_round() }
+    world.offer(edit growth, batch.offers)
   }
 
-  compare(world, growth, points, random_finish(seed))
+  compare(world, growth, points, finish)
 }

@@ -1,7 +1,7 @@
 // Compares the package with a slow version, which remembers nothing from one round to the next.
 
 import branches { Growth, Point, Thickness, point }
-import ./worlds { World, distance, is_clear, random_world }
+import ./worlds { World, changing_world, distance, is_clear, random_world }
 
 data Model { world: World, nodes: List<(Point, Size?)>, points: List<Point> = [] }
 
@@ -23,6 +23,12 @@ fn Model.nearest(self, target: Point) -> Size? {
 
 fn Model.is_reached(self, target: Point) -> Bool {
   @nearest(target) is some(node) and distance(@nodes[node].0, target) <= @world.settings.reach
+}
+
+// A point keeps the node that reached it for as long as it sees that node.
+fn Model.reached_by(self, target: Point, before: Size?) -> Size? {
+  if before is some(node) and @sees(@nodes[node].0, target) { return node }
+  if @is_reached(target) { @nearest(target) } else { none }
 }
 
 fn Model.grow_round(edit self) -> Bool {
@@ -60,13 +66,28 @@ fn Model.helps(self, from: Point, to: Point, p: Point) -> Bool {
 }
 
 test "growth matches the slow version" (seed: u32, is_flat: Bool) {
-  world = random_world(seed, is_flat)
+  compare(random_world(seed, is_flat))
+}
+
+test "growth matches the slow version as obstacles are added" (seed: u32, is_flat: Bool) {
+  compare(changing_world(seed, is_flat))
+}
+
+fn compare(world: World) {
   var growth = Growth(world.roots, world.settings, world.obstacles)
   var model = Model { world, nodes: world.roots.map(root => (root, none)) }
   for batch in world.batches {
     growth.add_points(batch.points)
     model.points.extend(batch.points)
     for _ in 0..batch.rounds { expect growth.grow_round() == model.grow_round() }
+    for offer in batch.offers {
+      before = List.filled_by(model.points.size, index => growth.reached_by(index))
+      model.world.offer(edit growth, [offer])
+      for index, p in model.points {
+        expect growth.reached_by(index) == model.reached_by(p, before[index])
+      }
+    }
+
     for index, p in model.points {
       expect (growth.reached_by(index) is not none) == model.is_reached(p)
     }

@@ -1,18 +1,27 @@
 // Checks the rules in NOTES.md on random worlds, using only what a caller can see.
 
-import branches { Drawing, Growth, Node, Point, Thickness }
-import ./worlds { World, distance, is_clear, random_finish, random_world }
+import branches { Drawing, Finish, Growth, Node, Point, Thickness }
+import ./worlds { World, changing_world, distance, is_clear, random_finish, random_world }
 
 const thickness = Thickness { tip_radius: 1.0 }
 
 test "the rules hold while growing, and at the end" (seed: u32, is_flat: Bool) {
-  world = random_world(seed, is_flat)
+  check_growing(random_world(seed, is_flat), is_flat)
+}
+
+test "the rules hold as obstacles are added" (seed: u32, is_flat: Bool) {
+  check_growing(changing_world(seed, is_flat), is_flat)
+}
+
+fn check_growing(start: World, is_flat: Bool) {
+  var world = copy start
   var growth = Growth(world.roots, world.settings, world.obstacles), points = List<Point>()
-  for batch in world.batches {
+  for batch in start.batches {
     before = growth.nodes(thickness)
     growth.add_points(batch.points)
     points.extend(batch.points)
     for _ in 0..batch.rounds { _ = growth.grow_round() }
+    world.offer(edit growth, batch.offers)
     nodes = growth.nodes(thickness)
     for at, node in before {
       expect nodes[at] == Node { ..node, tips: nodes[at].tips, radius: nodes[at].radius }
@@ -79,15 +88,25 @@ fn is_seen(world: World, node: Node, target: Point, limit: F64) -> Bool {
 }
 
 test "a drawing keeps the rules, and changes nothing that grows" (seed: u32, is_flat: Bool) {
-  world = random_world(seed, is_flat)
-  finish = random_finish(seed)
+  check_drawings(random_world(seed, is_flat), random_finish(seed), is_flat)
+}
+
+test "a drawing keeps the rules as obstacles are added" (seed: u32, is_flat: Bool) {
+  check_drawings(changing_world(seed, is_flat), random_finish(seed), is_flat)
+}
+
+fn check_drawings(start: World, finish: Finish, is_flat: Bool) {
+  var world = copy start
   var growth = Growth(world.roots, world.settings, world.obstacles), points = List<Point>()
   var never_drawn = Growth(world.roots, world.settings, world.obstacles)
-  for batch in world.batches {
+  for batch in start.batches {
     growth.add_points(batch.points)
     never_drawn.add_points(batch.points)
     points.extend(batch.points)
     for _ in 0..batch.rounds { expect growth.grow_round() == never_drawn.grow_round() }
+    taken = world.obstacles.size
+    world.offer(edit growth, batch.offers)
+    if not batch.offers.is_empty() { never_drawn.add_obstacles(world.obstacles[taken..]) }
 
     drawing = growth.drawing(thickness, finish)
     check_skeleton(world, drawing.nodes)

@@ -1,6 +1,6 @@
 // Random worlds to grow in, and a textbook test for crossing that shares no code with the package.
 
-import branches { Finish, Obstacle, Point, Settings, point }
+import branches { Finish, Growth, Obstacle, Point, Settings, Thickness, point }
 import random { Rng }
 
 pub data World {
@@ -10,8 +10,8 @@ pub data World {
   batches: List<Batch>,
 }
 
-// Points to add, and how many rounds to grow before the next batch.
-pub data Batch { points: List<Point>, rounds: Size }
+// Points to add, how many rounds to grow, and then batches of obstacles to offer.
+pub data Batch { points: List<Point>, rounds: Size, offers: List<List<Obstacle>> = [] }
 
 pub fn random_world(seed: u32, is_flat: Bool) -> World {
   var rng = random.new(seed)
@@ -34,6 +34,40 @@ pub fn random_world(seed: u32, is_flat: Bool) -> World {
     obstacles,
     batches,
   }
+}
+
+// A world that's offered more obstacles as it grows. Many of them land on a branch.
+pub fn changing_world(seed: u32, is_flat: Bool) -> World {
+  var world = random_world(seed, is_flat), rng = random.new(seed ^ 0x5555_5555)
+  for edit batch in world.batches {
+    batch.offers = List.filled_by(rng.below(12), _ => {
+      List.filled_by(rng.below(4), _ => random_obstacle(edit rng, is_flat, 0.1 + rng.float()))
+    })
+  }
+
+  world
+}
+
+// Offers each batch of obstacles to the growth, which has to take just those that miss all of it.
+// The world gains those too.
+pub fn World.offer(edit self, edit growth: Growth, offers: [List<Obstacle>]) {
+  nodes = growth.nodes(Thickness { tip_radius: 1.0 })
+  rounds = growth.rounds
+  for offer in offers {
+    at_fault = nodes.filter_map(node => {
+      from = if node.parent is some(parent) { nodes[parent].position } else { node.position }
+      offer.find_where(obstacle => not is_clear([obstacle], from, node.position))
+    })
+
+    if at_fault.first() is some(expected) {
+      expect growth.add_obstacles(offer) fails :obstacle_on_branch(at) and at == expected
+    } else {
+      growth.add_obstacles(offer)
+      @obstacles.extend(offer)
+    }
+  }
+
+  expect growth.nodes(Thickness { tip_radius: 1.0 }) == nodes and growth.rounds == rounds
 }
 
 // Any mix of the options, each of which is often off.
