@@ -59,6 +59,42 @@ fn check_grid(seed: u32, is_far: Bool) {
   }
 }
 
+test "on a grid, no wall that's taken later touches a branch, or has a point reached through it" (
+  seed: u32,
+  is_far: Bool,
+) {
+  var rng = random.new(seed)
+  corner = if is_far { point(1e6, -1e6) } else { point(0.0, 0.0) }
+  settings = Settings { step: 0.5 * F64(1 + rng.below(3)), reach: 0.5 * F64(1 + rng.below(4)) }
+  var growth = Growth([grid_point(edit rng, corner)], settings)
+  var points = List<Point>(), ends = List<(Point, Point)>()
+  for _ in 0..8 {
+    points.push(grid_point(edit rng, corner))
+    growth.add_points(points.last_items(1))
+    for _ in 0..rng.below(6) { _ = growth.grow_round() }
+    (a, b) = (grid_point(edit rng, corner), grid_point(edit rng, corner))
+    growth.add_obstacles([:rod(a, b, 0.0)]) catch :obstacle_on_branch(_) { continue }
+    ends.push((a, b))
+  }
+
+  growth.grow()
+  nodes = growth.nodes(Thickness { tip_radius: 1.0 })
+  for (a, b) in ends {
+    for at, node in nodes {
+      expect not meet(a, b, nodes[node.parent else at].position, node.position)
+    }
+
+    for index, target in points {
+      expect not meet(a, b, nodes[growth.reached_by(index) else continue].position, target)
+    }
+  }
+
+  for listed in growth.unreached() {
+    is_on_wall = ends.any(((a, b)) => meet(a, b, listed.position, listed.position))
+    expect listed.reason == if is_on_wall { :in_obstacle } else { :unseen }
+  }
+}
+
 // Whether two segments in a flat drawing share a point. Nothing is rounded, so this is always
 // right.
 fn meet(a: Point, b: Point, p: Point, q: Point) -> Bool {
