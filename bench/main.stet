@@ -1,7 +1,7 @@
-// Times several kinds of growth, and finishing each. The arguments are how many points each gets,
-// and their sight in steps.
+// Times several kinds of growth, finishing each, and adding obstacles to it. The arguments are how
+// many points each gets, and their sight in steps.
 
-import branches { Finish, Growth, Obstacle, Point, Settings, Thickness, outline, point }
+import branches { Finish, Growth, Node, Obstacle, Point, Settings, Thickness, outline, point }
 import math { pi, tau }
 import random
 
@@ -56,7 +56,22 @@ fn stones(flat: Cloud) -> List<Obstacle> {
   centers.map(center => Obstacle.ball(center, flat.side / 80.0))
 }
 
-// Adds the points in batches, grows after each, and then finishes a drawing.
+// Up to 1,000 small balls, each on a point that's clear of every branch.
+fn pebbles(points: [Point], nodes: [Node]) -> List<Obstacle> {
+  var found = List<Obstacle>()
+  for center in points {
+    if found.size == 1000 { break }
+
+    // No part of a segment is over half a step from one of its ends.
+    if nodes.all(node => (node.position - center).length_squared() > 0.7 * 0.7) {
+      found.push(:ball(center, 0.15))
+    }
+  }
+
+  found
+}
+
+// Adds the points in batches, grows after each, finishes a drawing, and then adds obstacles.
 fn time(
   name: Str,
   points: [Point],
@@ -80,6 +95,13 @@ fn time(
   kept =
     "{drawing.nodes.size} nodes, {drawing.strokes.size} strokes, {drawing.unreached.size} unreached"
   Console.print("{"  finishing".pad_end(18)} {(Clock.monotonic() - grown).ms()} ms, {kept}")
+
+  later = pebbles(points, nodes)
+  chosen = Clock.monotonic()
+  growth.add_obstacles(later)
+  took = Clock.monotonic() - chosen
+  listed = "{later.size} added, {growth.unreached().size} unreached"
+  Console.print("{"  obstacles".pad_end(18)} {took.ms()} ms, {listed}")
 }
 
 fn usage() -> u8 {
