@@ -14,7 +14,7 @@ part drawing
 must only panic explicitly
 must terminate
 
-import ./geometry { distance_squared, is_in_range, max_length }
+import ./geometry { Segment, distance_squared, is_in_range, max_length }
 import ./obstacles
 import ./pruning
 import ./scene { Scene, misses_all }
@@ -123,6 +123,11 @@ pub type Growth {
       and @targets[index].reached_by(@settings) is none
       and @targets[index].has_looked_at(@skeleton.joints, @settings, @scene)
   }
+  // A target that's in an obstacle is neither open nor reached, and pulls on nothing.
+  claim every index, target in @targets {
+    misses_all(@scene.obstacles, target.position, target.position)
+      or (target.nearest is none and not @open.has(index))
+  }
   // A target is only dropped if it's reached, or is in an obstacle.
   claim every index, target in @targets {
     @open.has(index)
@@ -203,26 +208,72 @@ pub fn Growth.add_points(edit self, points: [Point]) fails BadInput {
 // Adds obstacles, before, during or after growth. What has grown stays as it is, so this fails if
 // one of them touches a root or a branch. If it fails, none of them is added.
 pub fn Growth.add_obstacles(edit self, obstacles: [Obstacle]) fails BadInput {
+  claim never panics except ["deep recursion"]
+  claim succeeds == every obstacle in obstacles { obstacle.is_valid() and @is_missed_by(obstacle) }
+  claim if fails { identical(self, old self) }
+  claim succeeds or fails :bad_obstacle(_) or fails :obstacle_on_branch(_)
+  claim if fails :bad_obstacle(at) { at < obstacles.size and not obstacles[at].is_valid() }
+  claim if fails :obstacle_on_branch(at) {
+    at < obstacles.size and not @is_missed_by(obstacles[at])
+  }
+
+  claim if succeeds {
+    identical(@scene.obstacles, old @scene.obstacles + obstacles)
+  }
+
+  claim identical(@skeleton, old @skeleton) and @rounds == old @rounds
+  claim @point_count() == (old self).point_count()
+
+  // A point is left as it was, unless a new obstacle touches it or hides its node.
+  claim every index, target in old @targets {
+    target.is_cut_off(@skeleton.joints, obstacles) or identical(@targets[index], target)
+  }
+
   if obstacles.find_where(obstacle => not obstacle.is_valid()) is some(at) {
     fail :bad_obstacle(at)
   }
 
   added = Scene(obstacles)
-  for node in 0..@skeleton.joints.size {
-    segment = @skeleton.segment_to(node)
-    if not added.is_clear(segment.from, segment.to)
-        and obstacles.find_where(obstacle => obstacle.stops(segment)) is some(at) {
-      fail :obstacle_on_branch(at)
-    }
-  }
+  if @find_on_branch(obstacles, added) is some(at) { fail :obstacle_on_branch(at) }
 
   @update_runs()
   @scene.add(obstacles)
+  prove every target in @targets {
+    if target.reached_by(@settings) is none
+        and misses_all(@scene.obstacles, target.position, target.position) {
+      target.has_looked_at(@skeleton.joints, @settings, @scene)
+    }
+  }
 
   // A point that was reached may be cut off too, so all of them are gone through. One that still
   // sees its node keeps it, since an obstacle can't bring another into view.
   @open.clear()
   for index, edit target in @targets {
+    invariant every at in index..@targets.size { identical(@targets[at], (old @targets)[at]) }
+    invariant every at in 0..index {
+      identical(@targets[at].position, (old @targets)[at].position)
+        and @targets[at].agrees_with(@skeleton.joints, @settings, @scene)
+    }
+
+    invariant every at in 0..index {
+      if misses_all(@scene.obstacles, @targets[at].position, @targets[at].position) {
+        @open.has(at) or @targets[at].reached_by(@settings) is not none
+      } else {
+        @targets[at].nearest is none and not @open.has(at)
+      }
+    }
+
+    invariant every at in 0..index {
+      (old @targets)[at].is_cut_off(@skeleton.joints, obstacles)
+        or identical(@targets[at], (old @targets)[at])
+    }
+
+    invariant every at in @open {
+      at < index
+        and @targets[at].reached_by(@settings) is none
+        and @targets[at].has_looked_at(@skeleton.joints, @settings, @scene)
+    }
+
     if @scene.covers(target.position) {
       target.nearest = none
       continue
@@ -234,6 +285,43 @@ pub fn Growth.add_obstacles(edit self, obstacles: [Obstacle]) fails BadInput {
     }
 
     if target.reached_by(@settings) is none { @open.push(index) }
+  }
+}
+
+// Returns the first of the obstacles that touches the oldest root or segment that any of them does.
+fn Growth.find_on_branch(self, obstacles: [Obstacle], indexed: Scene) -> Size? {
+  proved require identical(indexed.obstacles, obstacles)
+  claim if result is some(at) {
+    at < obstacles.size and not @is_missed_by(obstacles[at])
+  } else {
+    every obstacle in obstacles { @is_missed_by(obstacle) }
+  }
+
+  for node in 0..@skeleton.joints.size {
+    invariant every done in 0..node {
+      misses_all(obstacles, @skeleton.segment_to(done).from, @skeleton.joints[done].position)
+    }
+
+    segment = @skeleton.segment_to(node)
+    if not indexed.is_clear(segment.from, segment.to) {
+      return obstacles.find_where(obstacle => obstacle.stops(segment))
+    }
+  }
+
+  none
+}
+
+// Whether every root and every segment passes the obstacle's test.
+spec fn Growth.is_missed_by(self, obstacle: Obstacle) -> Bool {
+  every joint in @skeleton.joints {
+    not obstacle.stops(Segment {
+      from: if joint.parent is some(parent) {
+        @skeleton.joints[parent].position
+      } else {
+        joint.position
+      },
+      to: joint.position,
+    })
   }
 }
 
@@ -487,6 +575,10 @@ pub fn Growth.unreached(self) -> List<Unreached> {
   }
 
   claim every listed in result { @is_true_reason(listed.reason, @targets[listed.index]) }
+  claim every index, target in @targets {
+    misses_all(@scene.obstacles, target.position, target.position)
+      or any listed in result { listed.index == index and listed.reason == :in_obstacle }
+  }
 
   var listed = List<Unreached>()
   for index, target in @targets {

@@ -3,6 +3,7 @@
 import ./box_tree { BoxTree }
 import ./geometry { Point, distance_squared }
 import ./nearest { Sighting, Site, find_nearest }
+import ./obstacles { Obstacle }
 import ./scene { Scene, misses_all }
 import ./settings { Settings }
 import ./skeleton { Joint }
@@ -67,6 +68,14 @@ pub spec fn Target.can_ignore(self, node: Point, settings: Settings, scene: Scen
 // Whether the target can see no node that's nearer than the one it knows of.
 pub spec fn Target.has_looked_at(self, joints: [Joint], settings: Settings, scene: Scene) -> Bool {
   every joint in joints { @can_ignore(joint.position, settings, scene) }
+}
+
+// Whether one of the obstacles touches the target, or hides its nearest node.
+pub spec fn Target.is_cut_off(self, joints: [Joint], obstacles: [Obstacle]) -> Bool {
+  not misses_all(obstacles, @position, @position)
+    or (@nearest is some(nearest)
+      and nearest.node < joints.size
+      and not misses_all(obstacles, joints[nearest.node].position, @position))
 }
 
 // Whether a pull is this target's, on its nearest node.
