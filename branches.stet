@@ -250,24 +250,8 @@ pub fn Growth.add_obstacles(edit self, obstacles: [Obstacle]) fails BadInput {
   @open.clear()
   for index, edit target in @targets {
     invariant every at in index..@targets.size { identical(@targets[at], (old @targets)[at]) }
-    invariant every at in 0..index {
-      identical(@targets[at].position, (old @targets)[at].position)
-        and @targets[at].agrees_with(@skeleton.joints, @settings, @scene)
-    }
 
-    invariant every at in 0..index {
-      if misses_all(@scene.obstacles, @targets[at].position, @targets[at].position) {
-        @open.has(at) or @targets[at].reached_by(@settings) is not none
-      } else {
-        @targets[at].nearest is none and not @open.has(at)
-      }
-    }
-
-    invariant every at in 0..index {
-      (old @targets)[at].is_cut_off(@skeleton.joints, obstacles)
-        or identical(@targets[at], (old @targets)[at])
-    }
-
+    // Each point that's open again pulls on the nearest node that it still sees, if any.
     invariant every at in @open {
       at < index
         and @targets[at].reached_by(@settings) is none

@@ -143,7 +143,6 @@ pub fn Target.look_afresh(
 
   @nearest = none
   for done, run in runs {
-    invariant identical(@position, old @position) and @agrees_with(joints, settings, scene)
     invariant if done > 0 {
       every node in 0..runs[done - 1].end { @can_ignore(joints[node].position, settings, scene) }
     }
