@@ -2,7 +2,7 @@
 
 A Stet package that grows trees, roots and veins by space colonization, in two or three dimensions.
 
-You give it roots, obstacles, and points scattered through the shape that you want to fill. In each round, every point pulls on the nearest node that it can see, and each node that's pulled grows one step. A point stops pulling once it's reached. You get back a skeleton with thicknesses and birth order, and a list of the points that weren't reached. At any time you can ask for a finished drawing, which is pruned, smoothed and joined into strokes.
+You give it roots, obstacles, and points scattered through the shape that you want to fill. In each round, every point pulls on the nearest node that it can see, and each node that's pulled grows one step. A point stops pulling once it's reached. You get back a skeleton with thicknesses and birth order, and a list of the points that weren't reached. At any time you can add more points or obstacles, or ask for a finished drawing, which is pruned, smoothed and joined into strokes.
 
 ## Using it
 Add the package to your program with `stet add PATH/TO/THIS/FOLDER plants/branches`. That checks the package's proofs, which takes about a minute the first time on each machine.
@@ -22,8 +22,12 @@ fn main() {
   growth.add_points(List.filled_by(1000, _ => point(100.0 * rng.float(), 100.0 * rng.float())))
   growth.grow()
 
-  // Points can be added at any time, and growth carries on from what's there.
-  growth.add_points([point(50.0, 110.0)])
+  // Obstacles can be added at any time, wherever nothing has grown.
+  window = Obstacle.box(point(60.0, 104.0), point(70.0, 112.0))
+  growth.add_obstacles([window]) catch e { Console.print("no window: {e}") }
+
+  // So can points, and growth carries on from what's there.
+  growth.add_points([point(50.0, 110.0), point(65.0, 118.0)])
   growth.grow()
 
   drawing = growth.drawing(
@@ -48,6 +52,7 @@ fn main() {
 | `point(x, y)`, `point(x, y, z)` | Makes a point, which is a `vectors.Vec3<F64>`. For a flat drawing, leave z out everywhere. |
 | `Growth(roots, settings, obstacles)` | Starts a growth. The obstacles are optional. It fails for a bad number, or a root that touches an obstacle. |
 | `add_points(points)` | Adds attraction points, which are numbered from 0 across all calls. If one has a bad coordinate, it fails and adds none. |
+| `add_obstacles(obstacles)` | Adds obstacles, and grows nothing. If one has a bad number, or touches a root or a branch, it fails and adds none. |
 | `grow()` | Grows until no branch can get closer to any point. |
 | `grow_round()` | Grows one round, and returns false if there's nothing more to do. Use it to animate, or to limit the work. |
 | `nodes(thickness)` | Returns the skeleton in order of birth. Each node has a `position`, `parent`, `root`, `round`, `tips` and `radius`, and `grown_as` is its number in the growth. |
@@ -60,12 +65,19 @@ fn main() {
 - **Obstacles** are `ball(center, radius)`, `rod(a, b, radius)`, `box(corner, corner)` and `triangle(a, b, c)`. In a flat drawing a ball is a disc and a rod is a wall, and `outline(corners)` makes the walls of a polygon. Give a mesh as its triangles. Branches don't plan a way around an obstacle, so they need points beside it to lead them there.
 - **Thickness.** A node's radius is `tip_radius * tips^(1 / exponent)`. The default exponent of 2 suits trees, and 3 suits veins. The radius has to be over 0 and the exponent at least 1, or making the `Thickness` panics.
 
+### Adding obstacles later
+Obstacles from `add_obstacles` count like those given at the start, and `unreached()` is right as soon as it returns.
+
+- **What has grown stays,** so an obstacle can't go on top of it. The failure is `BadInput.obstacle_on_branch(at)`, or `BadInput.bad_obstacle(at)` for a bad number, where `at` is the obstacle's place in that batch.
+- **A point that's hidden from its node** takes the nearest that it still sees, or else is `:unseen`. One that a new obstacle covers or touches is `:in_obstacle`. Every other point keeps its node.
+- **That goes for points that were reached too,** so one may be listed again, and `grow()` may have more to do. The branch that had reached it stays, but `cut_dead_ends` drops it from a drawing if it now leads to no point.
+
 ### Finished drawings
 The options of a `Finish` are all off by default, and apply in this order.
 
 | Option | What it does |
 |-|-|
-| `cut_dead_ends` | Keeps only the roots, the nodes that reached a point, and their ancestors. |
+| `cut_dead_ends` | Keeps only the roots, the nodes that `reached_by` now gives, and their ancestors. |
 | `shortest_twig` | Cuts a child, with all that it carries, if the longest way from its parent through it to a tip is shorter than this. Each node keeps its longest child. It can be infinite, but not negative or NaN. Choose a length between two whole numbers of steps, such as 1.5, or rounding decides which twigs go. |
 | `smoothing_passes` | From 0 to 16. Each pass moves every node but the roots and tips halfway to its parent, unless a segment would then touch an obstacle. Nodes drift toward the root, so the last segment before a tip gets longer than a step. |
 
@@ -86,10 +98,12 @@ With a sight of 10 steps, 100,000 points take 1 to 4 seconds on one core, and a 
 
 **Set `sight` if obstacles hide many points,** since a hidden point is tested against every node in sight. With no limit on sight, 20,000 points take under a second in open space, but 10 to 30 seconds among stones or around a closed mesh, and twice as many take nearly four times as long. It also gives a cleaner drawing. With no limit, far points pull on whichever nodes they glimpse between the obstacles, which makes dead ends and branches that cross.
 
+Adding 1,000 small discs to a growth of 100,000 points takes about 0.1 seconds. Each call goes through every node, point and obstacle, so add many obstacles in one batch. Obstacles are found by their bounding boxes, so it's slow if hundreds of those boxes lie over the same branches. A frame of 1,000 overlapping discs, each several times as wide as the growth, took 2 to 14 seconds.
+
 Each round visits every point that's still to be reached, so a long, thin shape is slow too. A line of 40,000 points, a step apart, takes about 5 seconds.
 
 ## What's proved
-Here a line is *clear* if it passes the crossing test against each one of the obstacles that you gave. A point *sees* a node if the line between them is clear and no longer than `sight`.
+Here a line is *clear* if it passes the crossing test against each one of the obstacles that you've given so far, at the start or later. A point *sees* a node if the line between them is clear and no longer than `sight`.
 
 - Every node leads back, through older nodes, to exactly one of the roots that you gave, and has finite coordinates.
 - A node's `round` is the one that grew it, or 0 for a root. It's later than its parent's, and the nodes are listed in order of their rounds.
@@ -97,12 +111,13 @@ Here a line is *clear* if it passes the crossing test against each one of the ob
 - Every segment is clear, however many obstacles there are.
 - `outline` joins each corner to the next, and the last to the first, by a rod of your radius.
 - Every point is either reached or listed once, and never both. A point sees the node that reached it, which is within `reach`.
-- A listed point's reason is true. If it's `:in_obstacle`, its own position isn't clear. If it's `:unseen`, it sees no node. If it's `:pulling`, it sees a node but none within `reach`, and pulls on the nearest that it sees.
+- A listed point's reason is true. It's `:in_obstacle` just when its own position isn't clear, and such a point is never called reached. If it's `:unseen`, it sees no node. If it's `:pulling`, it sees a node but none within `reach`, and pulls on the nearest that it sees.
 - `grow` always ends, and then another round would change nothing. A point is only still `:pulling` if a step straight toward it wouldn't be clear, would be hidden from it, or would neither reach it nor gain a quarter of a step. The same holds whenever `grow_round` returns false.
 - In each round, every node that a point pulls on grows, unless a step straight toward that point would fail in one of those three ways.
-- Each node grows toward a point that pulled on its parent. That point sees it, and sees no node from an earlier round that's as near.
-- No call moves or removes a node or a point, and a batch of points that's refused changes nothing.
-- Input is refused just when a number fails its range check, or a root's position isn't clear.
+- Each node grows toward a point that pulled on its parent. In that round, the point sees it, and sees no node from an earlier round that's as near.
+- No call moves or removes a node or a point, and a batch of points or obstacles that's refused changes nothing.
+- Input is refused just when a number fails its range check, or a root's position isn't clear, or a later obstacle fails the crossing test with a root or a segment. When `add_obstacles` refuses a batch, the obstacle that it names is at fault.
+- `add_obstacles` adds just the obstacles in its batch, and no node, point or round. A point keeps its node, or stays without one, unless one of them fails the crossing test with the point or with its line to that node.
 - No method of `Growth` panics, provided that `reached_by` is given the index of a point.
 
 Of a finished drawing, with any options and at any stage of growth:
@@ -112,14 +127,14 @@ Of a finished drawing, with any options and at any stage of growth:
 - Every point is either reached or listed once, in order, and never both. It's reached by the nearest node that it sees within `reach`, and only listed if there's none or its own position isn't clear. Its reason is `:trimmed` if the growth reached it, and otherwise is true of the growth.
 - Every segment is in exactly one stroke, and strokes have no other segments. Each stroke ends at a tip, and there are as many strokes as tips.
 - With dead ends cut, every tip but a bare root is in reach of a point that sees it.
-- With a shortest twig of 0, every node that reached a point is kept, and so is every other unless dead ends are cut.
+- With a shortest twig of 0, every node that `reached_by` gives is kept, and so is every other unless dead ends are cut.
 - It's refused just when the twig length is negative or NaN, or the passes aren't from 0 to 16.
 - Asking for it can't change the growth, since `drawing` can only read it.
 
 ### Where the proofs stop
 - They take the crossing test for one segment and one obstacle as it is. That it catches every real crossing, and blocks little else, is only tested.
 - Their distances and radii are the ones that floating point gives.
-- They don't say that every branch of a growth reaches a point. Another may get there first, and leave it as a dead end.
+- They don't say that every branch of a growth reaches a point. Another may get there first, or a later obstacle may cut the point off, and leave it as a dead end.
 - They don't say how soon growth ends, or rule out running out of memory or stack. Building and searching a tree of n obstacles or nodes recurses about log2(n) deep.
 
 ## What's checked at run time
@@ -133,5 +148,8 @@ A `Thickness` with a bad radius or exponent panics, and so does `reached_by` wit
 - That every point which can see a node is reached in the end, with a bounded number of nodes. Rounding can prevent that where coordinates are huge beside a step, or where a line of sight only just counts as clear.
 - The direction and length of each step, that a node grows only one in a round, and which of two equally near nodes is pulled, by examples and by comparison with slow versions.
 - The limits in the range checks.
+- That obstacles added before any round give exactly what they would have at the start, in any batches, and that an empty or far batch changes nothing that grows later. Random worlds check both.
+- Which obstacle a refusal names when several are at fault. Also which node reaches a point that's hidden from the one that had, when several are in reach.
+- That obstacles which are taken later really miss what has grown, in random worlds and on grids, and that adding 1,000 discs to a growth of 100,000 points takes no longer than growing it.
 - In a drawing, which twigs are cut, where smoothing moves a node, and which of two equally near nodes reaches a point. So are the child that a stroke carries on through, and the strokes' order, radii and parents. Examples and a slow version check these, and that a refusal names the right option.
 - That smoothed segments really miss the obstacles, in the same random worlds, grids and field of discs, and that finishing 100,000 points in that field takes no longer than growing them.
