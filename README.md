@@ -103,36 +103,37 @@ Adding 1,000 small discs to a growth of 100,000 points takes about 0.1 seconds. 
 Each round visits every point that's still to be reached, so a long, thin shape is slow too. A line of 40,000 points, a step apart, takes about 5 seconds.
 
 ## What's proved
-Here a line is *clear* if it passes the crossing test against each one of the obstacles that you've given so far, at the start or later. A point *sees* a node if the line between them is clear and no longer than `sight`.
+Here a line or a point *touches* an obstacle if the package's crossing test says that it meets the obstacle or is inside it. A line is *clear* if it touches none of the growth's obstacles, whenever they were added. A point *sees* a node if the line between them is clear and no longer than `sight`.
 
 - Every node leads back, through older nodes, to exactly one of the roots that you gave, and has finite coordinates.
 - A node's `round` is the one that grew it, or 0 for a root. It's later than its parent's, and the nodes are listed in order of their rounds.
 - A node's tips are the sum of its children's, or 1 if it has none. Its radius is `tip_radius * tips^(1 / exponent)`.
-- Every segment is clear, however many obstacles there are.
+- Every segment is clear, however many obstacles there are. That's only its center line, so a branch drawn at its full radius can overlap an obstacle.
 - `outline` joins each corner to the next, and the last to the first, by a rod of your radius.
 - Every point is either reached or listed once, and never both. A point sees the node that reached it, which is within `reach`.
-- A listed point's reason is true. It's `:in_obstacle` just when its own position isn't clear, and such a point is never called reached. If it's `:unseen`, it sees no node. If it's `:pulling`, it sees a node but none within `reach`, and pulls on the nearest that it sees.
-- `grow` always ends, and then another round would change nothing. A point is only still `:pulling` if a step straight toward it wouldn't be clear, would be hidden from it, or would neither reach it nor gain a quarter of a step. The same holds whenever `grow_round` returns false.
-- In each round, every node that a point pulls on grows, unless a step straight toward that point would fail in one of those three ways.
-- Each node grows toward a point that pulled on its parent. In that round, the point sees it, and sees no node from an earlier round that's as near.
+- A listed point's reason is true. It's `:in_obstacle` just when it touches an obstacle, and such a point is never called reached. If it's `:unseen`, it sees no node. If it's `:pulling`, it sees a node but none within `reach`, and pulls on the nearest that it sees.
+- In each round, every node that a point pulls on grows, unless it's *stuck*. That means that a step straight toward the point wouldn't be clear, would end hidden from the point, or would neither reach it nor gain a quarter of a step.
+- Each new node is a gain for a point that pulled on its parent. The point sees it, and it's nearer than any node that the point saw before that round.
+- `grow` always ends. After that, or once `grow_round` returns false, another round would change nothing, and a point is only still `:pulling` if its node is stuck.
 - No call moves or removes a node or a point, and a batch of points or obstacles that's refused changes nothing.
-- Input is refused just when a number fails its range check, or a root's position isn't clear, or a later obstacle fails the crossing test with a root or a segment. When `add_obstacles` refuses a batch, the obstacle that it names is at fault.
-- `add_obstacles` adds just the obstacles in its batch, and no node, point or round. A point keeps its node, or stays without one, unless one of them fails the crossing test with the point or with its line to that node.
+- Input is refused just when a number is out of range, a root touches an obstacle, or a later obstacle touches a segment. When `add_obstacles` refuses a batch, the obstacle that it names is at fault.
+- `add_obstacles` adds just the obstacles in its batch, and no node, point or round. A point keeps its node, or stays without one, unless a new obstacle touches the point or its line to that node.
 - No method of `Growth` panics, provided that `reached_by` is given the index of a point.
 
 Of a finished drawing, with any options and at any stage of growth:
 
 - It has every root, every node leads back to exactly one of them, and every segment is clear. Tips and radii follow the same rules as above, counting only its own nodes.
 - Its nodes are the growth's nodes that `grown_as` names, in the same order and with the same parents and rounds. Only smoothing moves any, and never a root or a tip.
-- Every point is either reached or listed once, in order, and never both. It's reached by the nearest node that it sees within `reach`, and only listed if there's none or its own position isn't clear. Its reason is `:trimmed` if the growth reached it, and otherwise is true of the growth.
+- Every point is either reached or listed once, in order, and never both. It's reached by the nearest node that it sees within `reach`, and only listed if there's none or it touches an obstacle. Its reason is `:trimmed` if the growth reaches it. Any other reason is true of the growth, but needn't be of the drawing.
 - Every segment is in exactly one stroke, and strokes have no other segments. Each stroke ends at a tip, and there are as many strokes as tips.
 - With dead ends cut, every tip but a bare root is in reach of a point that sees it.
-- With a shortest twig of 0, every node that `reached_by` gives is kept, and so is every other unless dead ends are cut.
+- With a shortest twig of 0, it keeps every node that reaches a point in the growth, and it keeps all the others too unless dead ends are cut. With a longer one, only the roots are proved to be kept.
 - It's refused just when the twig length is negative or NaN, or the passes aren't from 0 to 16.
 - Asking for it can't change the growth, since `drawing` can only read it.
 
 ### Where the proofs stop
-- They take the crossing test for one segment and one obstacle as it is. That it catches every real crossing, and blocks little else, is only tested.
+- They trust the crossing test for one segment and one obstacle. That it catches every real crossing, and blocks little else, is only tested.
+- What happens in a round is proved of `grow_round`. `grow` only calls that until it returns false, but no proof says that it does nothing else.
 - Their distances and radii are the ones that floating point gives.
 - They don't say that every branch of a growth reaches a point. Another may get there first, or a later obstacle may cut the point off, and leave it as a dead end.
 - They don't say how soon growth ends, or rule out running out of memory or stack. Building and searching a tree of n obstacles or nodes recurses about log2(n) deep.
