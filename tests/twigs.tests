@@ -1,0 +1,54 @@
+// Which twigs a drawing keeps, where their lengths tie or nearly do.
+
+import branches { Finish, Growth, Point, Settings, Thickness, point }
+
+const origin = point(0.0, 0.0)
+const thickness = Thickness { tip_radius: 1.0 }
+
+// Adds the points one at a time, with a full growth after each.
+fn grown(root: Point, points: [Point], step: F64 = 1.0) -> Growth {
+  var growth = Growth([root], Settings { step, reach: 0.25 * step })
+  for target in points {
+    growth.add_points([target])
+    growth.grow()
+  }
+
+  growth
+}
+
+fn kept(growth: Growth, shortest_twig: F64) -> List<Size> {
+  growth.drawing(thickness, Finish { shortest_twig }).nodes.map(node => node.grown_as)
+}
+
+// Two branches of five steps, of which the older is slanted.
+fn equal_branches(x: F64) -> Growth {
+  grown(point(x, 0.0), [point(x + 3.0, 4.0), point(x - 5.0, 0.0)])
+}
+
+test "the older of two equal branches stays, wherever the scene is" {
+  growth = equal_branches(each(10.0, 0.0, 100.0))
+  expect growth.nodes(thickness).size == 11
+  drawing = growth.drawing(thickness, Finish { shortest_twig: each(5.5, F64.infinity()) })
+  expect drawing.nodes.map(node => node.grown_as) == [0, 1, 2, 3, 4, 5]
+  expect drawing.reached_by == [5, none]
+  expect drawing.unreached.map(listed => (listed.index, listed.reason)) == [(1, :trimmed)]
+}
+
+test "a branch that's as long as the shortest twig stays, wherever the scene is" {
+  drawing = equal_branches(each(10.0, 0.0, 100.0)).drawing(thickness, Finish { shortest_twig: 5.0 })
+  expect drawing.nodes.size == 11 and drawing.strokes.size == 2 and drawing.unreached.is_empty()
+}
+
+test "a twig goes only if it's too short by more than a millionth of a step" {
+  step = each(1.0, 1000.0)
+  growth = grown(origin, [point(0.0, 5.0) * step, point(-5.0, 0.0) * step], step)
+  expect kept(growth, 5.0000005 * step).size == 11
+  expect kept(growth, 5.000002 * step) == [0, 1, 2, 3, 4, 5]
+}
+
+test "the oldest child that's within a millionth of a step of the longest stays" {
+  first = point(0.0, 0.5)
+  expect kept(grown(origin, [first, point(-0.5000005, 0.0)]), 1.0) == [0, 1]
+  expect kept(grown(origin, [first, point(-0.500002, 0.0)]), 1.0) == [0, 2]
+  expect kept(grown(origin, [first, point(-0.5000008, 0.0), point(0.5000016, 0.0)]), 1.0) == [0, 2]
+}
