@@ -1,6 +1,7 @@
 // Which twigs a drawing keeps, where their lengths tie or nearly do.
 
-import branches { Finish, Growth, Point, Settings, Thickness, point }
+import branches { Finish, Growth, Node, Point, Settings, Thickness, point }
+import random
 
 const origin = point(0.0, 0.0)
 const thickness = Thickness { tip_radius: 1.0 }
@@ -51,4 +52,60 @@ test "the oldest child that's within a millionth of a step of the longest stays"
   expect kept(grown(origin, [first, point(-0.5000005, 0.0)]), 1.0) == [0, 1]
   expect kept(grown(origin, [first, point(-0.500002, 0.0)]), 1.0) == [0, 2]
   expect kept(grown(origin, [first, point(-0.5000008, 0.0), point(0.5000016, 0.0)]), 1.0) == [0, 2]
+}
+
+// The nodes to keep if every segment is one step long. It counts steps, so nothing is rounded.
+fn kept_by_counting(nodes: [Node], fewest_steps: F64) -> List<Size> {
+  var steps = List.filled(nodes.size, 1)
+  for at, node in reverse nodes {
+    if node.parent is some(parent) { steps[parent] = max(steps[parent], steps[at] + 1) }
+  }
+
+  var staying = List<Size>()
+  for at, node in nodes {
+    if node.parent is some(parent) {
+      if not staying.has(parent) { continue }
+      children = nodes.filter(child => child.parent == parent).map(child => child.grown_as)
+      is_longest = children.min_by(child => (-steps[child], child)) == at
+      if not is_longest and F64(steps[at]) < fewest_steps { continue }
+    }
+
+    staying.push(at)
+  }
+
+  staying
+}
+
+// With a reach of a step, no step is cut short. No twig here has 100 steps, so README.md allows
+// coordinates of up to 10 million steps.
+test "twigs of whole steps are cut as if their steps were counted, at any place and scale" (
+  seed: u32,
+  is_flat: Bool,
+) {
+  var rng = random.new(seed)
+  step = (1.0 + rng.float()).ldexp(rng.between(-100, 100))
+  spread = point(step, step, if is_flat { 0.0 } else { step })
+  root = (point(rng.float(), rng.float(), rng.float()) - 0.5) * spread * 2.0
+    * F64(10.0).powi(rng.below(8))
+  var growth = Growth([root], Settings { step, reach: step })
+  growth.add_points(List.filled_by(60, _ => {
+    root + (point(rng.float(), rng.float(), rng.float()) - 0.5) * spread * 16.0
+  }))
+
+  growth.grow()
+  for fewest_steps in [1.0, 1.5, 2.0, 3.0, 5.0, F64.infinity()] {
+    expect kept(growth, fewest_steps * step)
+      == kept_by_counting(growth.nodes(thickness), fewest_steps)
+  }
+}
+
+test "a twig of 1,000 steps is measured within the slack, a million steps from the origin" (
+  seed: u32,
+) {
+  var rng = random.new(seed)
+  root = point(999_000.0, -999_000.0, 999_000.0)
+  way = point(rng.float(), rng.float(), rng.float()).normalize() else panic("a random way isn't 0")
+  growth = grown(root, [root + way * 1000.0, root + point(-1000.0, 0.0)])
+  expect kept(growth, 1000.0).size == 2001
+  expect kept(growth, 1000.5) == List.filled_by(1001, node => node)
 }
