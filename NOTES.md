@@ -1,8 +1,7 @@
 # Notes
 
 ## Open questions about the spec
-- **What if a new obstacle touches a branch that has already grown?** Its batch is refused, since taking it would break rule 2, and cutting the branch would break rule 6. So a window can't be placed over stems. The alternative is a call that cuts them back.
-- **What if a new obstacle covers a point that was reached, or hides it from its node?** The batch is taken, and by rule 4 that node no longer reaches the point. So the point may be listed again, and its branch may become a dead end. The alternative is to refuse the batch.
+None.
 
 ## Rules that must always hold
 1. Every branch leads back to exactly one of my roots.
@@ -17,6 +16,7 @@
 10. Finishing never changes the growth, or what grows next.
 11. Obstacles added before any point give just what they would have given at the start, however they're split into batches.
 12. A batch of obstacles that's refused, empty, or far from everything changes no answer, then or later.
+13. Rounding never decides between twigs of the same number of whole steps, within the limit that README.md gives.
 
 ## Other rules
 ### Growing
@@ -46,10 +46,9 @@
 ### Finishing
 - A drawing can be asked for at any time. Its three options are off by default, and apply in the order of the next three lines.
 - Cutting dead ends keeps only the roots, the nodes that now reach a point in the growth, and their ancestors.
-- A child's length is the longest way along segments from its parent, through it, to a tip. Each node's longest child stays, the older on a tie. Any other that's shorter than the shortest twig goes, with all that it carries.
+- A child's length is the longest way along segments from its parent, through it, to a tip. The oldest child whose length is within a millionth of a step of the longest child's stays. Any other goes, with all that it carries, if it's shorter than the shortest twig by more than that slack.
 - A pass of smoothing takes the nodes youngest first, and moves each halfway to its parent. Roots and tips never move. A node stays put for that pass if its segment to its parent or to any child would touch an obstacle.
 - A twig length that's negative or not a number, or passes outside 0 to 16, is a failure that names the option. If both are bad, it names the twig length. An infinite length is allowed.
-- Lengths are compared as floating point gives them, so a slanted twig of one step may be a hair shorter than a step.
 - A drawing's nodes are in order of birth, renumbered from 0, and each gives its number in the growth. Tips and radii count only what's kept.
 - Every root begins a stroke, which carries on through the child with the most tips, the older on a tie, and ends at a tip. Every other child begins a side stroke, whose first node is the fork and whose first radius is the same as its second. Roots' strokes come first, in order, then the rest by their second node.
 - In a drawing, a point is reached by the nearest node that it sees within reach, the older on a tie. That needn't be the node that reached it in the growth, and smoothing may bring a node to a point that the growth missed.

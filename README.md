@@ -78,8 +78,12 @@ The options of a `Finish` are all off by default, and apply in this order.
 | Option | What it does |
 |-|-|
 | `cut_dead_ends` | Keeps only the roots, the nodes that `reached_by` now gives, and their ancestors. |
-| `shortest_twig` | Cuts a child, with all that it carries, if the longest way from its parent through it to a tip is shorter than this. Each node keeps its longest child. It can be infinite, but not negative or NaN. Choose a length between two whole numbers of steps, such as 1.5, or rounding decides which twigs go. |
+| `shortest_twig` | Cuts the children that are shorter than this, with all that they carry, but leaves each node its longest. It can be infinite, but not negative or NaN. |
 | `smoothing_passes` | From 0 to 16. Each pass moves every node but the roots and tips halfway to its parent, unless a segment would then touch an obstacle. Nodes drift toward the root, so the last segment before a tip gets longer than a step. |
+
+A child's length is the longest way from its parent, through it, to a tip. Lengths are compared with a slack of a millionth of a step. The child that always stays is the oldest whose length is within the slack of the longest child's. Any other goes only if it's shorter than `shortest_twig` by more than the slack.
+
+So rounding doesn't decide between twigs of the same number of whole steps, unless coordinates are very large. A twig of up to 1,000 steps is safe while every coordinate is within a million steps of 0, and one of up to 10 steps within 100 million. In general the two numbers can multiply to a billion, for twigs of up to 30,000 steps.
 
 | A `Drawing`'s | What it holds |
 |-|-|
@@ -153,4 +157,5 @@ A `Thickness` with a bad radius or exponent panics, and so does `reached_by` wit
 - Which obstacle a refusal names when several are at fault. Also which node reaches a point that's hidden from the one that had, when several are in reach.
 - That obstacles which are taken later really miss what has grown, in random worlds and on grids, and that adding 1,000 discs to a growth of 100,000 points takes no longer than growing it.
 - In a drawing, which twigs are cut, where smoothing moves a node, and which of two equally near nodes reaches a point. So are the child that a stroke carries on through, and the strokes' order, radii and parents. Examples and a slow version check these, and that a refusal names the right option.
+- That rounding doesn't decide which twigs are cut, against counting their steps, at many scales and up to the limit on coordinates.
 - That smoothed segments really miss the obstacles, in the same random worlds, grids and field of discs, and that finishing 100,000 points in that field takes no longer than growing them.

@@ -8,7 +8,8 @@ pub data Finish {
   cut_dead_ends: Bool = false,
 
   // A child goes, with all that it carries, if the longest way from its parent through it to a tip
-  // is shorter than this. But each node keeps its longest child.
+  // is shorter than this. But each node keeps its longest child, the older on a tie. Lengths that
+  // are within a millionth of a step count as equal.
   shortest_twig: F64 = 0.0,
 
   // From 0 to 16. Each pass moves every node but the roots and tips halfway to its parent, unless
@@ -177,7 +178,7 @@ fn Growth.pruned(self, finish: Finish) -> Skeleton {
     }
   }
 
-  pruning.cut_twigs(@skeleton, edit kept, finish.shortest_twig)
+  pruning.cut_twigs(@skeleton, edit kept, finish.shortest_twig, @settings.step)
   @skeleton.only(kept)
 }
 

@@ -4,6 +4,10 @@
 import ./geometry { distance }
 import ./skeleton { Skeleton }
 
+// Two lengths count as equal if they're within this part of a step, so that rounding doesn't decide
+// between them.
+const slack_in_steps = 1e-6
+
 // Returns whether each node is a root, is one of the goals, or is an ancestor of one.
 pub fn leading_to(skeleton: Skeleton, goals: [Size]) -> List<Bool> {
   proved require every goal in goals { goal < skeleton.joints.size }
@@ -24,8 +28,8 @@ pub fn leading_to(skeleton: Skeleton, goals: [Size]) -> List<Bool> {
 
 // Drops each child that's shorter than `shortest`, with all that it carries, unless it's its
 // parent's longest. So no node becomes a tip that wasn't one.
-pub fn cut_twigs(skeleton: Skeleton, edit kept: List<Bool>, shortest: F64) {
-  proved require skeleton.can_keep(kept)
+pub fn cut_twigs(skeleton: Skeleton, edit kept: List<Bool>, shortest: F64, step: F64) {
+  proved require skeleton.can_keep(kept), step > 0.0
   claim skeleton.can_keep(kept)
   claim every at in 0..kept.size {
     if skeleton.is_kept_tip(kept, at) { skeleton.is_kept_tip(old kept, at) }
@@ -33,25 +37,27 @@ pub fn cut_twigs(skeleton: Skeleton, edit kept: List<Bool>, shortest: F64) {
 
   claim if shortest == 0.0 { kept == old kept }
 
-  (lengths, longest) = measure(skeleton, kept)
+  slack = slack_in_steps * step
+  (lengths, longest) = measure(skeleton, kept, slack)
   for at, joint in skeleton.joints {
     invariant every node, other in skeleton.joints {
       kept[node]
         == ((old kept)[node]
           and if node < at and other.parent is some(parent) {
-            kept[parent] and not (lengths[node] < shortest and longest[parent] != node)
+            kept[parent] and not (lengths[node] < shortest - slack and longest[parent] != node)
           })
     }
 
     parent = joint.parent else continue
-    is_twig = lengths[at] < shortest and longest[parent] != at
+    is_twig = lengths[at] < shortest - slack and longest[parent] != at
     if is_twig or not kept[parent] { kept[at] = false }
   }
 }
 
 // Returns each node's length, which is the longest way from its parent, through it, to a tip. Also
-// returns each node's longest child, and the older of two that tie. Only kept nodes count.
-fn measure(skeleton: Skeleton, kept: [Bool]) -> (List<F64>, List<Size?>) {
+// returns each node's longest child, or rather the oldest that's within the slack of that. Only
+// kept nodes count.
+fn measure(skeleton: Skeleton, kept: [Bool], slack: F64) -> (List<F64>, List<Size?>) {
   proved require kept.size == skeleton.joints.size
   claim result.0.size == kept.size and result.1.size == kept.size
   claim every length in result.0 { not length < 0.0 }
@@ -65,9 +71,11 @@ fn measure(skeleton: Skeleton, kept: [Bool]) -> (List<F64>, List<Size?>) {
 
   joints = skeleton.joints
   var lengths = List.filled(joints.size, 0.0)
+  var beyond = List.filled(joints.size, 0.0)  // The greatest length of each node's children so far.
   var longest: List<Size?> = List.filled(joints.size, none)
   for at, joint in reverse joints {
     invariant every length in lengths { not length < 0.0 }
+    invariant every length in beyond { not length < 0.0 }
     invariant every node, entry in longest {
       if entry is some(child) {
         child < joints.size and kept[child] and joints[child].parent == node
@@ -80,9 +88,11 @@ fn measure(skeleton: Skeleton, kept: [Bool]) -> (List<F64>, List<Size?>) {
 
     if not kept[at] { continue }
     parent = joint.parent else continue
-    beyond = if longest[at] is some(child) { lengths[child] } else { 0.0 }
-    lengths[at] = distance(joints[parent].position, joint.position) + beyond
-    if longest[parent] is some(younger) and lengths[younger] > lengths[at] { continue }
+    lengths[at] = distance(joints[parent].position, joint.position) + beyond[at]
+    beyond[parent] = max(beyond[parent], lengths[at])
+
+    // Children come youngest first, so the last one to get past this is the oldest.
+    if longest[parent] is not none and lengths[at] < beyond[parent] - slack { continue }
     longest[parent] = at
   }
 

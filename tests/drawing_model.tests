@@ -28,12 +28,16 @@ fn Model.cut_dead_ends(edit self, goals: [Size]) {
 }
 
 fn Model.cut_twigs(edit self, shortest: F64) {
+  slack = @world.settings.step / 1_000_000.0
   var twigs = List<Size>()
   for node in @kept {
     children = @children(node)
     if children.size < 2 { continue }
-    longest_first = children.sorted_by(child => (-@length(node, child), child))
-    twigs.extend(longest_first[1..].filter(child => @length(node, child) < shortest))
+    longest = children.map(child => @length(node, child)).max() else panic("there are two")
+    stays = children.filter(child => longest - @length(node, child) <= slack).min()
+    twigs.extend(
+      children.filter(child => child != stays and shortest - @length(node, child) > slack)
+    )
   }
 
   @kept = @kept.filter(node => not twigs.any(twig => @carries(twig, node)))
