@@ -1,7 +1,7 @@
 // Adds 20,000 obstacles, one to a call, and times that and the growing among them afterward.
 
-import branches { Growth, Obstacle, Settings, point }
-import random
+import branches { Growth, Obstacle, Point, Settings, point }
+import random { Rng }
 import ./timing { Timing, check, check_time, have_same_answers, scatter, time }
 
 const settings = Settings { step: 1.0, reach: 1.0 }
@@ -39,8 +39,31 @@ fn check_singly(name: Str, obstacles: [Obstacle]) {
   })
 }
 
+fn small_shape(edit rng: Rng, at: Point) -> Obstacle {
+  near = scatter(edit rng, 2, at, at + point(1.0, 1.0))
+  match rng.below(4) {
+    0 => :ball(at, 0.5)
+    1 => :rod(at, near[0], 0.1)
+    2 => :box(at, near[0])
+    else => :triangle(at, near[0], near[1])
+  }
+}
+
 fn main() {
   var rng = random.new(1)
   centers = scatter(edit rng, 20_000, point(500.0, -500.0), point(1500.0, 500.0))
   check_singly("scattered discs", centers.map(center => Obstacle.ball(center, 0.5)))
+
+  // A model's pieces usually come in order, which unbalances a search tree that's only added to.
+  check_singly(
+    "discs in a sweep",
+    centers.sorted_by(center => center.x).map(center => Obstacle.ball(center, 0.5)),
+  )
+  check_singly(
+    "shapes from the middle out",
+    centers
+      .sorted_by(center => (center - point(650.0, 0.0)).length())
+      .map(center => small_shape(edit rng, center)),
+  )
+  check_singly("copies of one disc", centers.map(_ => Obstacle.ball(point(900.0, 0.0), 5.0)))
 }
