@@ -4,7 +4,7 @@ part proofs/box_tree
 
 import sorted
 import vectors
-import ./geometry { Bounds, Segment, touches_outer_box }
+import ./geometry { Bounds }
 
 pub trait Bounded { bounds(self) -> Bounds }
 
@@ -81,7 +81,8 @@ fn add_cells<Item: Bounded + Plain>(edit entries: [Entry<Item>], edit cells: Lis
   cells.push(bounds)
   if entries.size == 1 { return }
   half = entries.size / 2
-  split_along(edit entries, (centers.high - centers.low).dominant_axis())
+  axis = (centers.high - centers.low).dominant_axis()
+  _ = split_at_median(edit entries, entry => entry.center(axis))
   spec split = entries
   add_cells(edit entries[..half], edit cells)
   spec first = entries[..half]
@@ -94,25 +95,27 @@ fn add_cells<Item: Bounded + Plain>(edit entries: [Entry<Item>], edit cells: Lis
   }
 }
 
-// Puts first the half of the entries whose centers are lowest on the axis. `select_nth` could do
-// that itself, but the prover can't show that it keeps every entry.
-fn split_along<Item: Bounded + Plain>(edit entries: [Entry<Item>], axis: vectors.Axis) {
-  require not entries.is_empty()
+// Puts first the half of the items whose keys are lowest, and returns the median. `select_nth`
+// could do that itself, but the prover can't show that it keeps every item.
+pub inline fn split_at_median<T: Plain>(edit items: [T], key: fn(T) -> F64) -> F64 {
+  require not items.is_empty()
 
-  claim is_permutation(entries, old entries)
+  claim is_permutation(items, old items)
 
-  half = entries.size / 2
-  var centers = entries.map(entry => entry.center(axis))
-  sorted.select_nth(edit centers, half, (a, b) => a < b)
-  median = centers[half]
-  below = move_to_front(edit entries, 0, entry => entry.center(axis) < median)
+  half = items.size / 2
+  var keys = items.map(key)
+  sorted.select_nth(edit keys, half, (a, b) => a < b)
+  median = keys[half]
+  below = move_to_front(edit items, 0, item => key(item) < median)
   if below < half {
-    _ = move_to_front(edit entries, below, entry => entry.center(axis) == median)
+    _ = move_to_front(edit items, below, item => key(item) == median)
   }
+
+  median
 }
 
 // Gathers at `start` the items from there on that pass the test, and returns where they end.
-inline fn move_to_front<T: Plain>(edit items: [T], start: Size, passes: fn(T) -> Bool) -> Size {
+pub inline fn move_to_front<T: Plain>(edit items: [T], start: Size, passes: fn(T) -> Bool) -> Size {
   claim is_permutation(items, old items)
 
   var end = start
@@ -147,44 +150,4 @@ fn measure<Item: Bounded + Plain>(entries: [Entry<Item>]) -> (Bounds, Bounds) {
 // Returns none if the tree is empty.
 pub inline fn BoxTree.whole(self) -> Subtree<Item>? {
   if @items.is_empty() { none } else { Subtree { cells: @cells, items: @items } }
-}
-
-// Returns an item that passes the test, of those whose boxes the segment may touch.
-pub fn BoxTree.find_along(self, segment: Segment, matches: fn(Item) -> Bool) -> Item? {
-  claim if result is some(found) {
-    (any item in @items { identical(item, found) })
-      and found.bounds().may_touch(segment)
-      and matches(found)
-  } else {
-    every item in @items { not (item.bounds().may_touch(segment) and matches(item)) }
-  }
-
-  (try @whole()).find_along(segment, matches)
-}
-
-fn Subtree.find_along(self, segment: Segment, matches: fn(Item) -> Bool) -> Item? {
-  decreases @items.size
-
-  claim if result is some(found) {
-    (any item in @items { identical(item, found) })
-      and found.bounds().may_touch(segment)
-      and matches(found)
-  } else {
-    every item in @items { not (item.bounds().may_touch(segment) and matches(item)) }
-  }
-
-  if not @bounds().may_touch(segment) {
-    prove every item in @items { not item.bounds().may_touch(segment) } by {
-      touches_outer_box(@bounds(), item.bounds(), segment)
-    }
-
-    return none
-  }
-
-  if @items.size == 1 {
-    return if matches(@items[0]) { @items[0] } else { none }
-  }
-
-  (first, second) = @halves()
-  first.find_along(segment, matches) else second.find_along(segment, matches)
 }

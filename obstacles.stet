@@ -9,7 +9,6 @@
 // a corner, and the node's next step toward it could be rounded back onto the corner and be
 // refused.
 
-import ./box_tree { Bounded }
 import ./geometry { Bounds, Point, Segment, is_in_range, max_length, rounding, underflow }
 
 // Every shape is solid, and includes its surface.
@@ -28,16 +27,14 @@ internal fn Obstacle.is_valid(self) -> Bool {
   }
 }
 
-pub Obstacle is Bounded {
-  fn bounds(self) -> Bounds {
-    claim if @is_valid() { result.is_proper() }
+internal fn Obstacle.bounds(self) -> Bounds {
+  claim if @is_valid() { result.is_proper() }
 
-    match self {
-      :ball(center, radius) => Bounds.at(center).widened(radius)
-      :rod(a, b, radius) => Bounds.between(a, b).widened(radius)
-      :box(a, b) => Bounds.between(a, b).widened(0.0)
-      :triangle(a, b, c) => Bounds.between(a, b).join(Bounds.at(c)).widened(0.0)
-    }
+  match self {
+    :ball(center, radius) => Bounds.at(center).widened(radius)
+    :rod(a, b, radius) => Bounds.between(a, b).widened(radius)
+    :box(a, b) => Bounds.between(a, b).widened(0.0)
+    :triangle(a, b, c) => Bounds.between(a, b).join(Bounds.at(c)).widened(0.0)
   }
 }
 

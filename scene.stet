@@ -1,12 +1,15 @@
 // All of a growth's obstacles, indexed so that a segment is only tested against those near it.
 
-import ./box_tree { BoxTree }
 import ./geometry { Point, Segment }
+import ./obstacle_tree { ObstacleTree }
 import ./obstacles { Obstacle }
 
-pub type Scene { tree: BoxTree<Obstacle>, pub readonly obstacles: ProofOnly<List<Obstacle>> }
-  claim is_permutation(@tree.items, @obstacles)
-  claim every obstacle in @obstacles { obstacle.is_valid() }
+pub type Scene { tree: ObstacleTree?, pub readonly obstacles: ProofOnly<List<Obstacle>> }
+  claim if @tree is some(tree) {
+    is_permutation(tree.obstacles, @obstacles)
+  } else {
+    @obstacles.is_empty()
+  }
 
 // Whether the straight way between two points passes the test of each obstacle.
 pub spec fn misses_all(obstacles: [Obstacle], from: Point, to: Point) -> Bool {
@@ -17,17 +20,20 @@ pub fn Scene.new(obstacles: [Obstacle]) -> Scene {
   proved require every obstacle in obstacles { obstacle.is_valid() }
   claim identical(result.obstacles, obstacles)
 
-  Scene { tree: BoxTree(obstacles), obstacles: proof_only(obstacles) }
+  tree = if obstacles.is_empty() { none } else { ObstacleTree(obstacles) }
+  Scene { tree, obstacles: proof_only(obstacles) }
 }
 
-// The whole tree is built again, so that searches are as fast as if these had always been there.
 pub fn Scene.add(edit self, obstacles: [Obstacle]) {
   proved require every obstacle in obstacles { obstacle.is_valid() }
   claim identical(@obstacles, old @obstacles + obstacles)
 
-  var all = copy @tree.items
-  all.extend(obstacles)
-  self = Scene { tree: BoxTree(all), obstacles: proof_only(@obstacles + obstacles) }
+  if edit @tree is some(tree) {
+    tree.add(obstacles)
+    @obstacles = proof_only(@obstacles + obstacles)
+  } else {
+    self = Scene(obstacles)
+  }
 }
 
 // Whether the straight way between two points misses every obstacle.
@@ -65,8 +71,7 @@ fn Scene.find_blocker(self, from: Point, to: Point) -> Obstacle? {
   claim @is_hint(result)
   claim (result is none) == misses_all(@obstacles, from, to)
 
-  segment = Segment { from, to }
-  @tree.find_along(segment, obstacle => obstacle.blocks(segment))
+  (try @tree).find_blocker(Segment { from, to })
 }
 
 // Whether a point is inside an obstacle or on its surface.

@@ -4,10 +4,10 @@ import branches { Growth, Obstacle, Point, Settings, point }
 import random { Rng }
 import ./timing { Timing, check, check_time, have_same_answers, scatter, time }
 
-const settings = Settings { step: 1.0, reach: 1.0 }
+const settings = Settings { step: 1.0, reach: 1.0, sight: 10.0 }
 
 fn check_singly(name: Str, obstacles: [Obstacle]) {
-  empty = Growth([point(0.0, 0.0)], settings)
+  empty = Growth([point(498.0, 0.0)], settings)
   var singly = copy empty
   check_time("adding {name} takes a second at most", () => {
     singly = copy empty
@@ -21,7 +21,7 @@ fn check_singly(name: Str, obstacles: [Obstacle]) {
   var at_once = copy empty
   at_once.add_obstacles(obstacles)
   var rng = random.new(2)
-  points = scatter(edit rng, 20_000, point(500.0, -150.0), point(800.0, 150.0))
+  points = scatter(edit rng, 40_000, point(500.0, -200.0), point(900.0, 200.0))
   check_time("growing among {name} takes at most twice as long as after one batch", () => {
     var a = copy singly, b = copy at_once
     took = time(() => {
@@ -39,6 +39,23 @@ fn check_singly(name: Str, obstacles: [Obstacle]) {
   })
 }
 
+// With no limit on sight, points are slow to look through so many discs, so there are only a few.
+fn check_from_afar(discs: [Obstacle]) {
+  var singly = Growth([point(0.0, 0.0)], Settings { step: 1.0, reach: 1.0 }), at_once = copy singly
+  for disc in discs { singly.add_obstacles([disc]) }
+  at_once.add_obstacles(discs)
+  var rng = random.new(3)
+  points = scatter(edit rng, 100, point(480.0, -50.0), point(580.0, 50.0))
+  singly.add_points(points)
+  at_once.add_points(points)
+  singly.grow()
+  at_once.grow()
+  check(
+    have_same_answers(singly, at_once),
+    "discs that are seen from afar give what they do in one batch",
+  )
+}
+
 fn small_shape(edit rng: Rng, at: Point) -> Obstacle {
   near = scatter(edit rng, 2, at, at + point(1.0, 1.0))
   match rng.below(4) {
@@ -52,7 +69,9 @@ fn small_shape(edit rng: Rng, at: Point) -> Obstacle {
 fn main() {
   var rng = random.new(1)
   centers = scatter(edit rng, 20_000, point(500.0, -500.0), point(1500.0, 500.0))
-  check_singly("scattered discs", centers.map(center => Obstacle.ball(center, 0.5)))
+  discs = centers.map(center => Obstacle.ball(center, 0.5))
+  check_singly("scattered discs", discs)
+  check_from_afar(discs)
 
   // A model's pieces usually come in order, which unbalances a search tree that's only added to.
   check_singly(

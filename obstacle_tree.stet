@@ -1,0 +1,147 @@
+// A tree of nested boxes around obstacles, which can be added to. Each part of it is built again
+// once it has doubled. So it stays balanced, and about as quick to search as if it were built at
+// once, and adding an obstacle takes little time on average.
+
+import vectors
+import ./box_tree { move_to_front, split_at_median }
+import ./geometry { Bounds, Point, Segment, touches_outer_box }
+import ./obstacles { Obstacle }
+
+pub type ObstacleTree {
+  bounds: Bounds,
+  content: Content,
+  pub readonly obstacles: ProofOnly<List<Obstacle>>,
+}
+  claim every obstacle in @obstacles { obstacle.is_valid() and @bounds.holds(obstacle.bounds()) }
+  claim match @content {
+    :one(obstacle) => identical(@obstacles, [obstacle]) and identical(@bounds, obstacle.bounds())
+    :fork(fork) => is_permutation(fork.first.obstacles + fork.second.obstacles, @obstacles)
+  }
+  claim not @obstacles.is_empty()
+
+type Content = one(Obstacle) | fork(Fork)
+
+type Fork {
+  first: ObstacleTree,
+  second: ObstacleTree,
+
+  // A new obstacle goes in the first half if it's below the median on this axis.
+  axis: vectors.Axis,
+  median: F64,
+
+  room: Size,  // How many more it takes before it's built again.
+}
+
+// An obstacle, and the place by which it's sorted.
+type Entry { obstacle: Obstacle, place: Point }
+
+fn place_of(obstacle: Obstacle) -> Point { obstacle.bounds().center() }
+
+pub fn ObstacleTree.new(obstacles: [Obstacle]) -> ObstacleTree {
+  require not obstacles.is_empty()
+  proved require every obstacle in obstacles { obstacle.is_valid() }
+
+  claim is_permutation(result.obstacles, obstacles)
+
+  var entries = obstacles.map(obstacle => Entry { obstacle, place: place_of(obstacle) })
+  build(edit entries)
+}
+
+// Splits the entries at their median, along the axis on which they're most spread out.
+fn build(edit entries: [Entry]) -> ObstacleTree {
+  require not entries.is_empty()
+  proved require every entry in entries { entry.obstacle.is_valid() }
+  decreases entries.size
+
+  claim is_permutation(entries, old entries)
+  claim identical(result.obstacles, entries.map(entry => entry.obstacle))
+
+  if entries.size == 1 {
+    obstacle = entries[0].obstacle
+    return ObstacleTree {
+      bounds: obstacle.bounds(),
+      content: :one(obstacle),
+      obstacles: proof_only([obstacle]),
+    }
+  }
+
+  axis = widest_axis(entries)
+  median = split_at_median(edit entries, entry => entry.place.component(axis))
+  half = entries.size / 2
+  first = build(edit entries[..half])
+  second = build(edit entries[half..])
+  ObstacleTree {
+    bounds: first.bounds.join(second.bounds),
+    obstacles: proof_only(first.obstacles + second.obstacles),
+    content: :fork(Fork { first, second, axis, median, room: entries.size }),
+  }
+}
+
+fn widest_axis(entries: [Entry]) -> vectors.Axis {
+  require not entries.is_empty()
+
+  var places = Bounds.at(entries[0].place)
+  for entry in entries { places = places.join(Bounds.at(entry.place)) }
+  (places.high - places.low).dominant_axis()
+}
+
+pub fn ObstacleTree.add(edit self, obstacles: [Obstacle]) {
+  proved require every obstacle in obstacles { obstacle.is_valid() }
+
+  claim is_permutation(@obstacles, old @obstacles + obstacles)
+
+  if obstacles.is_empty() { return }
+  if edit @content is :fork(fork) and obstacles.size < fork.room {
+    var batch = copy obstacles
+    below = move_to_front(
+      edit batch,
+      0,
+      obstacle => place_of(obstacle).component(fork.axis) < fork.median,
+    )
+    fork.first.add(batch[..below])
+    fork.second.add(batch[below..])
+    fork.room -= obstacles.size
+    @bounds = fork.first.bounds.join(fork.second.bounds)
+    @obstacles = proof_only(fork.first.obstacles + fork.second.obstacles)
+    return
+  }
+
+  var all = copy obstacles
+  @gather(edit all)
+  self = ObstacleTree(all)
+}
+
+// Pushes every obstacle in the tree.
+fn ObstacleTree.gather(self, edit all: List<Obstacle>) {
+  claim is_permutation(all, old all + @obstacles)
+
+  match @content {
+    :one(obstacle) => all.push(obstacle)
+    :fork(fork) => {
+      fork.first.gather(edit all)
+      fork.second.gather(edit all)
+    }
+  }
+}
+
+// Returns an obstacle that stops the segment, if any does.
+pub fn ObstacleTree.find_blocker(self, segment: Segment) -> Obstacle? {
+  claim if result is some(found) {
+    found.stops(segment) and any obstacle in @obstacles { identical(obstacle, found) }
+  } else {
+    every obstacle in @obstacles { not obstacle.stops(segment) }
+  }
+
+  if not @bounds.may_touch(segment) {
+    prove every obstacle in @obstacles { not obstacle.bounds().may_touch(segment) } by {
+      touches_outer_box(@bounds, obstacle.bounds(), segment)
+    }
+
+    return none
+  }
+
+  match @content {
+    :one(obstacle) => if obstacle.blocks(segment) { obstacle } else { none }
+    :fork(fork) => fork.first.find_blocker(segment) else fork.second.find_blocker(segment)
+  }
+}
