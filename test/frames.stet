@@ -36,5 +36,17 @@ fn check_frames(middle: Point, frames: [(Str, List<Obstacle>)]) {
 
 fn main() {
   origin = point(0.0, 0.0)
-  check_frames(origin, [("discs of radius 2,000", frame(origin, 360.0, [2000.0]))])
+  check_frames(origin, [
+    ("discs of radius 2,000", frame(origin, 360.0, [2000.0])),
+    ("discs of radius 200", frame(origin, 358.0, [200.0])),
+    ("discs of radius 1,000,000", frame(origin, 358.0, [1e6])),
+  ])
+
+  var rng = random.new(2)
+  on_a_map = point(500_000.0, 4_000_000.0)
+  mixed = List.filled_by(1000, _ => F64(10.0).pow(6.0 * rng.float()))
+  check_frames(on_a_map, [
+    ("discs of mixed sizes", frame(on_a_map, 358.0, mixed)),
+    ("copies of one disc", List.filled(1000, frame(on_a_map, 358.0, [5000.0])[125])),
+  ])
 }
