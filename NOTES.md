@@ -42,7 +42,7 @@ None.
 - Any other point that still sees the node that it pulled on, or was reached by, keeps that node, even if a nearer one has grown since it was reached.
 - A point that no longer sees its node at once takes the nearest that it does see, the older on a tie. It's reached if that's within reach, and otherwise pulls on it. If it sees none, it's unseen.
 - With no points, adding 20,000 small discs one at a time takes about a second at most. Growing among them then takes no more than about twice as long as after one batch.
-- Adding 1,000 discs in one batch, to a growth of 100,000 points with a sight of 10 steps, takes no longer than about what growing it did.
+- Adding 1,000 discs of any size in one batch, to a growth of 100,000 points with a sight of 10 steps, takes no longer than about what growing it did.
 
 ### Finishing
 - A drawing can be asked for at any time. Its three options are off by default, and apply in the order of the next three lines.

@@ -102,7 +102,7 @@ With a sight of 10 steps, 100,000 points take 1 to 4 seconds on one core, and a 
 
 **Set `sight` if obstacles hide many points,** since a hidden point is tested against every node in sight. With no limit on sight, 20,000 points take under a second in open space, but 10 to 30 seconds among stones or around a closed mesh, and twice as many take nearly four times as long. It also gives a cleaner drawing. With no limit, far points pull on whichever nodes they glimpse between the obstacles, which makes dead ends and branches that cross.
 
-Adding 1,000 small discs to a growth of 100,000 points takes about 0.1 seconds. Each call goes through every node and point, so on a large growth add many obstacles in one batch. Before there are any points, 20,000 can be added one at a time in about 0.2 seconds. Obstacles are found by their bounding boxes, so it's slow if hundreds of those boxes lie over the same branches. A frame of 1,000 overlapping discs, each several times as wide as the growth, took 2 to 14 seconds.
+Adding 1,000 discs of any size to a growth of 100,000 points takes about 0.1 seconds. Each call goes through every node and point, so on a large growth add many obstacles in one batch. Before there are any points, 20,000 can be added one at a time in about 0.2 seconds.
 
 Each round visits every point that's still to be reached, so a long, thin shape is slow too. A line of 40,000 points, a step apart, takes about 5 seconds.
 

@@ -14,6 +14,7 @@ part drawing
 must only panic explicitly
 must terminate
 
+import ./crossings { find_stopped }
 import ./geometry { Segment, distance_squared, is_in_range, max_length }
 import ./obstacles
 import ./pruning
@@ -236,6 +237,16 @@ pub fn Growth.add_obstacles(edit self, obstacles: [Obstacle]) fails BadInput {
   added = Scene(obstacles)
   if @find_on_branch(obstacles, added) is some(at) { fail :obstacle_on_branch(at) }
 
+  covered = find_stopped(
+    @targets.map(target => Segment { from: target.position, to: target.position }),
+    obstacles,
+    added,
+  )
+  hidden =
+    find_stopped(@targets.map(target => target.line_of_sight(@skeleton.joints)), obstacles, added)
+  var was_open = List.filled(@targets.size, false)
+  for index in @open { was_open[index] = true }
+
   @update_runs()
   @scene.add(obstacles)
   prove every target in @targets {
@@ -258,13 +269,12 @@ pub fn Growth.add_obstacles(edit self, obstacles: [Obstacle]) fails BadInput {
         and @targets[at].has_looked_at(@skeleton.joints, @settings, @scene)
     }
 
-    if @scene.covers(target.position) {
+    if covered[index] or (target.nearest is none and not was_open[index]) {
       target.nearest = none
       continue
     }
 
-    if target.nearest is some(nearest)
-        and not added.is_clear(@skeleton.joints[nearest.node].position, target.position) {
+    if hidden[index] {
       target.look_afresh(@runs, @skeleton.joints, @settings, @scene)
     }
 
@@ -281,15 +291,22 @@ fn Growth.find_on_branch(self, obstacles: [Obstacle], indexed: Scene) -> Size? {
     every obstacle in obstacles { @is_missed_by(obstacle) }
   }
 
-  for node in 0..@skeleton.joints.size {
-    invariant every done in 0..node {
+  // The lots double in size, so that an obstacle on an old branch is refused quickly.
+  var first = 0
+  while first < @skeleton.joints.size {
+    invariant every done in 0..first {
       misses_all(obstacles, @skeleton.segment_to(done).from, @skeleton.joints[done].position)
     }
 
-    segment = @skeleton.segment_to(node)
-    if not indexed.is_clear(segment.from, segment.to) {
-      return obstacles.find_where(obstacle => obstacle.stops(segment))
+    segments = List.filled_by(
+      min(first + 1, @skeleton.joints.size - first),
+      at => @skeleton.segment_to(first + at),
+    )
+    if find_stopped(segments, obstacles, indexed).find(true) is some(at) {
+      return obstacles.find_where(obstacle => obstacle.stops(segments[at]))
     }
+
+    first += segments.size
   }
 
   none

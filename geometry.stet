@@ -32,6 +32,8 @@ pub const underflow = 1e-290
 
 pub data Segment { from: Point, to: Point }
 
+pub fn Segment.span(self) -> Bounds { Bounds.between(@from, @to) }
+
 // A box whose sides follow the axes.
 pub data Bounds { low: Point, high: Point }
 
@@ -57,6 +59,28 @@ pub fn Bounds.join(self, other: Bounds) -> Bounds {
 
 pub fn Bounds.center(self) -> Point { (@low + @high) * 0.5 }
 
+// The size of its largest coordinate.
+pub fn Bounds.magnitude(self) -> F64 {
+  larger(larger(larger(-@low.x, @high.x), larger(-@low.y, @high.y)), larger(-@low.z, @high.z))
+}
+
+pub fn Bounds.is_apart_from(self, other: Bounds) -> Bool {
+  other.high.x < @low.x
+    or other.low.x > @high.x
+    or other.high.y < @low.y
+    or other.low.y > @high.y
+    or other.high.z < @low.z
+    or other.low.z > @high.z
+}
+
+pub fn Bounds.distance_squared_to(self, other: Bounds) -> F64 {
+  point(
+    larger(larger(@low.x - other.high.x, other.low.x - @high.x), 0.0),
+    larger(larger(@low.y - other.high.y, other.low.y - @high.y), 0.0),
+    larger(larger(@low.z - other.high.z, other.low.z - @high.z), 0.0),
+  ).length_squared()
+}
+
 // For a box that's one point, this is exactly `distance_squared`, and it's no more for a box around
 // it.
 pub fn Bounds.distance_squared(self, position: Point) -> F64 {
@@ -67,10 +91,15 @@ pub fn Bounds.distance_squared(self, position: Point) -> F64 {
   ).length_squared()
 }
 
-// Plain comparisons are faster here than `min` and `max`, which have to allow for NaN.
-fn gap(x: F64, low: F64, high: F64) -> F64 {
-  raised = if x > low { x } else { low }
-  x - if raised < high { raised } else { high }
+fn gap(x: F64, low: F64, high: F64) -> F64 { x - smaller(larger(x, low), high) }
+
+// Plain comparisons are faster than `min` and `max`, which have to allow for NaN.
+pub inline fn smaller(a: F64, b: F64) -> F64 {
+  if a < b { a } else { b }
+}
+
+pub inline fn larger(a: F64, b: F64) -> F64 {
+  if a > b { a } else { b }
 }
 
 // Moves each side outward by `margin`, and by enough more to make up for rounding.
@@ -91,10 +120,7 @@ pub fn Bounds.widened(self, margin: F64) -> Bounds {
 
 // Returns true if the segment touches the box, and also if rounding leaves that in doubt.
 pub fn Bounds.may_touch(self, segment: Segment) -> Bool {
-  span = Bounds.between(segment.from, segment.to)
-  if span.high.x < @low.x or span.low.x > @high.x { return false }
-  if span.high.y < @low.y or span.low.y > @high.y { return false }
-  if span.high.z < @low.z or span.low.z > @high.z { return false }
+  if @is_apart_from(segment.span()) { return false }
 
   inside = Stretch { enter: 0.0, leave: 1.0 }
     .clipped(segment.from.x, segment.to.x, @low.x, @high.x)

@@ -1,20 +1,24 @@
-// A tree of nested boxes around obstacles, which can be added to. Each part of it is built again
-// once it has doubled. So it stays balanced, and about as quick to search as if it were built at
-// once, and adding an obstacle takes little time on average.
+// A tree of nested envelopes around obstacles, which can be added to. Each part of it is built
+// again once it has doubled. So it stays balanced, and about as quick to search as if it were built
+// at once, and adding an obstacle takes little time on average.
 
 import vectors
 import ./box_tree { move_to_front, split_at_median }
-import ./geometry { Bounds, Point, Segment, touches_outer_box }
+import ./envelopes { Envelope }
+import ./geometry { Bounds, Point, Segment }
 import ./obstacles { Obstacle }
 
 pub type ObstacleTree {
-  bounds: Bounds,
+  envelope: Envelope,
   content: Content,
   pub readonly obstacles: ProofOnly<List<Obstacle>>,
 }
-  claim every obstacle in @obstacles { obstacle.is_valid() and @bounds.holds(obstacle.bounds()) }
+  claim every obstacle in @obstacles {
+    obstacle.is_valid() and @envelope.holds(obstacle.envelope())
+  }
   claim match @content {
-    :one(obstacle) => identical(@obstacles, [obstacle]) and identical(@bounds, obstacle.bounds())
+    :one(obstacle) =>
+      identical(@obstacles, [obstacle]) and identical(@envelope, obstacle.envelope())
     :fork(fork) => is_permutation(fork.first.obstacles + fork.second.obstacles, @obstacles)
   }
   claim not @obstacles.is_empty()
@@ -59,7 +63,7 @@ fn build(edit entries: [Entry]) -> ObstacleTree {
   if entries.size == 1 {
     obstacle = entries[0].obstacle
     return ObstacleTree {
-      bounds: obstacle.bounds(),
+      envelope: obstacle.envelope(),
       content: :one(obstacle),
       obstacles: proof_only([obstacle]),
     }
@@ -71,7 +75,7 @@ fn build(edit entries: [Entry]) -> ObstacleTree {
   first = build(edit entries[..half])
   second = build(edit entries[half..])
   ObstacleTree {
-    bounds: first.bounds.join(second.bounds),
+    envelope: first.envelope.join(second.envelope),
     obstacles: proof_only(first.obstacles + second.obstacles),
     content: :fork(Fork { first, second, axis, median, room: entries.size }),
   }
@@ -101,7 +105,7 @@ pub fn ObstacleTree.add(edit self, obstacles: [Obstacle]) {
     fork.first.add(batch[..below])
     fork.second.add(batch[below..])
     fork.room -= obstacles.size
-    @bounds = fork.first.bounds.join(fork.second.bounds)
+    @envelope = fork.first.envelope.join(fork.second.envelope)
     @obstacles = proof_only(fork.first.obstacles + fork.second.obstacles)
     return
   }
@@ -132,14 +136,7 @@ pub fn ObstacleTree.find_blocker(self, segment: Segment) -> Obstacle? {
     every obstacle in @obstacles { not obstacle.stops(segment) }
   }
 
-  if not @bounds.may_touch(segment) {
-    prove every obstacle in @obstacles { not obstacle.bounds().may_touch(segment) } by {
-      touches_outer_box(@bounds, obstacle.bounds(), segment)
-    }
-
-    return none
-  }
-
+  if not @envelope.may_touch(segment) { return none }
   match @content {
     :one(obstacle) => if obstacle.blocks(segment) { obstacle } else { none }
     :fork(fork) => fork.first.find_blocker(segment) else fork.second.find_blocker(segment)

@@ -9,6 +9,7 @@
 // a corner, and the node's next step toward it could be rounded back onto the corner and be
 // refused.
 
+import ./envelopes { Envelope }
 import ./geometry { Bounds, Point, Segment, is_in_range, max_length, rounding, underflow }
 
 // Every shape is solid, and includes its surface.
@@ -38,13 +39,24 @@ internal fn Obstacle.bounds(self) -> Bounds {
   }
 }
 
+internal fn Obstacle.envelope(self) -> Envelope {
+  claim if @is_valid() { result.holds(result) }
+
+  bounds = @bounds()
+  match self {
+    :ball(center, radius) => Envelope(bounds, Bounds.at(center), radius)
+    :rod(a, b, radius) => Envelope(bounds, Bounds.between(a, b), radius)
+    :box(_, _) | :triangle(_, _, _) => Envelope(bounds, bounds, 0.0)
+  }
+}
+
 // Returns true if the segment touches the obstacle, and also if rounding leaves that in doubt.
 // Either test can settle a case that the other doubts.
 internal fn Obstacle.stops(self, segment: Segment) -> Bool {
-  @bounds().may_touch(segment) and @blocks(segment)
+  @envelope().may_touch(segment) and @blocks(segment)
 }
 
-// The part of `stops` that's left once the segment is known to get to the obstacle's box.
+// The part of `stops` that's left once the segment is known to get to the obstacle's envelope.
 internal fn Obstacle.blocks(self, segment: Segment) -> Bool {
   match self {
     :ball(center, radius) => not is_apart(segment, [center], radius, way_to(center, segment))

@@ -167,3 +167,39 @@ test "a segment is clear if its room is 1e-13 of its coordinates" (seed: u32) {
     }
   }
 }
+
+// A shape and a segment on a small grid often just touch. Here they're then turned, moved,
+// stretched and nudged by anything from the last bit upward.
+fn close_call(edit rng: Rng, is_flat: Bool) -> (List<Obstacle>, Segment) {
+  depth = point(1.0, 1.0, if is_flat { 0.0 } else { 1.0 })
+  var frame = random_frame(edit rng)
+  if rng.chance(0.3) {
+    frame = Frame { ..frame, x: point(1.0, 0.0), y: point(0.0, 1.0) }
+  }
+
+  if is_flat {
+    x = (frame.x * depth).normalize() else panic("a random vector isn't along z")
+    frame = Frame { ..frame, x, y: point(-x.y, x.x) }
+  }
+
+  scale = F64(1.0).ldexp(rng.between(-160, 100))
+  var p = List.filled_by(5, _ => whole_point(edit rng, 2) * depth)
+  for (moved, fixed) in [(0, 1), (1, 0), (2, 3)] {
+    if rng.chance(0.2) { p[moved] = p[fixed].mix(p[moved], F64(1 << rng.below(12))) }
+  }
+
+  nudge = F64(1.0).ldexp(-rng.between(10, 60))
+  q = p.map(corner => frame.place(corner + whole_point(edit rng, 1) * depth * nudge) * scale)
+  (shapes(q[2], q[3], q[4], F64(rng.below(3)) * scale), Segment { from: q[0], to: q[1] })
+}
+
+test "the shortcuts never change what an obstacle's own test says" (seed: u32, is_flat: Bool) {
+  var rng = random.new(seed)
+  for _ in 0..100 {
+    (obstacles, segment) = close_call(edit rng, is_flat)
+    for obstacle in obstacles {
+      expect obstacle.stops(segment)
+        == (obstacle.bounds().may_touch(segment) and obstacle.blocks(segment))
+    }
+  }
+}

@@ -1,7 +1,7 @@
 // Attraction points, each of which keeps track of the nearest node that it can see.
 
 import ./box_tree { BoxTree }
-import ./geometry { Point, distance_squared }
+import ./geometry { Point, Segment, distance_squared }
 import ./nearest { Sighting, Site, find_nearest }
 import ./obstacles { Obstacle }
 import ./scene { Scene, misses_all }
@@ -86,6 +86,16 @@ pub spec fn Target.makes(self, pull: (Size, Point)) -> Bool {
 // A whole number that falls whenever the target finds a nearer node, which shows that growth ends.
 pub spec fn Target.remoteness(self) -> Int {
   if @nearest is some(nearest) { Int(nearest.distance_squared.ordered_bits()) } else { 1 << 64 }
+}
+
+// The way from the target's nearest node to it. If it has none, that's just the place where it is.
+pub fn Target.line_of_sight(self, joints: [Joint]) -> Segment {
+  proved require if @nearest is some(nearest) { nearest.node < joints.size }
+
+  Segment {
+    from: if @nearest is some(nearest) { joints[nearest.node].position } else { @position },
+    to: @position,
+  }
 }
 
 pub fn Target.reached_by(self, settings: Settings) -> Size? {
