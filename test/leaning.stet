@@ -1,0 +1,69 @@
+// Grows toward 100,000 points around a mesh of long, thin triangles, upright and then leaning.
+
+import branches { Growth, Obstacle, Point, Settings, point }
+import math { pi, tau }
+import random
+import ./timing { Timing, check, check_time, scatter, time }
+
+// A turn from z toward x, and then about z.
+data Lean { tilt: F64, swing: F64 = 0.0 }
+
+fn Lean.turn(self, p: Point) -> Point {
+  x = p.x * @tilt.cos() + p.z * @tilt.sin()
+  point(
+    x * @swing.cos() - p.y * @swing.sin(),
+    x * @swing.sin() + p.y * @swing.cos(),
+    p.z * @tilt.cos() - p.x * @tilt.sin(),
+  )
+}
+
+fn rim(lean: Lean, side: Int, height: F64) -> Point {
+  angle = tau * F64(side % 1000) / 1000.0
+  lean.turn(point(15.0 * angle.cos(), 15.0 * angle.sin(), height))
+}
+
+// A closed column of radius 15 and length 100. It has 1,000 sides, and each end is a fan.
+fn column(lean: Lean) -> List<Obstacle> {
+  var faces = List<Obstacle>()
+  for side in 0..1000 {
+    (a, b) = (rim(lean, side, -50.0), rim(lean, side + 1, -50.0))
+    (c, d) = (rim(lean, side, 50.0), rim(lean, side + 1, 50.0))
+    (bottom, top) = (lean.turn(point(0.0, 0.0, -50.0)), lean.turn(point(0.0, 0.0, 50.0)))
+    faces.extend([
+      :triangle(a, b, d),
+      :triangle(a, d, c),
+      :triangle(bottom, a, b),
+      :triangle(top, c, d),
+    ])
+  }
+
+  faces
+}
+
+fn time_column(lean: Lean) -> Duration {
+  var rng = random.new(1)
+  points = scatter(edit rng, 100_000, point(-46.0, -46.0, -46.0), point(46.0, 46.0, 46.0))
+  var growth =
+    Growth([point(0.0, -45.0)], Settings { step: 1.0, reach: 1.0, sight: 10.0 }, column(lean))
+  took = time(() => {
+    growth.add_points(points)
+    growth.grow()
+  })
+
+  axis = lean.turn(point(0.0, 0.0, 1.0))
+  for index, p in points {
+    // The sides are flat, so they're up to 0.0001 inside the circle.
+    is_inside = axis.dot(p).abs() < 50.0 and axis.cross(p).length() < 14.9999
+    check(not is_inside or growth.reached_by(index) is none, "no point in the column is reached")
+  }
+
+  check(growth.unreached().size < 10_000, "the points outside are reached")
+  took
+}
+
+fn main() {
+  upright = time_column(Lean { tilt: 0.0 })
+  check_time("leaning by 45 degrees takes at most five times as long", () => {
+    Timing { took: time_column(Lean { tilt: pi / 4.0 }), allowed: upright * 5 }
+  })
+}
