@@ -1,4 +1,4 @@
-// Grows toward 100,000 points around a mesh of long, thin triangles, upright and then leaning.
+// Grows toward points around a mesh of long, thin triangles, upright and then leaning.
 
 import branches { Growth, Obstacle, Point, Settings, point }
 import math { pi, tau }
@@ -40,9 +40,9 @@ fn column(lean: Lean) -> List<Obstacle> {
   faces
 }
 
-fn time_column(lean: Lean) -> Duration {
+fn time_column(lean: Lean, count: Size) -> Duration {
   var rng = random.new(1)
-  points = scatter(edit rng, 100_000, point(-46.0, -46.0, -46.0), point(46.0, 46.0, 46.0))
+  points = scatter(edit rng, count, point(-46.0, -46.0, -46.0), point(46.0, 46.0, 46.0))
   var growth =
     Growth([point(0.0, -45.0)], Settings { step: 1.0, reach: 1.0, sight: 10.0 }, column(lean))
   took = time(() => {
@@ -57,13 +57,46 @@ fn time_column(lean: Lean) -> Duration {
     check(not is_inside or growth.reached_by(index) is none, "no point in the column is reached")
   }
 
-  check(growth.unreached().size < 10_000, "the points outside are reached")
+  check(growth.unreached().size < count / 10, "the points outside are reached")
   took
 }
 
+// A flat drawing of 2,000 walls that are 200 long and 0.01 apart, turned about z.
+fn time_hatching(swing: F64) -> Duration {
+  lean = Lean { tilt: 0.0, swing }
+  walls = List.filled_by(2000, at => {
+    y = 10.0 + 0.01 * F64(at)
+    Obstacle.rod(lean.turn(point(-100.0, y)), lean.turn(point(100.0, y)), 0.0)
+  })
+
+  var rng = random.new(1)
+  var growth = Growth([point(0.0, 0.0)], Settings { step: 1.0, reach: 1.0, sight: 10.0 }, walls)
+  points = scatter(edit rng, 25_000, point(-150.0, -150.0), point(150.0, 150.0))
+  time(() => {
+    growth.add_points(points.map(p => lean.turn(p)))
+    growth.grow()
+  })
+}
+
 fn main() {
-  upright = time_column(Lean { tilt: 0.0 })
+  upright = time_column(Lean { tilt: 0.0 }, 100_000)
   check_time("leaning by 45 degrees takes at most five times as long", () => {
-    Timing { took: time_column(Lean { tilt: pi / 4.0 }), allowed: upright * 5 }
+    Timing { took: time_column(Lean { tilt: pi / 4.0 }, 100_000), allowed: upright * 5 }
+  })
+
+  // The first of these is as far from every axis as it can be.
+  var rng = random.new(2)
+  leans = [Lean { tilt: -0.955, swing: pi / 4.0 }]
+    + List.filled_by(4, _ => Lean { tilt: pi * rng.float(), swing: tau * rng.float() })
+  fewer = time_column(Lean { tilt: 0.0 }, 25_000)
+  for lean in leans {
+    check_time("{lean} takes at most five times as long", () => {
+      Timing { took: time_column(lean, 25_000), allowed: fewer * 5 }
+    })
+  }
+
+  level = time_hatching(0.0)
+  check_time("slanted walls take at most five times as long as level ones", () => {
+    Timing { took: time_hatching(0.7), allowed: level * 5 }
   })
 }
