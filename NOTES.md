@@ -33,6 +33,7 @@ None.
 - Where rounding swallows a step, or moves it too close to an obstacle that the line of sight only just clears, growth toward that point stalls. It stays listed as pulling, and doesn't turn to a further node.
 - Coordinates and radii have to be within 1e50 of 0, and `step` and `reach` from 1e-50 to 1e50, so that the geometry can't overflow. `sight` can't be less than `reach`.
 - If `reach` is less than the rounding of the coordinates, a branch may end in a segment that's only as long as that rounding.
+- Growing around a mesh that leans takes no more than about five times as long as if it were upright.
 - There may be no roots, no points, or several at one place. A root with no children counts as a tip.
 
 ### Adding obstacles

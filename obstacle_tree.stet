@@ -2,10 +2,9 @@
 // again once it has doubled. So it stays balanced, and about as quick to search as if it were built
 // at once, and adding an obstacle takes little time on average.
 
-import vectors
 import ./box_tree { move_to_front, split_at_median }
 import ./envelopes { Envelope }
-import ./geometry { Bounds, Point, Segment }
+import ./geometry { Segment, larger, smaller }
 import ./obstacles { Obstacle }
 
 pub type ObstacleTree {
@@ -30,16 +29,26 @@ type Fork {
   second: ObstacleTree,
 
   // A new obstacle goes in the first half if it's below the median on this axis.
-  axis: vectors.Axis,
+  axis: Axis,
   median: F64,
 
-  room: Size,  // How many more it takes before it's built again.
+  is_snug: Bool,  // Whether a search tests the whole envelope, or only its bounds.
+  room: Size,     // How many more it takes before it's built again.
 }
 
-// An obstacle, and the place by which it's sorted.
-type Entry { obstacle: Obstacle, place: Point }
+// Obstacles are sorted by where their middles are, and less so by the way that they lean. So those
+// that cross at one place end up in separate bundles.
+type Place = [F64; 6]
+type Axis = Int where 0 <= it < 6
 
-fn place_of(obstacle: Obstacle) -> Point { obstacle.bounds().center() }
+fn place_of(obstacle: Obstacle) -> Place {
+  envelope = obstacle.envelope()
+  (start, end) = (envelope.start.center(), envelope.end.center())
+  (middle, lean) = (start.mix(end, 0.5), (end - start) / 8.0)
+  [middle.x, middle.y, middle.z, lean.x, lean.y, lean.z]
+}
+
+type Entry { obstacle: Obstacle, place: Place }
 
 pub fn ObstacleTree.new(obstacles: [Obstacle]) -> ObstacleTree {
   require not obstacles.is_empty()
@@ -70,23 +79,42 @@ fn build(edit entries: [Entry]) -> ObstacleTree {
   }
 
   axis = widest_axis(entries)
-  median = split_at_median(edit entries, entry => entry.place.component(axis))
+  median = split_at_median(edit entries, entry => entry.place[axis])
   half = entries.size / 2
   first = build(edit entries[..half])
   second = build(edit entries[half..])
+  envelope = first.envelope.join(second.envelope)
   ObstacleTree {
-    envelope: first.envelope.join(second.envelope),
+    envelope,
     obstacles: proof_only(first.obstacles + second.obstacles),
-    content: :fork(Fork { first, second, axis, median, room: entries.size }),
+    content: :fork(Fork {
+      first,
+      second,
+      axis,
+      median,
+      is_snug: envelope.is_snug(),
+      room: entries.size,
+    }),
   }
 }
 
-fn widest_axis(entries: [Entry]) -> vectors.Axis {
+fn widest_axis(entries: [Entry]) -> Axis {
   require not entries.is_empty()
 
-  var places = Bounds.at(entries[0].place)
-  for entry in entries { places = places.join(Bounds.at(entry.place)) }
-  (places.high - places.low).dominant_axis()
+  var low = entries[0].place, high = entries[0].place
+  for entry in entries {
+    for axis in 0..6 {
+      low[axis] = smaller(low[axis], entry.place[axis])
+      high[axis] = larger(high[axis], entry.place[axis])
+    }
+  }
+
+  var widest: Axis = 0
+  for axis in 1..6 {
+    if high[axis] - low[axis] > high[widest] - low[widest] { widest = axis }
+  }
+
+  widest
 }
 
 pub fn ObstacleTree.add(edit self, obstacles: [Obstacle]) {
@@ -97,15 +125,12 @@ pub fn ObstacleTree.add(edit self, obstacles: [Obstacle]) {
   if obstacles.is_empty() { return }
   if edit @content is :fork(fork) and obstacles.size < fork.room {
     var batch = copy obstacles
-    below = move_to_front(
-      edit batch,
-      0,
-      obstacle => place_of(obstacle).component(fork.axis) < fork.median,
-    )
+    below = move_to_front(edit batch, 0, obstacle => place_of(obstacle)[fork.axis] < fork.median)
     fork.first.add(batch[..below])
     fork.second.add(batch[below..])
     fork.room -= obstacles.size
     @envelope = fork.first.envelope.join(fork.second.envelope)
+    fork.is_snug = @envelope.is_snug()
     @obstacles = proof_only(fork.first.obstacles + fork.second.obstacles)
     return
   }
@@ -136,9 +161,22 @@ pub fn ObstacleTree.find_blocker(self, segment: Segment) -> Obstacle? {
     every obstacle in @obstacles { not obstacle.stops(segment) }
   }
 
-  if not @envelope.may_touch(segment) { return none }
+  if @envelope.bounds.is_apart_from(segment.span()) { return none }
   match @content {
-    :one(obstacle) => if obstacle.blocks(segment) { obstacle } else { none }
-    :fork(fork) => fork.first.find_blocker(segment) else fork.second.find_blocker(segment)
+    :one(obstacle) => if @envelope.may_touch(segment) and obstacle.blocks(segment) {
+      obstacle
+    } else {
+      none
+    }
+    :fork(fork) => {
+      is_near = if fork.is_snug {
+        @envelope.may_touch(segment)
+      } else {
+        @envelope.bounds.may_touch(segment)
+      }
+
+      if not is_near { return none }
+      fork.first.find_blocker(segment) else fork.second.find_blocker(segment)
+    }
   }
 }

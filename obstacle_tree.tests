@@ -1,4 +1,4 @@
-import ./geometry { point }
+import ./geometry { Point, point }
 
 // So few coordinates make for many ties and repeats.
 type Coordinate = u8 where it < 6

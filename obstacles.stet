@@ -10,7 +10,9 @@
 // refused.
 
 import ./envelopes { Envelope }
-import ./geometry { Bounds, Point, Segment, is_in_range, max_length, rounding, underflow }
+import ./geometry {
+  Bounds, Point, Segment, distance_squared, is_in_range, max_length, rounding, underflow,
+}
 
 // Every shape is solid, and includes its surface.
 pub type Obstacle =
@@ -44,10 +46,19 @@ internal fn Obstacle.envelope(self) -> Envelope {
 
   bounds = @bounds()
   match self {
-    :ball(center, radius) => Envelope(bounds, Bounds.at(center), radius)
-    :rod(a, b, radius) => Envelope(bounds, Bounds.between(a, b), radius)
-    :box(_, _) | :triangle(_, _, _) => Envelope(bounds, bounds, 0.0)
+    :ball(center, radius) => Envelope(bounds, Bounds.at(center), Bounds.at(center), radius)
+    :rod(a, b, radius) => Envelope(bounds, Bounds.at(a), Bounds.at(b), radius)
+    :box(a, b) => Envelope(bounds, Bounds.between(a, b), Bounds.between(a, b), 0.0)
+    :triangle(a, b, c) => {
+      (p, q, tip) = shortest_edge_first(a, b, c)
+      Envelope(bounds, Bounds.between(p, q), Bounds.at(tip), 0.0)
+    }
   }
+}
+
+inline fn shortest_edge_first(a: Point, b: Point, c: Point) -> (Point, Point, Point) {
+  (ab, bc, ca) = (distance_squared(a, b), distance_squared(b, c), distance_squared(c, a))
+  if ab <= bc and ab <= ca { (a, b, c) } else if bc <= ca { (b, c, a) } else { (c, a, b) }
 }
 
 // Returns true if the segment touches the obstacle, and also if rounding leaves that in doubt.
