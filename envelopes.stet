@@ -3,7 +3,8 @@
 // Rounding never makes an envelope seem harder to get to than one inside it. Each also has far more
 // room to spare than an obstacle's own test needs, so it only rules out what that test would.
 
-import ./geometry { Bounds, Segment, is_in_range, min_length, underflow }
+import ./beams { Beam }
+import ./geometry { Bounds, Segment, min_length, underflow }
 import ./ranges { Range, Ranges }
 
 // The room to spare, as a part of the size of the coordinates.
@@ -50,46 +51,61 @@ pub fn Envelope.is_snug(self) -> Bool {
 inline fn Envelope.room(self, box: Bounds) -> F64 { @radius + spare * box.magnitude() }
 
 // Returns false only if nothing in the box can touch what's inside.
-pub fn Envelope.may_meet(self, box: Bounds) -> Bool {
-  if @bounds.is_apart_from(box) { return false }
-  room = @room(box)
-  not @start.join(@end).distance_squared_to(box) > room * room
+pub inline fn Envelope.may_meet(self, box: Bounds) -> Bool {
+  not @bounds.is_apart_from(box) and (not box.is_in_range() or @is_within_radius(box))
 }
 
 // Returns false only if the segment can't touch what's inside.
-pub fn Envelope.may_touch(self, segment: Segment) -> Bool {
-  span = segment.span()
-  if not @may_meet(span) or not @bounds.may_touch(segment) { return false }
-  if not is_in_range(segment.from) or not is_in_range(segment.to) { return true }
+pub fn Envelope.may_touch(self, segment: Segment) -> Bool { @may_touch_all(Beam.along(segment)) }
 
-  // From here on, everything is measured from the segment's end.
-  u = Ranges.toward(@start, @room(span), segment.to)
-  v = Ranges.toward(@end, @room(span), segment.to)
-  way = segment.from - segment.to
+// Returns true only if `may_touch` would for each of the beam's segments, provided that it's in
+// range.
+pub inline fn Envelope.may_touch_all(self, beam: Beam) -> Bool {
+  @may_touch_bounds(beam)
+    and (not beam.is_in_range() or (@is_within_radius(beam.span()) and @meets_lines(beam)))
+}
+
+// The quick part of that test.
+pub inline fn Envelope.may_touch_bounds(self, beam: Beam) -> Bool {
+  if @bounds.is_apart_from(beam.span()) { return false }
+  if not @bounds.is_apart_from(Bounds.at(beam.to)) or not beam.is_in_range() { return true }
+
+  // Seen along each axis, the box has to have a corner on each side of the segment.
+  sides = Ranges.toward(@bounds, spare * beam.span().magnitude(), beam.to).cross_each(beam.ways())
+  not (sides.x.misses_zero() | sides.y.misses_zero() | sides.z.misses_zero())
+}
+
+inline fn Envelope.is_within_radius(self, box: Bounds) -> Bool {
+  room = @room(box)
+  @start.join(@end).distance_squared_to(box) <= room * room
+}
+
+// Whether the segments get to the lines from `start` to `end`.
+inline fn Envelope.meets_lines(self, beam: Beam) -> Bool {
+  u = Ranges.toward(@start, @room(beam.span()), beam.to)
+  v = Ranges.toward(@end, @room(beam.span()), beam.to)
 
   // Lines that follow an axis fit their box well enough.
   if Int(u.x.is_apart_from(v.x)) + Int(u.y.is_apart_from(v.y)) + Int(u.z.is_apart_from(v.z)) < 2 {
     return true
   }
 
-  // This cross product is square to the plane through the segment's end and a line inside. Each of
-  // its parts also says which side of the line the end is on, when they're seen along that axis.
-  x = u.y.times(v.z).minus(u.z.times(v.y))
-  y = u.z.times(v.x).minus(u.x.times(v.z))
-  z = u.x.times(v.y).minus(u.y.times(v.x))
+  // This is square to the plane through a line and the beam's point. A segment that leaves all of
+  // those planes on the same side passes the lines by.
+  normal = u.cross(v)
+  if normal.dot_each(beam.ways()).misses_zero() { return false }
 
-  // A segment that leaves all of those planes on the same side passes the lines by.
-  if sign(x.scaled(way.x).plus(y.scaled(way.y)).plus(z.scaled(way.z))) != 0 { return false }
-
-  // So does one whose start is on the same side as its end, seen along some axis.
-  (ex, ey, ez) = (v.x.minus(u.x), v.y.minus(u.y), v.z.minus(u.z))
-  not (same_side(x, ey.scaled(way.z).minus(ez.scaled(way.y)))
-    or same_side(y, ez.scaled(way.x).minus(ex.scaled(way.z)))
-    or same_side(z, ex.scaled(way.y).minus(ey.scaled(way.x))))
+  // Each of its parts also says which side of the line the point is on, seen along that axis.
+  change = v.minus(u).cross_each(beam.ways())
+  not (keeps_sign(normal.x, change.x)
+    or keeps_sign(normal.y, change.y)
+    or keeps_sign(normal.z, change.z))
 }
 
-inline fn sign(range: Range) -> Int { Int(range.low > underflow) - Int(range.high < -underflow) }
-
-inline fn same_side(side: Range, change: Range) -> Bool {
-  sign(side) != 0 and sign(side.plus(change)) == sign(side)
+// Whether both ends of a segment are on one side, given the point's side and how the other's
+// differs.
+inline fn keeps_sign(side: Range, change: Range) -> Bool {
+  other = side.plus(change)
+  (side.low > underflow and other.low > underflow)
+    or (side.high < -underflow and other.high < -underflow)
 }

@@ -59,6 +59,8 @@ pub fn Bounds.join(self, other: Bounds) -> Bounds {
 
 pub fn Bounds.center(self) -> Point { (@low + @high) * 0.5 }
 
+pub fn Bounds.is_in_range(self) -> Bool { is_in_range(@low) and is_in_range(@high) }
+
 // The size of its largest coordinate.
 pub fn Bounds.magnitude(self) -> F64 {
   larger(larger(larger(-@low.x, @high.x), larger(-@low.y, @high.y)), larger(-@low.z, @high.z))

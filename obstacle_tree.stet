@@ -2,6 +2,7 @@
 // again once it has doubled. So it stays balanced, and about as quick to search as if it were built
 // at once, and adding an obstacle takes little time on average.
 
+import ./beams { Beam }
 import ./box_tree { move_to_front, split_at_median }
 import ./envelopes { Envelope }
 import ./geometry { Segment, larger, smaller }
@@ -161,21 +162,15 @@ pub fn ObstacleTree.find_blocker(self, segment: Segment) -> Obstacle? {
     every obstacle in @obstacles { not obstacle.stops(segment) }
   }
 
-  if @envelope.bounds.is_apart_from(segment.span()) { return none }
+  if not @envelope.may_touch_bounds(Beam.along(segment)) { return none }
   match @content {
-    :one(obstacle) => if @envelope.may_touch(segment) and obstacle.blocks(segment) {
+    :one(obstacle) => if @envelope.may_touch(segment) and obstacle.is_hit_by(segment) {
       obstacle
     } else {
       none
     }
     :fork(fork) => {
-      is_near = if fork.is_snug {
-        @envelope.may_touch(segment)
-      } else {
-        @envelope.bounds.may_touch(segment)
-      }
-
-      if not is_near { return none }
+      if fork.is_snug and not @envelope.may_touch(segment) { return none }
       fork.first.find_blocker(segment) else fork.second.find_blocker(segment)
     }
   }

@@ -64,11 +64,16 @@ inline fn shortest_edge_first(a: Point, b: Point, c: Point) -> (Point, Point, Po
 // Returns true if the segment touches the obstacle, and also if rounding leaves that in doubt.
 // Either test can settle a case that the other doubts.
 internal fn Obstacle.stops(self, segment: Segment) -> Bool {
-  @envelope().may_touch(segment) and @blocks(segment)
+  @envelope().may_touch(segment) and @is_hit_by(segment)
 }
 
 // The part of `stops` that's left once the segment is known to get to the obstacle's envelope.
-internal fn Obstacle.blocks(self, segment: Segment) -> Bool {
+internal fn Obstacle.is_hit_by(self, segment: Segment) -> Bool {
+  @bounds().may_touch(segment) and @blocks(segment)
+}
+
+// The test for each shape, once the segment is known to get to the obstacle's box.
+fn Obstacle.blocks(self, segment: Segment) -> Bool {
   match self {
     :ball(center, radius) => not is_apart(segment, [center], radius, way_to(center, segment))
     :rod(a, b, radius) => not misses_rod(segment, Segment { from: a, to: b }, radius)

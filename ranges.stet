@@ -1,7 +1,7 @@
 // Arithmetic on ranges of numbers (interval arithmetic). A result holds whatever floating point
 // would give for numbers within the ranges, since rounding keeps numbers in order.
 
-import ./geometry { Bounds, Point, larger, smaller }
+import ./geometry { Bounds, Point, larger, smaller, underflow }
 
 pub data Range { low: F64, high: F64 }
 
@@ -13,21 +13,35 @@ pub inline fn Range.minus(self, other: Range) -> Range {
   Range { low: @low - other.high, high: @high - other.low }
 }
 
-pub inline fn Range.scaled(self, factor: F64) -> Range {
+inline fn Range.scaled(self, factor: F64) -> Range {
   Range { low: smaller(@low * factor, @high * factor), high: larger(@low * factor, @high * factor) }
 }
 
-pub inline fn Range.join(self, other: Range) -> Range {
+inline fn Range.join(self, other: Range) -> Range {
   Range { low: smaller(@low, other.low), high: larger(@high, other.high) }
+}
+
+inline fn Range.meet(self, other: Range) -> Range {
+  Range { low: larger(@low, other.low), high: smaller(@high, other.high) }
 }
 
 pub inline fn Range.times(self, other: Range) -> Range {
   @scaled(other.low).join(@scaled(other.high))
 }
 
-pub inline fn Range.is_apart_from(self, other: Range) -> Bool {
-  @low > other.high or @high < other.low
+// What's common to this range scaled by each of the factors. Where nothing is, the result is inside
+// out, but each of its ends is still the one that reaches least far.
+pub inline fn Range.times_each(self, factors: Range) -> Range {
+  common = @scaled(factors.low).meet(@scaled(factors.high))
+  if factors.low < 0.0 < factors.high { common.meet(Range { low: 0.0, high: 0.0 }) } else { common }
 }
+
+pub inline fn Range.is_apart_from(self, other: Range) -> Bool {
+  (@low > other.high) | (@high < other.low)
+}
+
+// Whether it's all on one side of 0, by more than underflow could account for.
+pub inline fn Range.misses_zero(self) -> Bool { (@low > underflow) | (@high < -underflow) }
 
 // A range for each axis.
 pub data Ranges { x: Range, y: Range, z: Range }
@@ -39,4 +53,28 @@ pub inline fn Ranges.toward(box: Bounds, room: F64, origin: Point) -> Ranges {
     y: Range { low: box.low.y - origin.y - room, high: box.high.y - origin.y + room },
     z: Range { low: box.low.z - origin.z - room, high: box.high.z - origin.z + room },
   }
+}
+
+pub inline fn Ranges.minus(self, other: Ranges) -> Ranges {
+  Ranges { x: @x.minus(other.x), y: @y.minus(other.y), z: @z.minus(other.z) }
+}
+
+pub inline fn Ranges.cross(self, other: Ranges) -> Ranges {
+  Ranges {
+    x: @y.times(other.z).minus(@z.times(other.y)),
+    y: @z.times(other.x).minus(@x.times(other.z)),
+    z: @x.times(other.y).minus(@y.times(other.x)),
+  }
+}
+
+pub inline fn Ranges.cross_each(self, ways: Ranges) -> Ranges {
+  Ranges {
+    x: @y.times_each(ways.z).minus(@z.times_each(ways.y)),
+    y: @z.times_each(ways.x).minus(@x.times_each(ways.z)),
+    z: @x.times_each(ways.y).minus(@y.times_each(ways.x)),
+  }
+}
+
+pub inline fn Ranges.dot_each(self, ways: Ranges) -> Range {
+  @x.times_each(ways.x).plus(@y.times_each(ways.y)).plus(@z.times_each(ways.z))
 }
