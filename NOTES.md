@@ -34,6 +34,7 @@ None.
 - Coordinates and radii have to be within 1e50 of 0, and `step` and `reach` from 1e-50 to 1e50, so that the geometry can't overflow. `sight` can't be less than `reach`.
 - If `reach` is less than the rounding of the coordinates, a branch may end in a segment that's only as long as that rounding.
 - Growing around a mesh that leans takes no more than about five times as long as if it were upright.
+- Points that one wall hides cost no more than about five times what growing toward as many others does, whatever the sight, and whenever the wall is given.
 - There may be no roots, no points, or several at one place. A root with no children counts as a tip.
 
 ### Adding obstacles

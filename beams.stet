@@ -1,35 +1,51 @@
 // Many lines of sight to one point, taken together.
 
 import ./geometry { Bounds, Point, Segment, is_in_range, larger, point, smaller }
-import ./ranges { Range, Ranges }
+import ./ranges { Ranges }
 
-// Every segment from somewhere in a box to one point.
-pub data Beam { from: Bounds, to: Point }
+// The room to spare, as a part of the size of the coordinates. It's far more than an obstacle's own
+// test needs, so a search only skips what that test would pass.
+pub const spare = 1e-11
 
-pub inline fn Beam.along(segment: Segment) -> Beam {
-  Beam { from: Bounds.at(segment.from), to: segment.to }
+// Every segment from somewhere in a box to one point. The other fields follow from those two, and
+// are kept because a search uses them many times.
+pub data Beam {
+  from: Bounds,
+  to: Point,
+  ways: Ranges,  // From the point back to the segments' starts.
+  span: Bounds,  // What's common to the spans of all the segments.
+  room: F64,     // To spare, for the size of the span's coordinates.
+  is_in_range: Bool,
+  is_level: Bool,  // Whether it's all at one z, as in a flat drawing.
 }
 
-pub inline fn Beam.is_in_range(self) -> Bool { @from.is_in_range() and is_in_range(@to) }
+pub inline fn Beam.new(from: Bounds, to: Point) -> Beam {
+  span = Bounds {
+    low: point(smaller(from.high.x, to.x), smaller(from.high.y, to.y), smaller(from.high.z, to.z)),
+    high: point(larger(from.low.x, to.x), larger(from.low.y, to.y), larger(from.low.z, to.z)),
+  }
 
-// What's common to the spans of all the segments.
-pub inline fn Beam.span(self) -> Bounds {
-  Bounds {
-    low: point(
-      smaller(@from.high.x, @to.x),
-      smaller(@from.high.y, @to.y),
-      smaller(@from.high.z, @to.z),
-    ),
-    high: point(larger(@from.low.x, @to.x), larger(@from.low.y, @to.y), larger(@from.low.z, @to.z)),
+  Beam {
+    from,
+    to,
+    ways: Ranges.between(from.low - to, from.high - to),
+    span,
+    room: spare * span.magnitude(),
+    is_in_range: from.is_in_range() and is_in_range(to),
+    is_level: from.low.z == from.high.z == to.z,
   }
 }
 
-// The ways back from the point to the segments' starts.
-pub inline fn Beam.ways(self) -> Ranges {
-  (low, high) = (@from.low - @to, @from.high - @to)
-  Ranges {
-    x: Range { low: low.x, high: high.x },
-    y: Range { low: low.y, high: high.y },
-    z: Range { low: low.z, high: high.z },
-  }
+pub inline fn Beam.along(segment: Segment) -> Beam { Beam(Bounds.at(segment.from), segment.to) }
+
+// Returns false only if one of the segments can't touch the box.
+pub inline fn Beam.may_touch(self, box: Bounds) -> Bool {
+  if box.is_apart_from(@span) { return false }
+  if not @is_in_range or not box.is_apart_from(Bounds.at(@to)) { return true }
+
+  // Seen along each axis, the box has to have a corner on each side of the segment.
+  corners = Ranges.toward(box, @room, @to)
+  if @is_level { return not corners.turn_each(@ways).misses_zero() }
+  sides = corners.cross_each(@ways)
+  not (sides.x.misses_zero() | sides.y.misses_zero() | sides.z.misses_zero())
 }

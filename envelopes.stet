@@ -1,23 +1,16 @@
-// A rough shape around one obstacle or many, which lets a search skip all that's inside it.
-//
-// Rounding never makes an envelope seem harder to get to than one inside it. Each also has far more
-// room to spare than an obstacle's own test needs, so it only rules out what that test would.
+// A rough shape around one obstacle or many, which lets a search skip all that's inside it. It fits
+// a large disc, or a bundle of long, thin shapes that lean, either of which leaves most of its box
+// empty.
 
-import ./beams { Beam }
-import ./geometry { Bounds, Segment, min_length, underflow }
+import ./beams { Beam, spare }
+import ./geometry { Bounds, min_length, underflow }
 import ./ranges { Range, Ranges }
 
-// The room to spare, as a part of the size of the coordinates.
-const spare = 1e-11
+// Everything that's within `radius` of some straight line from the box `start` to the box `end`.
+pub data Envelope { start: Bounds, end: Bounds, radius: F64 }
 
-// What's inside is in `bounds`. It's also within `radius` of some straight line from the box
-// `start` to the box `end`. That fits a large disc, or a bundle of long, thin shapes that lean,
-// either of which leaves most of its `bounds` empty.
-pub data Envelope { bounds: Bounds, start: Bounds, end: Bounds, radius: F64 }
-
-pub fn Envelope.new(bounds: Bounds, start: Bounds, end: Bounds, radius: F64) -> Envelope {
+pub inline fn Envelope.new(start: Bounds, end: Bounds, radius: F64) -> Envelope {
   Envelope {
-    bounds,
     start,
     end,
     radius: radius + spare * (start.join(end).magnitude() + radius + min_length),
@@ -25,78 +18,56 @@ pub fn Envelope.new(bounds: Bounds, start: Bounds, end: Bounds, radius: F64) -> 
 }
 
 pub spec fn Envelope.holds(self, inner: Envelope) -> Bool {
-  @bounds.holds(inner.bounds)
-    and @start.holds(inner.start)
-    and @end.holds(inner.end)
-    and 0.0 <= inner.radius <= @radius
+  @start.holds(inner.start) and @end.holds(inner.end) and 0.0 <= inner.radius <= @radius
 }
 
 pub fn Envelope.join(self, other: Envelope) -> Envelope {
   claim if @holds(self) and other.holds(other) { result.holds(self) and result.holds(other) }
 
   Envelope {
-    bounds: @bounds.join(other.bounds),
     start: @start.join(other.start),
     end: @end.join(other.end),
     radius: max(@radius, other.radius),
   }
 }
 
-// Whether it's likely to rule out enough more than `bounds` does to be worth the time.
+// Whether it's likely to rule out enough more than its box does to be worth a search's time.
 pub fn Envelope.is_snug(self) -> Bool {
   width = (@start.high - @start.low).max(@end.high - @end.low).max_abs_component()
-  @radius > width or (@end.center() - @start.center()).max_abs_component() > 2.0 * width
+  @radius > width or (@end.center() - @start.center()).max_abs_component() > 4.0 * width
 }
-
-inline fn Envelope.room(self, box: Bounds) -> F64 { @radius + spare * box.magnitude() }
 
 // Returns false only if nothing in the box can touch what's inside.
 pub inline fn Envelope.may_meet(self, box: Bounds) -> Bool {
-  not @bounds.is_apart_from(box) and (not box.is_in_range() or @is_within_radius(box))
+  room = @radius + spare * box.magnitude()
+  not @start.join(@end).distance_squared_to(box) > room * room
 }
 
-// Returns false only if the segment can't touch what's inside.
-pub fn Envelope.may_touch(self, segment: Segment) -> Bool { @may_touch_all(Beam.along(segment)) }
-
-// Returns true only if `may_touch` would for each of the beam's segments, provided that it's in
-// range.
-pub inline fn Envelope.may_touch_all(self, beam: Beam) -> Bool {
-  @may_touch_bounds(beam)
-    and (not beam.is_in_range() or (@is_within_radius(beam.span()) and @meets_lines(beam)))
-}
-
-// The quick part of that test.
-pub inline fn Envelope.may_touch_bounds(self, beam: Beam) -> Bool {
-  if @bounds.is_apart_from(beam.span()) { return false }
-  if not @bounds.is_apart_from(Bounds.at(beam.to)) or not beam.is_in_range() { return true }
-
-  // Seen along each axis, the box has to have a corner on each side of the segment.
-  sides = Ranges.toward(@bounds, spare * beam.span().magnitude(), beam.to).cross_each(beam.ways())
-  not (sides.x.misses_zero() | sides.y.misses_zero() | sides.z.misses_zero())
-}
-
-inline fn Envelope.is_within_radius(self, box: Bounds) -> Bool {
-  room = @room(box)
-  @start.join(@end).distance_squared_to(box) <= room * room
-}
-
-// Whether the segments get to the lines from `start` to `end`.
-inline fn Envelope.meets_lines(self, beam: Beam) -> Bool {
-  u = Ranges.toward(@start, @room(beam.span()), beam.to)
-  v = Ranges.toward(@end, @room(beam.span()), beam.to)
+// Returns false only if one of the beam's segments can't touch what's inside.
+pub inline fn Envelope.may_touch(self, beam: Beam) -> Bool {
+  if not beam.is_in_range { return true }
+  if not @may_meet(beam.span) { return false }
+  u = Ranges.toward(@start, @radius + beam.room, beam.to)
+  v = Ranges.toward(@end, @radius + beam.room, beam.to)
+  (x, y, z) = (u.x.is_apart_from(v.x), u.y.is_apart_from(v.y), u.z.is_apart_from(v.z))
 
   // Lines that follow an axis fit their box well enough.
-  if Int(u.x.is_apart_from(v.x)) + Int(u.y.is_apart_from(v.y)) + Int(u.z.is_apart_from(v.z)) < 2 {
-    return true
+  if Int(x) + Int(y) + Int(z) < 2 { return true }
+  if not z and beam.is_level {
+    return not keeps_sign(u.turn(v), v.minus(u).turn_each(beam.ways))
   }
 
+  meets_lines(u, v, beam.ways)
+}
+
+fn meets_lines(u: Ranges, v: Ranges, ways: Ranges) -> Bool {
   // This is square to the plane through a line and the beam's point. A segment that leaves all of
   // those planes on the same side passes the lines by.
   normal = u.cross(v)
-  if normal.dot_each(beam.ways()).misses_zero() { return false }
+  if normal.dot_each(ways).misses_zero() { return false }
 
   // Each of its parts also says which side of the line the point is on, seen along that axis.
-  change = v.minus(u).cross_each(beam.ways())
+  change = v.minus(u).cross_each(ways)
   not (keeps_sign(normal.x, change.x)
     or keeps_sign(normal.y, change.y)
     or keeps_sign(normal.z, change.z))

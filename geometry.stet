@@ -49,12 +49,23 @@ pub spec fn Bounds.is_proper(self) -> Bool { @holds(self) }
 
 pub fn Bounds.at(position: Point) -> Bounds { Bounds { low: position, high: position } }
 
-pub fn Bounds.between(a: Point, b: Point) -> Bounds { Bounds { low: a.min(b), high: a.max(b) } }
+pub inline fn Bounds.between(a: Point, b: Point) -> Bounds { Bounds.at(a).join(Bounds.at(b)) }
 
-pub fn Bounds.join(self, other: Bounds) -> Bounds {
+pub inline fn Bounds.join(self, other: Bounds) -> Bounds {
   claim if @is_proper() and other.is_proper() { result.holds(self) and result.holds(other) }
 
-  Bounds { low: @low.min(other.low), high: @high.max(other.high) }
+  Bounds {
+    low: point(
+      smaller(@low.x, other.low.x),
+      smaller(@low.y, other.low.y),
+      smaller(@low.z, other.low.z),
+    ),
+    high: point(
+      larger(@high.x, other.high.x),
+      larger(@high.y, other.high.y),
+      larger(@high.z, other.high.z),
+    ),
+  }
 }
 
 pub fn Bounds.center(self) -> Point { (@low + @high) * 0.5 }
@@ -66,7 +77,7 @@ pub fn Bounds.magnitude(self) -> F64 {
   larger(larger(larger(-@low.x, @high.x), larger(-@low.y, @high.y)), larger(-@low.z, @high.z))
 }
 
-pub fn Bounds.is_apart_from(self, other: Bounds) -> Bool {
+pub inline fn Bounds.is_apart_from(self, other: Bounds) -> Bool {
   other.high.x < @low.x
     or other.low.x > @high.x
     or other.high.y < @low.y

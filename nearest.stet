@@ -1,5 +1,6 @@
 // Searches a tree of nodes for the nearest one that a point can see.
 
+import ./beams { Beam }
 import ./box_tree { Bounded, BoxTree, Subtree }
 import ./geometry { Bounds, Point, box_is_no_further, distance_squared }
 import ./obstacles { Obstacle }
@@ -43,7 +44,16 @@ pub fn find_nearest(sites: BoxTree<Site>, target: Point, limit: F64, scene: Scen
 
   whole = try sites.whole()
   var search = Search { limit }
-  search.improve(whole, whole.bounds().distance_squared(target), target, scene)
+  away = whole.bounds().distance_squared(target)
+  if not away <= limit { return none }
+
+  // Whatever hides one node may hide them all, which saves going down the tree to find that out.
+  first = whole.items[0].position
+  if distance_squared(first, target) <= limit {
+    _ = scene.is_clear_with_hint(first, target, edit search.last_blocker)
+  }
+
+  search.improve(whole, away, target, scene)
   Sighting { node: try search.node, distance_squared: search.limit }
 }
 
@@ -81,6 +91,12 @@ fn Search.improve(edit self, sites: Subtree<Site>, away: F64, target: Point, sce
       @limit = away
     }
 
+    return
+  }
+
+  if sites.items.size > 4
+      and @last_blocker is some(blocker)
+      and blocker.hides(Beam(sites.bounds(), target)) {
     return
   }
 

@@ -5,36 +5,47 @@
 import ./beams { Beam }
 import ./box_tree { move_to_front, split_at_median }
 import ./envelopes { Envelope }
-import ./geometry { Segment, larger, smaller }
+import ./geometry { Bounds, Segment, larger, smaller }
 import ./obstacles { Obstacle }
 
+// Most visits of a search only read `bounds`, so the rest is kept out of its way.
 pub type ObstacleTree {
-  envelope: Envelope,
+  bounds: Bounds,
   content: Content,
   pub readonly obstacles: ProofOnly<List<Obstacle>>,
 }
   claim every obstacle in @obstacles {
-    obstacle.is_valid() and @envelope.holds(obstacle.envelope())
+    obstacle.is_valid()
+      and @bounds.holds(obstacle.bounds())
+      and @content.envelope().holds(obstacle.envelope())
   }
   claim match @content {
     :one(obstacle) =>
-      identical(@obstacles, [obstacle]) and identical(@envelope, obstacle.envelope())
+      identical(@obstacles, [obstacle.value]) and identical(@bounds, obstacle.bounds())
     :fork(fork) => is_permutation(fork.first.obstacles + fork.second.obstacles, @obstacles)
   }
   claim not @obstacles.is_empty()
 
-type Content = one(Obstacle) | fork(Fork)
+type Content = one(Box<Obstacle>) | fork(Box<Fork>)
+
+fn Content.envelope(self) -> Envelope {
+  match self {
+    :one(obstacle) => obstacle.envelope()
+    :fork(fork) => fork.envelope
+  }
+}
 
 type Fork {
   first: ObstacleTree,
   second: ObstacleTree,
+  is_snug: Bool,  // Whether a search tests the envelope too.
+  envelope: Envelope,
 
   // A new obstacle goes in the first half if it's below the median on this axis.
   axis: Axis,
   median: F64,
 
-  is_snug: Bool,  // Whether a search tests the whole envelope, or only its bounds.
-  room: Size,     // How many more it takes before it's built again.
+  room: Size,  // How many more it takes before it's built again.
 }
 
 // Obstacles are sorted by where their middles are, and less so by the way that they lean. So those
@@ -45,7 +56,7 @@ type Axis = Int where 0 <= it < 6
 fn place_of(obstacle: Obstacle) -> Place {
   envelope = obstacle.envelope()
   (start, end) = (envelope.start.center(), envelope.end.center())
-  (middle, lean) = (start.mix(end, 0.5), (end - start) / 8.0)
+  (middle, lean) = (obstacle.bounds().center(), (end - start) / 8.0)
   [middle.x, middle.y, middle.z, lean.x, lean.y, lean.z]
 }
 
@@ -73,8 +84,8 @@ fn build(edit entries: [Entry]) -> ObstacleTree {
   if entries.size == 1 {
     obstacle = entries[0].obstacle
     return ObstacleTree {
-      envelope: obstacle.envelope(),
-      content: :one(obstacle),
+      bounds: obstacle.bounds(),
+      content: :one(Box.of(obstacle)),
       obstacles: proof_only([obstacle]),
     }
   }
@@ -84,18 +95,19 @@ fn build(edit entries: [Entry]) -> ObstacleTree {
   half = entries.size / 2
   first = build(edit entries[..half])
   second = build(edit entries[half..])
-  envelope = first.envelope.join(second.envelope)
+  envelope = first.content.envelope().join(second.content.envelope())
   ObstacleTree {
-    envelope,
+    bounds: first.bounds.join(second.bounds),
     obstacles: proof_only(first.obstacles + second.obstacles),
-    content: :fork(Fork {
+    content: :fork(Box.of(Fork {
       first,
       second,
+      envelope,
       axis,
       median,
       is_snug: envelope.is_snug(),
       room: entries.size,
-    }),
+    })),
   }
 }
 
@@ -130,8 +142,9 @@ pub fn ObstacleTree.add(edit self, obstacles: [Obstacle]) {
     fork.first.add(batch[..below])
     fork.second.add(batch[below..])
     fork.room -= obstacles.size
-    @envelope = fork.first.envelope.join(fork.second.envelope)
-    fork.is_snug = @envelope.is_snug()
+    @bounds = fork.first.bounds.join(fork.second.bounds)
+    fork.envelope = fork.first.content.envelope().join(fork.second.content.envelope())
+    fork.is_snug = fork.envelope.is_snug()
     @obstacles = proof_only(fork.first.obstacles + fork.second.obstacles)
     return
   }
@@ -146,7 +159,7 @@ fn ObstacleTree.gather(self, edit all: List<Obstacle>) {
   claim is_permutation(all, old all + @obstacles)
 
   match @content {
-    :one(obstacle) => all.push(obstacle)
+    :one(obstacle) => all.push(obstacle.value)
     :fork(fork) => {
       fork.first.gather(edit all)
       fork.second.gather(edit all)
@@ -156,22 +169,24 @@ fn ObstacleTree.gather(self, edit all: List<Obstacle>) {
 
 // Returns an obstacle that stops the segment, if any does.
 pub fn ObstacleTree.find_blocker(self, segment: Segment) -> Obstacle? {
-  claim if result is some(found) {
-    found.stops(segment) and any obstacle in @obstacles { identical(obstacle, found) }
-  } else {
-    every obstacle in @obstacles { not obstacle.stops(segment) }
-  }
+  beam = Beam.along(segment)
+  if beam.may_touch(@bounds) { @search(segment, beam) } else { none }
+}
 
-  if not @envelope.may_touch_bounds(Beam.along(segment)) { return none }
+fn ObstacleTree.search(self, segment: Segment, beam: Beam) -> Obstacle? {
   match @content {
-    :one(obstacle) => if @envelope.may_touch(segment) and obstacle.is_hit_by(segment) {
-      obstacle
+    :one(obstacle) => if obstacle.envelope().may_touch(beam) and obstacle.is_hit_by(segment, beam) {
+      obstacle.value
     } else {
       none
     }
     :fork(fork) => {
-      if fork.is_snug and not @envelope.may_touch(segment) { return none }
-      fork.first.find_blocker(segment) else fork.second.find_blocker(segment)
+      if fork.is_snug and not fork.envelope.may_touch(beam) { return none }
+      if beam.may_touch(fork.first.bounds) and fork.first.search(segment, beam) is some(found) {
+        return found
+      }
+
+      if beam.may_touch(fork.second.bounds) { fork.second.search(segment, beam) } else { none }
     }
   }
 }

@@ -9,10 +9,12 @@
 // a corner, and the node's next step toward it could be rounded back onto the corner and be
 // refused.
 
+import ./beams { Beam }
 import ./envelopes { Envelope }
 import ./geometry {
   Bounds, Point, Segment, distance_squared, is_in_range, max_length, rounding, underflow,
 }
+import ./shadows { ball_hides, box_hides, rod_hides, triangle_hides }
 
 // Every shape is solid, and includes its surface.
 pub type Obstacle =
@@ -30,7 +32,7 @@ internal fn Obstacle.is_valid(self) -> Bool {
   }
 }
 
-internal fn Obstacle.bounds(self) -> Bounds {
+internal inline fn Obstacle.bounds(self) -> Bounds {
   claim if @is_valid() { result.is_proper() }
 
   match self {
@@ -41,18 +43,26 @@ internal fn Obstacle.bounds(self) -> Bounds {
   }
 }
 
-internal fn Obstacle.envelope(self) -> Envelope {
+internal inline fn Obstacle.envelope(self) -> Envelope {
   claim if @is_valid() { result.holds(result) }
 
-  bounds = @bounds()
   match self {
-    :ball(center, radius) => Envelope(bounds, Bounds.at(center), Bounds.at(center), radius)
-    :rod(a, b, radius) => Envelope(bounds, Bounds.at(a), Bounds.at(b), radius)
-    :box(a, b) => Envelope(bounds, Bounds.between(a, b), Bounds.between(a, b), 0.0)
-    :triangle(a, b, c) => {
-      (p, q, tip) = shortest_edge_first(a, b, c)
-      Envelope(bounds, Bounds.between(p, q), Bounds.at(tip), 0.0)
-    }
+    :ball(center, radius) => Envelope(Bounds.at(center), Bounds.at(center), radius)
+    :rod(a, b, radius) => Envelope(Bounds.at(a), Bounds.at(b), radius)
+    :box(a, b) => Envelope(Bounds.between(a, b), Bounds.between(a, b), 0.0)
+    :triangle(a, b, c) => triangle_envelope(a, b, c)
+  }
+}
+
+// A thin triangle either has one short edge, or one corner that's close to its longest edge.
+inline fn triangle_envelope(a: Point, b: Point, c: Point) -> Envelope {
+  (p, q, tip) = shortest_edge_first(a, b, c)
+  far = if distance_squared(p, tip) > distance_squared(q, tip) { p } else { q }
+  height_squared = (q - p).cross(tip - far).length_squared() / distance_squared(far, tip)
+  if 16.0 * height_squared < distance_squared(p, q) {
+    Envelope(Bounds.at(far), Bounds.at(tip), height_squared.sqrt())
+  } else {
+    Envelope(Bounds.between(p, q), Bounds.at(tip), 0.0)
   }
 }
 
@@ -62,14 +72,32 @@ inline fn shortest_edge_first(a: Point, b: Point, c: Point) -> (Point, Point, Po
 }
 
 // Returns true if the segment touches the obstacle, and also if rounding leaves that in doubt.
-// Either test can settle a case that the other doubts.
 internal fn Obstacle.stops(self, segment: Segment) -> Bool {
-  @envelope().may_touch(segment) and @is_hit_by(segment)
+  beam = Beam.along(segment)
+  @is_near(beam) and @is_hit_by(segment, beam)
 }
 
-// The part of `stops` that's left once the segment is known to get to the obstacle's envelope.
-internal fn Obstacle.is_hit_by(self, segment: Segment) -> Bool {
-  @bounds().may_touch(segment) and @blocks(segment)
+inline fn Obstacle.is_near(self, beam: Beam) -> Bool {
+  beam.may_touch(@bounds()) and @envelope().may_touch(beam)
+}
+
+// The part of `stops` that's left once the segment, whose beam this is, is known to be near. A
+// shadow settles most of those that are blocked, and either of the other tests can settle a case
+// that the other doubts.
+internal fn Obstacle.is_hit_by(self, segment: Segment, beam: Beam) -> Bool {
+  @shades(beam) or (@blocks(segment) and @bounds().may_touch(segment))
+}
+
+// Whether the obstacle plainly stops every one of the beam's segments.
+internal fn Obstacle.hides(self, beam: Beam) -> Bool { @shades(beam) and @is_near(beam) }
+
+inline fn Obstacle.shades(self, beam: Beam) -> Bool {
+  beam.is_in_range and match self {
+    :ball(center, radius) => ball_hides(center, radius, beam)
+    :rod(a, b, radius) => rod_hides(a, b, radius, beam)
+    :box(a, b) => box_hides(Bounds.between(a, b), beam)
+    :triangle(a, b, c) => triangle_hides(a, b, c, beam)
+  }
 }
 
 // The test for each shape, once the segment is known to get to the obstacle's box.
@@ -114,59 +142,28 @@ fn way_to(target: Point, segment: Segment) -> Point {
 // cross product along them, so two more cross products take that tilt out.
 fn square_to_both(u: Point, v: Point) -> Point { u.cross(u.cross(v)).cross(u) }
 
-// Whether the segment is apart from a shape along the shortest way to one of its edges. That way
-// either is square to both, or starts at one of their four ends.
-inline fn is_apart_at_edge(segment: Segment, corners: [Point], radius: F64, edge: Segment) -> Bool {
-  along = segment.to - segment.from
+// The shortest way between the segment and one of a shape's edges is usually square to both.
+inline fn is_apart_across(segment: Segment, corners: [Point], radius: F64, edge: Segment) -> Bool {
+  is_apart(segment, corners, radius, square_to_both(segment.to - segment.from, edge.to - edge.from))
+}
+
+// Otherwise it starts at one of their four ends.
+inline fn is_apart_at_ends(segment: Segment, corners: [Point], radius: F64, edge: Segment) -> Bool {
   is_apart(segment, corners, radius, way_to(segment.from, edge))
     or is_apart(segment, corners, radius, way_to(segment.to, edge))
     or is_apart(segment, corners, radius, way_to(edge.from, segment))
     or is_apart(segment, corners, radius, way_to(edge.to, segment))
-    or is_apart(segment, corners, radius, square_to_both(along, edge.to - edge.from))
 }
 
 fn misses_rod(segment: Segment, rod: Segment, radius: F64) -> Bool {
-  not plainly_crosses(segment, rod) and is_apart_at_edge(segment, [rod.from, rod.to], radius, rod)
+  ends = [rod.from, rod.to]
+  is_apart_at_ends(segment, ends, radius, rod) or is_apart_across(segment, ends, radius, rod)
 }
 
 fn misses_triangle(segment: Segment, a: Point, b: Point, c: Point) -> Bool {
   corners = [a, b, c]
   if is_apart(segment, corners, 0.0, square_to_both(b - a, c - a)) { return true }
-  if plainly_pierces(segment, a, b, c) { return false }
   edges = [Segment { from: a, to: b }, Segment { from: b, to: c }, Segment { from: c, to: a }]
-  edges.any(edge => is_apart_at_edge(segment, corners, 0.0, edge))
-}
-
-// The rest are shortcuts for the common ways of being blocked, which save trying every plane.
-
-// Whether two segments in a flat drawing each have their ends on opposite sides of the other.
-fn plainly_crosses(a: Segment, b: Segment) -> Bool {
-  a.from.z == a.to.z == b.from.z == b.to.z
-    and turn(a, b.from) * turn(a, b.to) < 0
-    and turn(b, a.from) * turn(b, a.to) < 0
-}
-
-// 1 for a point on the left of the line, -1 for one on the right, and 0 if it's too close to tell.
-fn turn(line: Segment, target: Point) -> Int {
-  claim -1 <= result <= 1
-
-  left = (line.to.x - line.from.x) * (target.y - line.from.y)
-  right = (line.to.y - line.from.y) * (target.x - line.from.x)
-  doubt = rounding * (left.abs() + right.abs())
-  Int(left - right > doubt) - Int(right - left > doubt)
-}
-
-// Whether the segment passes through the triangle, and not close to an edge or to its own ends.
-fn plainly_pierces(segment: Segment, a: Point, b: Point, c: Point) -> Bool {
-  along = segment.to - segment.from
-  (u, v, w) = (a - segment.from, b - segment.from, c - segment.from)
-  size = u.length_squared() + v.length_squared() + w.length_squared()
-  doubt = rounding * size * (along.length() + size.sqrt())
-
-  // Three volumes say which way the segment's line passes each edge. The other two say that the
-  // triangle's plane comes after the segment's start, and before its end.
-  (ab, bc, ca) = (along.dot(u.cross(v)), along.dot(v.cross(w)), along.dot(w.cross(u)))
-  to_plane = u.dot(v.cross(w))
-  volumes = [ab, bc, ca, to_plane, ab + bc + ca - to_plane]
-  volumes.all(volume => volume > doubt) or volumes.all(volume => volume < -doubt)
+  edges.any(edge => is_apart_across(segment, corners, 0.0, edge))
+    or edges.any(edge => is_apart_at_ends(segment, corners, 0.0, edge))
 }

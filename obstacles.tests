@@ -193,13 +193,54 @@ fn close_call(edit rng: Rng, is_flat: Bool) -> (List<Obstacle>, Segment) {
   (shapes(q[2], q[3], q[4], F64(rng.below(3)) * scale), Segment { from: q[0], to: q[1] })
 }
 
+fn is_blocked(obstacle: Obstacle, segment: Segment) -> Bool {
+  obstacle.bounds().may_touch(segment) and obstacle.blocks(segment)
+}
+
 test "the shortcuts never change what an obstacle's own test says" (seed: u32, is_flat: Bool) {
   var rng = random.new(seed)
   for _ in 0..100 {
     (obstacles, segment) = close_call(edit rng, is_flat)
     for obstacle in obstacles {
-      expect obstacle.stops(segment)
-        == (obstacle.bounds().may_touch(segment) and obstacle.blocks(segment))
+      expect obstacle.stops(segment) == is_blocked(obstacle, segment)
     }
   }
+}
+
+test "a box is only hidden if the obstacle's own test blocks each of its corners" (
+  seed: u32,
+  is_flat: Bool,
+) {
+  var rng = random.new(seed), hidden = 0
+  for _ in 0..300 {
+    (obstacles, segment) = close_call(edit rng, is_flat)
+    size = distance(segment.from, segment.to) * F64(1.0).ldexp(-rng.below(50))
+    other =
+      segment.from + whole_point(edit rng, 1) * point(size, size, if is_flat { 0.0 } else { size })
+    for obstacle in obstacles {
+      if not obstacle.hides(Beam(Bounds.between(segment.from, other), segment.to)) { continue }
+      hidden += 1
+      for corner in 0..8 {
+        from = point(
+          [segment.from.x, other.x][corner % 2],
+          [segment.from.y, other.y][corner / 2 % 2],
+          [segment.from.z, other.z][corner / 4],
+        )
+        expect is_blocked(obstacle, Segment { from, to: segment.to })
+      }
+    }
+  }
+
+  expect hidden > 0
+}
+
+test "a vast wall hides a box that's just behind it" {
+  wall: Obstacle = each(
+    Obstacle.rod(point(-1e30, 0.0), point(3e30, 0.0), 0.0),
+    Obstacle.box(point(-1e50, -1e50, -1e50), point(1e50, 0.0, 1e50)),
+    Obstacle.triangle(point(-1e30, 0.0, -1e30), point(3e30, 0.0, -1e30), point(0.0, 0.0, 1e30)),
+  )
+
+  expect wall.hides(Beam(Bounds.between(point(-9.0, -9.0), point(9.0, -0.001)), point(0.7, 1.0)))
+  expect not wall.hides(Beam(Bounds.between(point(-9.0, -9.0), point(9.0, 0.001)), point(0.7, 1.0)))
 }

@@ -1,7 +1,7 @@
 // Arithmetic on ranges of numbers (interval arithmetic). A result holds whatever floating point
 // would give for numbers within the ranges, since rounding keeps numbers in order.
 
-import ./geometry { Bounds, Point, larger, smaller, underflow }
+import ./geometry { Bounds, Point, larger, point, smaller, underflow }
 
 pub data Range { low: F64, high: F64 }
 
@@ -32,8 +32,13 @@ pub inline fn Range.times(self, other: Range) -> Range {
 // What's common to this range scaled by each of the factors. Where nothing is, the result is inside
 // out, but each of its ends is still the one that reaches least far.
 pub inline fn Range.times_each(self, factors: Range) -> Range {
+  if factors.low == factors.high { return @scaled(factors.low) }
   common = @scaled(factors.low).meet(@scaled(factors.high))
   if factors.low < 0.0 < factors.high { common.meet(Range { low: 0.0, high: 0.0 }) } else { common }
+}
+
+inline fn Range.least_times(self, factor: F64) -> F64 {
+  factor * if factor > 0.0 { @low } else { @high }
 }
 
 pub inline fn Range.is_apart_from(self, other: Range) -> Bool {
@@ -55,25 +60,54 @@ pub inline fn Ranges.toward(box: Bounds, room: F64, origin: Point) -> Ranges {
   }
 }
 
+pub inline fn Ranges.between(low: Point, high: Point) -> Ranges {
+  Ranges {
+    x: Range { low: low.x, high: high.x },
+    y: Range { low: low.y, high: high.y },
+    z: Range { low: low.z, high: high.z },
+  }
+}
+
+// The size of the largest number in each range.
+pub inline fn Ranges.magnitudes(self) -> Point {
+  point(larger(-@x.low, @x.high), larger(-@y.low, @y.high), larger(-@z.low, @z.high))
+}
+
+// The least dot product of any of these ways with a direction.
+pub inline fn Ranges.least_along(self, direction: Point) -> F64 {
+  @x.least_times(direction.x) + @y.least_times(direction.y) + @z.least_times(direction.z)
+}
+
 pub inline fn Ranges.minus(self, other: Ranges) -> Ranges {
   Ranges { x: @x.minus(other.x), y: @y.minus(other.y), z: @z.minus(other.z) }
 }
 
 pub inline fn Ranges.cross(self, other: Ranges) -> Ranges {
   Ranges {
-    x: @y.times(other.z).minus(@z.times(other.y)),
-    y: @z.times(other.x).minus(@x.times(other.z)),
-    z: @x.times(other.y).minus(@y.times(other.x)),
+    x: @rotated().turn(other.rotated()),
+    y: @rotated().rotated().turn(other.rotated().rotated()),
+    z: @turn(other),
   }
 }
 
 pub inline fn Ranges.cross_each(self, ways: Ranges) -> Ranges {
   Ranges {
-    x: @y.times_each(ways.z).minus(@z.times_each(ways.y)),
-    y: @z.times_each(ways.x).minus(@x.times_each(ways.z)),
-    z: @x.times_each(ways.y).minus(@y.times_each(ways.x)),
+    x: @rotated().turn_each(ways.rotated()),
+    y: @rotated().rotated().turn_each(ways.rotated().rotated()),
+    z: @turn_each(ways),
   }
 }
+
+// The z of a cross product.
+pub inline fn Ranges.turn(self, other: Ranges) -> Range {
+  @x.times(other.y).minus(@y.times(other.x))
+}
+
+pub inline fn Ranges.turn_each(self, ways: Ranges) -> Range {
+  @x.times_each(ways.y).minus(@y.times_each(ways.x))
+}
+
+inline fn Ranges.rotated(self) -> Ranges { Ranges { x: @y, y: @z, z: @x } }
 
 pub inline fn Ranges.dot_each(self, ways: Ranges) -> Range {
   @x.times_each(ways.x).plus(@y.times_each(ways.y)).plus(@z.times_each(ways.z))

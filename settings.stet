@@ -6,8 +6,8 @@ pub data Settings {
   step: F64,   // How far a branch grows in one round.
   reach: F64,  // A point is reached once it can see a node that's this close.
 
-  // A point ignores the nodes that are further away than this. Set it if obstacles hide many
-  // points, since a hidden point is tested against every node that's in sight.
+  // A point ignores the nodes that are further away than this. Set it if many obstacles
+  // together hide many points, since each of those is tested against every node that's in sight.
   sight: F64 = F64.infinity(),
 }
 

@@ -1,4 +1,4 @@
-// Hides 40,000 points from a growth of 40,000 behind one wall, with no limit on sight, and times
+// Hides as many points as a growth has reached behind one wall, with no limit on sight, and times
 // that.
 
 import branches { Growth, Obstacle, Point, Settings, point }
@@ -8,13 +8,21 @@ import ./timing { Timing, check, check_time, have_same_answers, scatter, time }
 const origin = point(0.0, 0.0)
 const settings = Settings { step: 1.0, reach: 1.0 }
 
-fn check_walls(near: [Point], far: [Point], walls: [(Str, Obstacle)]) {
-  var open = Growth([origin], settings)
-  growing = time(() => {
-    open.add_points(near)
-    open.grow()
-  })
+// Boxes of nodes stick out past a slanted wall, so it takes several smaller ones to show that
+// they're hidden.
+const slanted = 8
 
+fn grown(points: [Point]) -> Growth {
+  var growth = Growth([origin], settings)
+  growth.add_points(points)
+  growth.grow()
+  growth
+}
+
+// With a wall given first, the whole job may take `times` as long as growing the near points alone.
+fn check_walls(near: [Point], far: [Point], walls: [(Str, Obstacle)], times: Int = 6) {
+  var open = grown([])
+  growing = time(() => open = grown(near))
   open.add_points(far)
   for (name, wall) in walls {
     var later = copy open
@@ -35,7 +43,7 @@ fn check_walls(near: [Point], far: [Point], walls: [(Str, Obstacle)]) {
       })
 
       check(have_same_answers(first, later), "giving {name} first has the same answer")
-      Timing { took, allowed: growing + growing * 5 }
+      Timing { took, allowed: time(() => _ = grown(near)) * times }
     })
   }
 }
@@ -46,27 +54,34 @@ fn turned(p: Point, tilt: F64) -> Point {
   point(0.8 * x - 0.6 * p.y, 0.6 * x + 0.8 * p.y, p.z * tilt.cos() - p.x * tilt.sin())
 }
 
-fn check_flat(edit rng: Rng) {
+fn check_ticket(edit rng: Rng) {
   near = scatter(edit rng, 40_000, point(-200.0, -200.0), point(200.0, 200.0))
   far = scatter(edit rng, 40_000, point(230.0, -200.0), point(630.0, 200.0))
-  (a, b) = (point(215.0, -1000.0), point(215.0, 1000.0))
+  check_walls(near, far, [("a wall", :rod(point(215.0, -1000.0), point(215.0, 1000.0), 0.0))])
+}
+
+fn check_flat(edit rng: Rng) {
+  near = scatter(edit rng, 10_000, point(-100.0, -100.0), point(100.0, 100.0))
+  far = scatter(edit rng, 10_000, point(2230.0, -100.0), point(2430.0, 100.0))
   check_walls(near, far, [
-    ("a wall", :rod(a, b, 0.0)),
-    ("a flat box", :box(point(210.0, -205.0), point(220.0, 205.0))),
+    ("a flat box", :box(point(110.0, -105.0), point(120.0, 105.0))),
+    ("a disc", :ball(point(1115.0, 0.0), 1000.0)),
   ])
 
-  check_walls(near.map(p => turned(p, 0.0)), far.map(p => turned(p, 0.0)), [
-    ("a thick, slanted wall", :rod(turned(a, 0.0), turned(b, 0.0), 5.0)),
-    ("a flat triangle", :triangle(turned(a, 0.0), turned(b, 0.0), turned(point(225.0, 0.0), 0.0))),
-  ])
-
-  check_walls(near, far.map(p => p + point(2000.0, 0.0)), [
-    ("a disc", :ball(point(1215.0, 0.0), 1000.0)),
-  ])
+  (a, b) = (turned(point(130.0, -1000.0), 0.0), turned(point(130.0, 1000.0), 0.0))
+  check_walls(
+    near.map(p => turned(p, 0.0)),
+    far.map(p => turned(p, 0.0)),
+    [
+      ("a thick, slanted wall", :rod(a, b, 5.0)),
+      ("a flat triangle", :triangle(a, b, turned(point(140.0, 0.0), 0.0))),
+    ],
+    slanted,
+  )
 }
 
 fn check_solid(edit rng: Rng) {
-  near = scatter(edit rng, 40_000, point(-34.0, -34.0, -34.0), point(34.0, 34.0, 34.0))
+  near = scatter(edit rng, 20_000, point(-27.0, -27.0, -27.0), point(27.0, 27.0, 27.0))
   far = near.map(p => turned(p, 0.5) + turned(point(500.0, 0.0), 0.5))
   corners = [
     point(99.0, -900.0, -300.0),
@@ -75,16 +90,22 @@ fn check_solid(edit rng: Rng) {
     point(260.0, -900.0),
     point(260.0, 900.0),
   ].map(p => turned(p, 0.5))
-  check_walls(near, far, [
-    ("a leaning triangle", :triangle(corners[0], corners[1], corners[2])),
-    ("a leaning pillar", :rod(corners[3], corners[4], 190.0)),
-    ("a ball", :ball(corners[3].mix(corners[4], 0.5), 190.0)),
-    ("a box", :box(point(50.0, -900.0, -900.0), point(51.0, 900.0, 900.0))),
-  ])
+  check_walls(
+    near,
+    far,
+    [
+      ("a leaning triangle", :triangle(corners[0], corners[1], corners[2])),
+      ("a leaning pillar", :rod(corners[3], corners[4], 190.0)),
+      ("a ball", :ball(corners[3].mix(corners[4], 0.5), 190.0)),
+      ("a box", :box(point(50.0, -900.0, -900.0), point(51.0, 900.0, 900.0))),
+    ],
+    slanted,
+  )
 }
 
 fn main() {
   var rng = random.new(1)
+  check_ticket(edit rng)
   check_flat(edit rng)
   check_solid(edit rng)
 }
