@@ -1,7 +1,9 @@
 // Many lines of sight to one point, taken together.
 
+part proofs/beams
+
 import ./geometry { Bounds, Point, Segment, is_in_range, larger, point, smaller }
-import ./ranges { Ranges }
+import ./ranges { Ranges, cross_each_covers, toward_holds }
 
 // The room to spare, as a part of the size of the coordinates. It's far more than an obstacle's own
 // test needs, so a search only skips what that test would pass.
@@ -37,6 +39,21 @@ pub inline fn Beam.new(from: Bounds, to: Point) -> Beam {
 }
 
 pub inline fn Beam.along(segment: Segment) -> Beam { Beam(Bounds.at(segment.from), segment.to) }
+
+// Whether the other beam is just one of this one's segments, and both are in range.
+pub spec fn Beam.includes(self, one: Beam) -> Bool {
+  @is_in_range
+    and one.is_in_range
+    and identical(@to, one.to)
+    and is_in_range(@to)
+    and @ways.holds(one.ways)
+    and @ways.fits(1e53)
+    and one.ways.is_single()
+    and one.span.holds(@span)
+    and one.span.fits(1e50)
+    and 0.0 <= @room <= one.room <= 1e50
+    and (one.is_level or not @is_level)
+}
 
 // Returns false only if one of the segments can't touch the box.
 pub inline fn Beam.may_touch(self, box: Bounds) -> Bool {

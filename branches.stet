@@ -24,7 +24,7 @@ import ./skeleton { Skeleton, describes, is_tip, leads_to_roots, tips_add_up }
 import ./smoothing
 import ./steering
 import ./strokes
-import ./targets { NodeRun, Target, are_consecutive }
+import ./targets { NodeRun, Target, are_consecutive, still_has_looked }
 
 pub type Exponent = skeleton.Exponent
 
@@ -246,14 +246,39 @@ pub fn Growth.add_obstacles(edit self, obstacles: [Obstacle]) fails BadInput {
     find_stopped(@targets.map(target => target.line_of_sight(@skeleton.joints)), obstacles, added)
   var was_open = List.filled(@targets.size, false)
   for index in @open { was_open[index] = true }
+  prove every index, is_open in was_open { is_open == @open.has(index) }
+  prove every index, target in @targets {
+    misses_all(@scene.obstacles, target.position, target.position)
+      == (target.nearest is not none or was_open[index])
+  }
+
+  prove every index, target in @targets {
+    covered[index] == not misses_all(obstacles, target.position, target.position)
+  }
+
+  prove every index, target in @targets {
+    if target.nearest is some(nearest) {
+      hidden[index]
+        == not misses_all(obstacles, @skeleton.joints[nearest.node].position, target.position)
+    }
+  }
 
   @update_runs()
+  prove every index, target in @targets {
+    if was_open[index] { target.has_looked_at(@skeleton.joints, @settings, @scene) }
+  }
+
+  spec before = @scene
   @scene.add(obstacles)
-  prove every target in @targets {
-    if target.reached_by(@settings) is none
-        and misses_all(@scene.obstacles, target.position, target.position) {
-      target.has_looked_at(@skeleton.joints, @settings, @scene)
-    }
+  prove every index, target in @targets {
+    if was_open[index] { target.has_looked_at(@skeleton.joints, @settings, @scene) }
+  } by {
+    still_has_looked(target, @skeleton.joints, @settings, before, @scene, obstacles)
+  }
+
+  prove every index, target in @targets {
+    misses_all(@scene.obstacles, target.position, target.position)
+      == (not covered[index] and (target.nearest is not none or was_open[index]))
   }
 
   // A point that was reached may be cut off too, so all of them are gone through. One that still
@@ -292,21 +317,22 @@ fn Growth.find_on_branch(self, obstacles: [Obstacle], indexed: Scene) -> Size? {
   }
 
   // The lots double in size, so that an obstacle on an old branch is refused quickly.
-  var first = 0
+  var first: Size = 0
   while first < @skeleton.joints.size {
+    invariant first <= @skeleton.joints.size
     invariant every done in 0..first {
       misses_all(obstacles, @skeleton.segment_to(done).from, @skeleton.joints[done].position)
     }
 
-    segments = List.filled_by(
-      min(first + 1, @skeleton.joints.size - first),
-      at => @skeleton.segment_to(first + at),
-    )
+    end = min(2 * first + 1, @skeleton.joints.size)
+    var segments = List<Segment>()
+    for node in first..end { segments.push(@skeleton.segment_to(node)) }
     if find_stopped(segments, obstacles, indexed).find(true) is some(at) {
-      return obstacles.find_where(obstacle => obstacle.stops(segments[at]))
+      segment = segments[at]
+      return obstacles.find_where(obstacle => obstacle.stops(segment))
     }
 
-    first += segments.size
+    first = end
   }
 
   none

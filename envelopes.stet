@@ -2,14 +2,21 @@
 // a large disc, or a bundle of long, thin shapes that lean, either of which leaves most of its box
 // empty.
 
+part proofs/envelopes
+
 import ./beams { Beam, spare }
-import ./geometry { Bounds, min_length, underflow }
-import ./ranges { Range, Ranges }
+import ./geometry { Bounds, min_length, outer_boxes_are_no_further, squares_keep_order, underflow }
+import ./ranges {
+  Range, Ranges, cross_each_covers, cross_holds, dot_each_covers, minus_holds, sum_covers,
+  toward_holds,
+}
 
 // Everything that's within `radius` of some straight line from the box `start` to the box `end`.
 pub data Envelope { start: Bounds, end: Bounds, radius: F64 }
 
 pub inline fn Envelope.new(start: Bounds, end: Bounds, radius: F64) -> Envelope {
+  claim if start.fits(1e50) and end.fits(1e50) and 0.0 <= radius <= 1e50 { result.holds(result) }
+
   Envelope {
     start,
     end,
@@ -17,8 +24,13 @@ pub inline fn Envelope.new(start: Bounds, end: Bounds, radius: F64) -> Envelope 
   }
 }
 
+// Whether this is around the other, and is small enough that no test of it can overflow.
 pub spec fn Envelope.holds(self, inner: Envelope) -> Bool {
-  @start.holds(inner.start) and @end.holds(inner.end) and 0.0 <= inner.radius <= @radius
+  @start.holds(inner.start)
+    and @end.holds(inner.end)
+    and 0.0 <= inner.radius <= @radius <= 1e51
+    and @start.fits(1e50)
+    and @end.fits(1e50)
 }
 
 pub fn Envelope.join(self, other: Envelope) -> Envelope {
@@ -38,29 +50,42 @@ pub fn Envelope.is_snug(self) -> Bool {
 }
 
 // Returns false only if nothing in the box can touch what's inside.
-pub inline fn Envelope.may_meet(self, box: Bounds) -> Bool {
+pub fn Envelope.may_meet(self, box: Bounds) -> Bool {
+  not box.is_in_range() or @is_within_radius(box)
+}
+
+inline fn Envelope.is_within_radius(self, box: Bounds) -> Bool {
   room = @radius + spare * box.magnitude()
-  not @start.join(@end).distance_squared_to(box) > room * room
+  @start.join(@end).distance_squared_to(box) <= room * room
 }
 
 // Returns false only if one of the beam's segments can't touch what's inside.
 pub inline fn Envelope.may_touch(self, beam: Beam) -> Bool {
   if not beam.is_in_range { return true }
-  if not @may_meet(beam.span) { return false }
-  u = Ranges.toward(@start, @radius + beam.room, beam.to)
-  v = Ranges.toward(@end, @radius + beam.room, beam.to)
+  room = @radius + beam.room
+  @is_within_radius(beam.span)
+    and meets_lines(Ranges.toward(@start, room, beam.to), Ranges.toward(@end, room, beam.to), beam)
+}
+
+// Whether the segments get to the lines from `u` to `v`, which are measured from the beam's point.
+inline fn meets_lines(u: Ranges, v: Ranges, beam: Beam) -> Bool {
   (x, y, z) = (u.x.is_apart_from(v.x), u.y.is_apart_from(v.y), u.z.is_apart_from(v.z))
 
   // Lines that follow an axis fit their box well enough.
   if Int(x) + Int(y) + Int(z) < 2 { return true }
   if not z and beam.is_level {
-    return not keeps_sign(u.turn(v), v.minus(u).turn_each(beam.ways))
+    meets_flat_lines(u, v, beam.ways)
+  } else {
+    meets_leaning_lines(u, v, beam.ways)
   }
-
-  meets_lines(u, v, beam.ways)
 }
 
-fn meets_lines(u: Ranges, v: Ranges, ways: Ranges) -> Bool {
+// The part of `meets_leaning_lines` that matters in a flat drawing.
+inline fn meets_flat_lines(u: Ranges, v: Ranges, ways: Ranges) -> Bool {
+  not keeps_sign(u.turn(v), v.minus(u).turn_each(ways))
+}
+
+fn meets_leaning_lines(u: Ranges, v: Ranges, ways: Ranges) -> Bool {
   // This is square to the plane through a line and the beam's point. A segment that leaves all of
   // those planes on the same side passes the lines by.
   normal = u.cross(v)

@@ -47,6 +47,11 @@ pub spec fn Bounds.holds(self, inner: Bounds) -> Bool {
 // Whether the box is the right way round, and has no NaN.
 pub spec fn Bounds.is_proper(self) -> Bool { @holds(self) }
 
+// Whether the box is proper, and has no coordinate that's larger than the limit.
+pub spec fn Bounds.fits(self, limit: F64) -> Bool {
+  Bounds { low: point(-limit, -limit, -limit), high: point(limit, limit, limit) }.holds(self)
+}
+
 pub fn Bounds.at(position: Point) -> Bounds { Bounds { low: position, high: position } }
 
 pub inline fn Bounds.between(a: Point, b: Point) -> Bounds { Bounds.at(a).join(Bounds.at(b)) }
@@ -86,12 +91,14 @@ pub inline fn Bounds.is_apart_from(self, other: Bounds) -> Bool {
     or other.low.z > @high.z
 }
 
-pub fn Bounds.distance_squared_to(self, other: Bounds) -> F64 {
+pub fn Bounds.distance_squared_to(self, other: Bounds) -> F64 { @gaps_to(other).length_squared() }
+
+fn Bounds.gaps_to(self, other: Bounds) -> Point {
   point(
     larger(larger(@low.x - other.high.x, other.low.x - @high.x), 0.0),
     larger(larger(@low.y - other.high.y, other.low.y - @high.y), 0.0),
     larger(larger(@low.z - other.high.z, other.low.z - @high.z), 0.0),
-  ).length_squared()
+  )
 }
 
 // For a box that's one point, this is exactly `distance_squared`, and it's no more for a box around
@@ -121,7 +128,7 @@ pub fn Bounds.widened(self, margin: F64) -> Bounds {
       and is_in_range(@low)
       and is_in_range(@high)
       and 0.0 <= margin <= max_length {
-    result.holds(self)
+    result.holds(self) and result.fits(1e51)
   }
 
   extra = point(margin, margin, margin) * (1.0 + rounding)

@@ -2,8 +2,8 @@
 
 import ./beams { Beam }
 import ./box_tree { Bounded, BoxTree, Subtree }
-import ./geometry { Bounds, Point, box_is_no_further, distance_squared }
-import ./obstacles { Obstacle }
+import ./geometry { Bounds, Point, Segment, box_is_no_further, distance_squared }
+import ./obstacles { Obstacle, hides_each }
 import ./scene { Scene, misses_all }
 
 // Where a node is.
@@ -45,11 +45,10 @@ pub fn find_nearest(sites: BoxTree<Site>, target: Point, limit: F64, scene: Scen
   whole = try sites.whole()
   var search = Search { limit }
   away = whole.bounds().distance_squared(target)
-  if not away <= limit { return none }
 
   // Whatever hides one node may hide them all, which saves going down the tree to find that out.
   first = whole.items[0].position
-  if distance_squared(first, target) <= limit {
+  if away <= limit and distance_squared(first, target) <= limit {
     _ = scene.is_clear_with_hint(first, target, edit search.last_blocker)
   }
 
@@ -97,6 +96,12 @@ fn Search.improve(edit self, sites: Subtree<Site>, away: F64, target: Point, sce
   if sites.items.size > 4
       and @last_blocker is some(blocker)
       and blocker.hides(Beam(sites.bounds(), target)) {
+    prove every site in sites.items {
+      blocker.stops(Segment { from: site.position, to: target })
+    } by {
+      hides_each(blocker, sites.bounds(), Segment { from: site.position, to: target })
+    }
+
     return
   }
 

@@ -6,7 +6,7 @@ import ./beams { Beam }
 import ./box_tree { move_to_front, split_at_median }
 import ./envelopes { Envelope }
 import ./geometry { Bounds, Segment, larger, smaller }
-import ./obstacles { Obstacle }
+import ./obstacles { Obstacle, stops_within_box, stops_within_envelope }
 
 // Most visits of a search only read `bounds`, so the rest is kept out of its way.
 pub type ObstacleTree {
@@ -24,7 +24,7 @@ pub type ObstacleTree {
       identical(@obstacles, [obstacle.value]) and identical(@bounds, obstacle.bounds())
     :fork(fork) => is_permutation(fork.first.obstacles + fork.second.obstacles, @obstacles)
   }
-  claim not @obstacles.is_empty()
+  claim not @obstacles.is_empty() and @bounds.fits(1e51)
 
 type Content = one(Box<Obstacle>) | fork(Box<Fork>)
 
@@ -169,24 +169,51 @@ fn ObstacleTree.gather(self, edit all: List<Obstacle>) {
 
 // Returns an obstacle that stops the segment, if any does.
 pub fn ObstacleTree.find_blocker(self, segment: Segment) -> Obstacle? {
-  beam = Beam.along(segment)
-  if beam.may_touch(@bounds) { @search(segment, beam) } else { none }
+  claim @is_answer(result, segment)
+
+  @enter(segment, Beam.along(segment))
+}
+
+pub spec fn ObstacleTree.is_answer(self, blocker: Obstacle?, segment: Segment) -> Bool {
+  if blocker is some(found) {
+    found.stops(segment) and any obstacle in @obstacles { identical(obstacle, found) }
+  } else {
+    every obstacle in @obstacles { not obstacle.stops(segment) }
+  }
+}
+
+// This is the part of a search that's too common to be worth a call.
+inline fn ObstacleTree.enter(self, segment: Segment, beam: Beam) -> Obstacle? {
+  proved require identical(beam, Beam.along(segment))
+  claim @is_answer(result, segment)
+
+  if beam.may_touch(@bounds) { return @search(segment, beam) }
+  prove every obstacle in @obstacles { not obstacle.stops(segment) } by {
+    stops_within_box(obstacle, @bounds, segment)
+  }
+
+  none
 }
 
 fn ObstacleTree.search(self, segment: Segment, beam: Beam) -> Obstacle? {
+  proved require identical(beam, Beam.along(segment)), beam.may_touch(@bounds)
+  claim @is_answer(result, segment)
+
   match @content {
-    :one(obstacle) => if obstacle.envelope().may_touch(beam) and obstacle.is_hit_by(segment, beam) {
-      obstacle.value
-    } else {
-      none
+    :one(obstacle) => {
+      is_stopped = obstacle.envelope().may_touch(beam) and obstacle.is_hit_by(segment, beam)
+      if is_stopped { obstacle.value } else { none }
     }
     :fork(fork) => {
-      if fork.is_snug and not fork.envelope.may_touch(beam) { return none }
-      if beam.may_touch(fork.first.bounds) and fork.first.search(segment, beam) is some(found) {
-        return found
+      if fork.is_snug and not fork.envelope.may_touch(beam) {
+        prove every obstacle in @obstacles { not obstacle.stops(segment) } by {
+          stops_within_envelope(obstacle, fork.envelope, segment)
+        }
+
+        return none
       }
 
-      if beam.may_touch(fork.second.bounds) { fork.second.search(segment, beam) } else { none }
+      fork.first.enter(segment, beam) else fork.second.enter(segment, beam)
     }
   }
 }

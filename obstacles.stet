@@ -9,12 +9,17 @@
 // a corner, and the node's next step toward it could be rounded back onto the corner and be
 // refused.
 
-import ./beams { Beam }
-import ./envelopes { Envelope }
+part proofs/obstacles
+
+import ./beams { Beam, beam_includes, touches_outer_box }
+import ./envelopes { Envelope, touches_outer_envelope }
 import ./geometry {
   Bounds, Point, Segment, distance_squared, is_in_range, max_length, rounding, underflow,
 }
-import ./shadows { ball_hides, box_hides, rod_hides, triangle_hides }
+import ./shadows {
+  ball_hides, ball_hides_each, box_hides, box_hides_each, rod_hides, rod_hides_each, triangle_hides,
+  triangle_hides_each,
+}
 
 // Every shape is solid, and includes its surface.
 pub type Obstacle =
@@ -33,7 +38,7 @@ internal fn Obstacle.is_valid(self) -> Bool {
 }
 
 internal inline fn Obstacle.bounds(self) -> Bounds {
-  claim if @is_valid() { result.is_proper() }
+  claim if @is_valid() { result.fits(1e51) }
 
   match self {
     :ball(center, radius) => Bounds.at(center).widened(radius)
@@ -56,11 +61,13 @@ internal inline fn Obstacle.envelope(self) -> Envelope {
 
 // A thin triangle either has one short edge, or one corner that's close to its longest edge.
 inline fn triangle_envelope(a: Point, b: Point, c: Point) -> Envelope {
+  claim if is_in_range(a) and is_in_range(b) and is_in_range(c) { result.holds(result) }
+
   (p, q, tip) = shortest_edge_first(a, b, c)
   far = if distance_squared(p, tip) > distance_squared(q, tip) { p } else { q }
-  height_squared = (q - p).cross(tip - far).length_squared() / distance_squared(far, tip)
-  if 16.0 * height_squared < distance_squared(p, q) {
-    Envelope(Bounds.at(far), Bounds.at(tip), height_squared.sqrt())
+  height = ((q - p).cross(tip - far).length_squared() / distance_squared(far, tip)).sqrt()
+  if height <= max_length and 16.0 * height * height < distance_squared(p, q) {
+    Envelope(Bounds.at(far), Bounds.at(tip), height)
   } else {
     Envelope(Bounds.between(p, q), Bounds.at(tip), 0.0)
   }
@@ -93,10 +100,10 @@ internal fn Obstacle.hides(self, beam: Beam) -> Bool { @shades(beam) and @is_nea
 
 inline fn Obstacle.shades(self, beam: Beam) -> Bool {
   beam.is_in_range and match self {
-    :ball(center, radius) => ball_hides(center, radius, beam)
-    :rod(a, b, radius) => rod_hides(a, b, radius, beam)
+    :ball(center, radius) => ball_hides(center - beam.to, radius, beam.ways)
+    :rod(a, b, radius) => rod_hides(a - beam.to, b - beam.to, radius, beam.ways)
     :box(a, b) => box_hides(Bounds.between(a, b), beam)
-    :triangle(a, b, c) => triangle_hides(a, b, c, beam)
+    :triangle(a, b, c) => triangle_hides(a - beam.to, b - beam.to, c - beam.to, beam.ways)
   }
 }
 

@@ -1,9 +1,21 @@
 // Arithmetic on ranges of numbers (interval arithmetic). A result holds whatever floating point
 // would give for numbers within the ranges, since rounding keeps numbers in order.
 
-import ./geometry { Bounds, Point, larger, point, smaller, underflow }
+part proofs/ranges
+
+import ./geometry { Bounds, Point, is_in_range, larger, point, smaller, underflow }
 
 pub data Range { low: F64, high: F64 }
+
+// Whether neither end of the other range reaches further than this one's. Either may be inside out.
+pub spec fn Range.covers(self, other: Range) -> Bool { @low <= other.low and other.high <= @high }
+
+// Whether the inner range is also the right way round.
+pub spec fn Range.holds(self, inner: Range) -> Bool { @low <= inner.low <= inner.high <= @high }
+
+pub spec fn Range.fits(self, limit: F64) -> Bool {
+  -limit <= @low <= limit and -limit <= @high <= limit
+}
 
 pub inline fn Range.plus(self, other: Range) -> Range {
   Range { low: @low + other.low, high: @high + other.high }
@@ -50,6 +62,22 @@ pub inline fn Range.misses_zero(self) -> Bool { (@low > underflow) | (@high < -u
 
 // A range for each axis.
 pub data Ranges { x: Range, y: Range, z: Range }
+
+pub spec fn Ranges.covers(self, other: Ranges) -> Bool {
+  @x.covers(other.x) and @y.covers(other.y) and @z.covers(other.z)
+}
+
+pub spec fn Ranges.holds(self, inner: Ranges) -> Bool {
+  @x.holds(inner.x) and @y.holds(inner.y) and @z.holds(inner.z)
+}
+
+pub spec fn Ranges.fits(self, limit: F64) -> Bool {
+  @x.fits(limit) and @y.fits(limit) and @z.fits(limit)
+}
+
+pub spec fn Ranges.is_single(self) -> Bool {
+  @x.low == @x.high and @y.low == @y.high and @z.low == @z.high
+}
 
 // The ways from a point to everything within `room` of a box.
 pub inline fn Ranges.toward(box: Bounds, room: F64, origin: Point) -> Ranges {

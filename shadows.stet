@@ -3,10 +3,14 @@
 //
 // Each test has room to spare for rounding, so it's only true if every one of the beam's segments
 // really meets the shape. And if it's true of a box, then it's true of any box or point inside.
+//
+// A shape that comes with `ways` is measured from the beam's point.
+
+part proofs/shadows
 
 import ./beams { Beam }
-import ./geometry { Bounds, Point, point }
-import ./ranges { Range, Ranges }
+import ./geometry { Bounds, Point, lengths_keep_order, point, squares_keep_order, sums_keep_order }
+import ./ranges { Range, Ranges, cross_each_covers, cross_holds, least_along_grows, toward_holds }
 
 // A relative error that's well over what one of these tests can add up to.
 const doubt = 1e-13
@@ -14,39 +18,49 @@ const doubt = 1e-13
 // An absolute error that covers a product which underflows, and is then multiplied by a length.
 const tiny = 1e-250
 
-// A segment is in a ball's shadow if it's inside the cone that touches the ball, and goes past
-// where they touch.
-pub fn ball_hides(center: Point, radius: F64, beam: Beam) -> Bool {
-  axis = center - beam.to
-  inner = radius - doubt * (radius + axis.max_abs_component())
-  tangent_squared = axis.length_squared() - inner * inner
-  along = beam.ways.least_along(axis)
-  if not (inner > 0.0 and tangent_squared > tiny and along > tangent_squared) { return false }
-  across = beam.ways.cross(Ranges.between(axis, axis)).magnitudes()
-  across.length_squared() + tiny < inner * inner / tangent_squared * (along * along)
+// A way is in a ball's shadow if it's inside the cone that touches the ball, and goes past where
+// they touch.
+pub fn ball_hides(center: Point, radius: F64, ways: Ranges) -> Bool {
+  inner = radius - doubt * (radius + center.max_abs_component())
+  tangent_squared = center.length_squared() - inner * inner
+  inner > 0.0
+    and tangent_squared > tiny
+    and ways.least_along(center) > tangent_squared
+    and is_in_cone(ways, center, tangent_squared / (inner * inner))
+}
+
+// `narrowness` is the square of how many times longer the cone is than its radius.
+inline fn is_in_cone(ways: Ranges, axis: Point, narrowness: F64) -> Bool {
+  along = ways.least_along(axis)
+  across = ways.cross(Ranges.between(axis, axis)).magnitudes()
+  along > 0.0 and (across.length_squared() + tiny) * narrowness.abs() < along * along
 }
 
 // A rod's shadow is that of its middle part and those of its two round ends.
-pub inline fn rod_hides(a: Point, b: Point, radius: F64, beam: Beam) -> Bool {
-  middle_hides = if is_flat(beam, a, b) {
-    wall_hides(a, b, beam)
+pub inline fn rod_hides(a: Point, b: Point, radius: F64, ways: Ranges) -> Bool {
+  middle_hides = if a.z == b.z == 0.0 {
+    wall_hides(a, b, ways)
   } else {
-    radius > 0.0 and shaft_hides(a, b, radius, beam)
+    radius > 0.0 and shaft_hides(a, b, radius, ways)
   }
 
-  middle_hides or (radius > 0.0 and (ball_hides(a, radius, beam) or ball_hides(b, radius, beam)))
+  middle_hides or (radius > 0.0 and (ball_hides(a, radius, ways) or ball_hides(b, radius, ways)))
 }
 
-pub inline fn triangle_hides(a: Point, b: Point, c: Point, beam: Beam) -> Bool {
-  (u, v, w) = (a - beam.to, b - beam.to, c - beam.to)
-  if not is_flat(beam, a, b) or c.z != a.z {
-    return polygon_hides([u, v, w], u.abs() + v.abs() + w.abs(), beam.ways)
+pub inline fn triangle_hides(a: Point, b: Point, c: Point, ways: Ranges) -> Bool {
+  if not a.z == b.z == c.z == 0.0 {
+    return polygon_hides(a, b, c, none, a.abs() + b.abs() + c.abs(), ways)
   }
 
-  // In a flat drawing, one edge spans the other two, and it turns the opposite way from them.
-  (ab, bc, ca) = (u.cross(v).z > 0.0, v.cross(w).z > 0.0, w.cross(u).z > 0.0)
-  (p, q) = if bc == ca { (a, b) } else if ca == ab { (b, c) } else { (c, a) }
-  wall_hides(p, q, beam)
+  (p, q) = widest_edge(a, b, c)
+  wall_hides(p, q, ways)
+}
+
+// Seen from outside a flat triangle, one edge spans the other two, and it turns the opposite way
+// from them.
+inline fn widest_edge(a: Point, b: Point, c: Point) -> (Point, Point) {
+  (ab, bc, ca) = (a.cross(b).z > 0.0, b.cross(c).z > 0.0, c.cross(a).z > 0.0)
+  if bc == ca { (a, b) } else if ca == ab { (b, c) } else { (c, a) }
 }
 
 // A segment meets a box if their spans overlap, and it passes between corners as seen along each
@@ -68,58 +82,61 @@ fn stays_in(sides: Range, ways: Range) -> Bool {
 
 fn straddles_zero(range: Range) -> Bool { range.low < -tiny and range.high > tiny }
 
-fn is_flat(beam: Beam, a: Point, b: Point) -> Bool { beam.is_level and beam.to.z == a.z == b.z }
-
 // The same as `polygon_hides`, for a line in a flat drawing.
-inline fn wall_hides(a: Point, b: Point, beam: Beam) -> Bool {
-  (u, v, ways) = (a - beam.to, b - beam.to, beam.ways)
-  size = u.abs() + v.abs()
+inline fn wall_hides(a: Point, b: Point, ways: Ranges) -> Bool {
+  size = a.abs() + b.abs()
   error = point(size.y, size.x) * doubt
-  margin = error.dot(ways.magnitudes()) + tiny
-  turn = u.x * v.y - u.y * v.x
+  turn = a.x * b.y - a.y * b.x
   facing = if turn < 0.0 { -1.0 } else { 1.0 }
-  turn.abs() > error.dot(size) + tiny
-    and ways.least_along(point(v.y - u.y, u.x - v.x) * facing)
-      > turn.abs() + error.dot(size) + margin
-    and ways.least_along(point(-u.y, u.x) * facing) > margin
-    and ways.least_along(point(v.y, -v.x) * facing) > margin
+  ways.z.low == ways.z.high == 0.0
+    and turn.abs() > error.dot(size) + tiny
+    and is_beyond(ways, point(b.y - a.y, a.x - b.x) * facing, turn.abs() + error.dot(size), error)
+    and is_beyond(ways, point(-a.y, a.x) * facing, 0.0, error)
+    and is_beyond(ways, point(b.y, -b.x) * facing, 0.0, error)
 }
 
 // Between its ends, a rod hides what the rectangle between its two outlines does.
-fn shaft_hides(a: Point, b: Point, radius: F64, beam: Beam) -> Bool {
-  (u, v) = (a - beam.to, b - beam.to)
-  along = (b - a).normalize() else return false
-  sideways = along.cross(u).normalize() else return false
-  away = sideways.cross(along)
-  sine = radius / away.dot(u)
-  if not 0.0 < sine < 1.0 { return false }
-  (nearer, half_width) = (away * (-radius * sine), sideways * (radius * (1.0 - sine * sine).sqrt()))
-  (left, right) = (nearer + half_width, nearer - half_width)
-  polygon_hides(
-    [u + left, v + left, v + right, u + right],
-    u.abs() + v.abs() + point(radius, radius, radius),
-    beam.ways,
-  )
+fn shaft_hides(a: Point, b: Point, radius: F64, ways: Ranges) -> Bool {
+  (left, right) = outlines(a, b, radius) else return false
+  size = a.abs() + b.abs() + point(radius, radius, radius)
+  polygon_hides(a + left, b + left, b + right, a + right, size, ways)
 }
 
-// Whether each of the ways leads from the origin through a flat, convex polygon. Its corners may
-// have been rounded, as numbers that are no larger than `size` would be.
-inline fn polygon_hides(corners: [Point], size: Point, ways: Ranges) -> Bool {
-  require corners.size >= 3
+// Returns the ways from a rod's axis to its two outlines, unless it's seen end on.
+fn outlines(a: Point, b: Point, radius: F64) -> (Point, Point)? {
+  along = try (b - a).normalize()
+  sideways = try along.cross(a).normalize()
+  away = sideways.cross(along)
+  sine = radius / away.dot(a)
+  if not 0.0 < sine < 1.0 { return none }
+  (nearer, half_width) = (away * (-radius * sine), sideways * (radius * (1.0 - sine * sine).sqrt()))
+  (nearer + half_width, nearer - half_width)
+}
 
-  // How wrong each part of a cross product of corners may be, and so how wrong its product with a
-  // way.
+// Whether each of the ways leads from the origin through a triangle or a parallelogram. Its corners
+// may have been rounded, as numbers that are no larger than `size` would be.
+inline fn polygon_hides(
+  a: Point,
+  b: Point,
+  c: Point,
+  d: Point?,
+  size: Point,
+  ways: Ranges,
+) -> Bool {
   error = point(size.y * size.z, size.z * size.x, size.x * size.y) * doubt
-  margin = error.dot(ways.magnitudes()) + tiny
-  face = (corners[1] - corners[0]).cross(corners[2] - corners[0])
-  facing = if face.dot(corners[0]) < 0.0 { -1.0 } else { 1.0 }
-  depth = face.dot(corners[0]).abs()
-  if not depth > error.dot(size) + tiny { return false }
-  if not ways.least_along(face * facing) > depth + error.dot(size) + margin { return false }
-  for at, corner in corners {
-    side = corner.cross(corners[(at + 1) % corners.size])
-    if not ways.least_along(side * facing) > margin { return false }
-  }
+  face = (b - a).cross(c - a)
+  facing = if face.dot(a) < 0.0 { -1.0 } else { 1.0 }
+  depth = face.dot(a).abs()
+  depth > error.dot(size) + tiny
+    and is_beyond(ways, face * facing, depth + error.dot(size), error)
+    and is_beyond(ways, a.cross(b) * facing, 0.0, error)
+    and is_beyond(ways, b.cross(c) * facing, 0.0, error)
+    and is_beyond(ways, c.cross(d else a) * facing, 0.0, error)
+    and (d is not some(last) or is_beyond(ways, last.cross(a) * facing, 0.0, error))
+}
 
-  true
+// Whether each of the ways ends beyond a plane, even if each part of its normal is wrong by
+// `error`.
+inline fn is_beyond(ways: Ranges, normal: Point, depth: F64, error: Point) -> Bool {
+  ways.least_along(normal) > depth.abs() + (error.abs().dot(ways.magnitudes()) + tiny)
 }

@@ -70,6 +70,22 @@ pub spec fn Target.has_looked_at(self, joints: [Joint], settings: Settings, scen
   every joint in joints { @can_ignore(joint.position, settings, scene) }
 }
 
+// More obstacles can't bring a node into view.
+pub proof fn still_has_looked(
+  target: Target,
+  joints: [Joint],
+  settings: Settings,
+  before: Scene,
+  after: Scene,
+  added: [Obstacle],
+) {
+  require identical(after.obstacles, before.obstacles + added)
+
+  claim if target.has_looked_at(joints, settings, before) {
+    target.has_looked_at(joints, settings, after)
+  }
+}
+
 // Whether one of the obstacles touches the target, or hides its nearest node.
 pub spec fn Target.is_cut_off(self, joints: [Joint], obstacles: [Obstacle]) -> Bool {
   not misses_all(obstacles, @position, @position)

@@ -3,63 +3,6 @@
 
 part of geometry
 
-pub proof fn touches_outer_box(outer: Bounds, inner: Bounds, segment: Segment) {
-  require outer.holds(inner)
-
-  claim if inner.may_touch(segment) { outer.may_touch(segment) }
-
-  (from, to) = (segment.from, segment.to)
-  whole = Stretch { enter: 0.0, leave: 1.0 }
-  wide_x = whole.clipped(from.x, to.x, outer.low.x, outer.high.x)
-  narrow_x = whole.clipped(from.x, to.x, inner.low.x, inner.high.x)
-  wide_y = wide_x.clipped(from.y, to.y, outer.low.y, outer.high.y)
-  narrow_y = narrow_x.clipped(from.y, to.y, inner.low.y, inner.high.y)
-  clips_less(whole, whole, from.x, to.x, outer.low.x, inner.low.x, inner.high.x, outer.high.x)
-  clips_less(wide_x, narrow_x, from.y, to.y, outer.low.y, inner.low.y, inner.high.y, outer.high.y)
-  clips_less(wide_y, narrow_y, from.z, to.z, outer.low.z, inner.low.z, inner.high.z, outer.high.z)
-  wide = wide_y.clipped(from.z, to.z, outer.low.z, outer.high.z)
-  narrow = narrow_y.clipped(from.z, to.z, inner.low.z, inner.high.z)
-  adding_keeps_order(narrow.leave, wide.leave, rounding)
-}
-
-proof fn adding_keeps_order(less: F64, more: F64, extra: F64) {
-  claim if less <= more and extra.is_finite() { less + extra <= more + extra }
-}
-
-// A NaN counts as doubt, so a stretch that has one rules nothing out.
-spec fn Stretch.holds(self, inner: Stretch) -> Bool {
-  @enter.is_nan() or @leave.is_nan() or (@enter <= inner.enter and inner.leave <= @leave)
-}
-
-// The sides a and d are around b and c.
-proof fn clips_less(
-  wide: Stretch,
-  narrow: Stretch,
-  from: F64,
-  to: F64,
-  a: F64,
-  b: F64,
-  c: F64,
-  d: F64,
-) {
-  require wide.holds(narrow), a <= b <= c <= d
-
-  claim wide.clipped(from, to, a, d).holds(narrow.clipped(from, to, b, c))
-
-  run = to - from
-  if run != 0.0 and not ((a - from) / run).is_nan() and not ((d - from) / run).is_nan() {
-    prove from.is_finite()
-    prove a - from <= b - from <= c - from <= d - from
-    prove if run > 0.0 {
-      (a - from) / run <= (b - from) / run <= (c - from) / run <= (d - from) / run
-    }
-
-    prove if run < 0.0 {
-      (a - from) / run >= (b - from) / run >= (c - from) / run >= (d - from) / run
-    }
-  }
-}
-
 pub proof fn box_is_no_further(outer: Bounds, inner: Point, target: Point) {
   require outer.holds(Bounds.at(inner)), target.is_finite()
 
@@ -89,7 +32,42 @@ proof fn gap_is_no_longer(x: F64, low: F64, inner: F64, high: F64) {
   squares_keep_order(gap(x, low, high), x - inner)
 }
 
-proof fn squares_keep_order(short: F64, long: F64) {
+pub proof fn outer_boxes_are_no_further(a: Bounds, inner_a: Bounds, b: Bounds, inner_b: Bounds) {
+  require a.holds(inner_a), a.fits(1e51), b.holds(inner_b), b.fits(1e51)
+
+  claim a.distance_squared_to(b) <= inner_a.distance_squared_to(inner_b)
+
+  gaps_keep_order(a.low.x, inner_a.low.x, inner_b.high.x, b.high.x)
+  gaps_keep_order(a.low.y, inner_a.low.y, inner_b.high.y, b.high.y)
+  gaps_keep_order(a.low.z, inner_a.low.z, inner_b.high.z, b.high.z)
+  gaps_keep_order(b.low.x, inner_b.low.x, inner_a.high.x, a.high.x)
+  gaps_keep_order(b.low.y, inner_b.low.y, inner_a.high.y, a.high.y)
+  gaps_keep_order(b.low.z, inner_b.low.z, inner_a.high.z, a.high.z)
+  lengths_keep_order(a.gaps_to(b), inner_a.gaps_to(inner_b))
+}
+
+proof fn gaps_keep_order(low: F64, inner_low: F64, inner_high: F64, high: F64) {
+  require -1e51 <= low <= inner_low <= 1e51, -1e51 <= inner_high <= high <= 1e51
+
+  claim low - high <= inner_low - inner_high
+
+  prove low - high <= inner_low - high
+}
+
+pub proof fn lengths_keep_order(short: Point, long: Point) {
+  require 0.0 <= short.x <= long.x, 0.0 <= short.y <= long.y, 0.0 <= short.z <= long.z
+
+  claim 0.0 <= short.length_squared() <= long.length_squared()
+
+  (a, b) = (short * short, long * long)
+  squares_keep_order(short.x, long.x)
+  squares_keep_order(short.y, long.y)
+  squares_keep_order(short.z, long.z)
+  sums_keep_order(a.x, b.x, a.y, b.y)
+  sums_keep_order(a.x + a.y, b.x + b.y, a.z, b.z)
+}
+
+pub proof fn squares_keep_order(short: F64, long: F64) {
   require 0.0 <= short <= long or long <= short <= 0.0
 
   claim 0.0 <= short * short <= long * long
@@ -98,7 +76,7 @@ proof fn squares_keep_order(short: F64, long: F64) {
   prove if short < 0.0 { short * short <= short * long <= long * long }
 }
 
-proof fn sums_keep_order(a: F64, more_a: F64, b: F64, more_b: F64) {
+pub proof fn sums_keep_order(a: F64, more_a: F64, b: F64, more_b: F64) {
   require 0.0 <= a <= more_a, 0.0 <= b <= more_b
 
   claim 0.0 <= a + b <= more_a + more_b

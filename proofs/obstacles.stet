@@ -1,0 +1,64 @@
+// The two ways in which a search may skip segments, without changing what `stops` would say of
+// them.
+
+part of obstacles
+
+// An obstacle that hides a box stops the line from anywhere in it.
+pub proof fn hides_each(obstacle: Obstacle, from: Bounds, segment: Segment) {
+  require obstacle.is_valid(), from.holds(Bounds.at(segment.from))
+
+  claim if obstacle.hides(Beam(from, segment.to)) { obstacle.stops(segment) }
+
+  (beam, one) = (Beam(from, segment.to), Beam.along(segment))
+  if beam.is_in_range {
+    beam_includes(from, segment)
+    touches_outer_box(obstacle.bounds(), obstacle.bounds(), beam, one)
+    touches_outer_envelope(obstacle.envelope(), obstacle.envelope(), beam, one)
+    shades_each(obstacle, beam, one)
+  }
+}
+
+proof fn shades_each(obstacle: Obstacle, beam: Beam, one: Beam) {
+  require obstacle.is_valid(), beam.includes(one)
+
+  claim if obstacle.shades(beam) { obstacle.shades(one) }
+
+  match obstacle {
+    :ball(center, radius) => ball_hides_each(center - beam.to, radius, beam.ways, one.ways)
+    :rod(a, b, radius) => rod_hides_each(a - beam.to, b - beam.to, radius, beam.ways, one.ways)
+    :box(a, b) => box_hides_each(Bounds.between(a, b), beam, one)
+    :triangle(a, b, c) =>
+      triangle_hides_each(a - beam.to, b - beam.to, c - beam.to, beam.ways, one.ways)
+  }
+}
+
+// An obstacle only stops a segment that may touch each box around it.
+pub proof fn stops_within_box(obstacle: Obstacle, box: Bounds, segment: Segment) {
+  require box.holds(obstacle.bounds()), box.fits(1e51)
+
+  claim if obstacle.stops(segment) { Beam.along(segment).may_touch(box) }
+
+  beam = Beam.along(segment)
+  if beam.is_in_range { beam_includes(Bounds.at(segment.from), segment) }
+  touches_outer_box(box, obstacle.bounds(), beam, beam)
+}
+
+// The same goes for each envelope around it.
+pub proof fn stops_within_envelope(obstacle: Obstacle, envelope: Envelope, segment: Segment) {
+  require envelope.holds(obstacle.envelope())
+
+  claim if obstacle.stops(segment) { envelope.may_touch(Beam.along(segment)) }
+
+  beam = Beam.along(segment)
+  if beam.is_in_range { beam_includes(Bounds.at(segment.from), segment) }
+  touches_outer_envelope(envelope, obstacle.envelope(), beam, beam)
+}
+
+pub proof fn stops_within_span(obstacle: Obstacle, segment: Segment) {
+  require segment.from.is_finite(), segment.to.is_finite()
+
+  claim if obstacle.stops(segment) { obstacle.envelope().may_meet(segment.span()) }
+
+  prove identical(Beam.along(segment).span, segment.span())
+  prove if segment.span().is_in_range() { Beam.along(segment).is_in_range }
+}
