@@ -6,6 +6,9 @@ import ./geometry { Bounds, Point, Segment, box_is_no_further, distance_squared 
 import ./obstacles { Obstacle, hides_each }
 import ./scene { Scene, misses_all }
 
+// So few nodes are quicker to test one by one than to try as a box.
+const few = 4
+
 // Where a node is.
 pub data Site { node: Size, position: Point }
 
@@ -48,7 +51,7 @@ pub fn find_nearest(sites: BoxTree<Site>, target: Point, limit: F64, scene: Scen
 
   // Whatever hides one node may hide them all, which saves going down the tree to find that out.
   first = whole.items[0].position
-  if away <= limit and distance_squared(first, target) <= limit {
+  if away <= limit and whole.items.size > few and distance_squared(first, target) <= limit {
     _ = scene.is_clear_with_hint(first, target, edit search.last_blocker)
   }
 
@@ -93,7 +96,7 @@ fn Search.improve(edit self, sites: Subtree<Site>, away: F64, target: Point, sce
     return
   }
 
-  if sites.items.size > 4
+  if sites.items.size > few
       and @last_blocker is some(blocker)
       and blocker.hides(Beam(sites.bounds(), target)) {
     prove every site in sites.items {
