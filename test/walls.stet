@@ -10,7 +10,7 @@ const settings = Settings { step: 1.0, reach: 1.0 }
 
 // Boxes of nodes stick out past a slanted wall, so it takes several smaller ones to show that
 // they're hidden.
-const slanted = 8
+const slanted = 10
 
 fn grown(points: [Point]) -> Growth {
   var growth = Growth([origin], settings)
