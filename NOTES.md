@@ -1,7 +1,7 @@
 # Notes
 
 ## Open questions about the spec
-None.
+- **Is a wall in three dimensions that's made of two triangles "one wall"?** It's taken to be obstacles that hide points together, so with no limit on sight it's still slow. README.md gives the time, and advises a box.
 
 ## Rules that must always hold
 1. Every branch leads back to exactly one of my roots.
@@ -34,7 +34,7 @@ None.
 - Coordinates and radii have to be within 1e50 of 0, and `step` and `reach` from 1e-50 to 1e50, so that the geometry can't overflow. `sight` can't be less than `reach`.
 - If `reach` is less than the rounding of the coordinates, a branch may end in a segment that's only as long as that rounding.
 - Growing around a mesh that leans takes no more than about five times as long as if it were upright.
-- Points that one wall hides cost no more than about five times what growing toward as many others does, whatever the sight, and whenever the wall is given.
+- Points that one wall hides cost no more than about five times what growing toward as many others does, whatever the sight, and whenever the wall is given. Points that only several obstacles together hide have no such limit.
 - There may be no roots, no points, or several at one place. A root with no children counts as a tip.
 
 ### Adding obstacles

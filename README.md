@@ -98,13 +98,31 @@ demo/ draws a leaf, a tree, or roots among stones, with one SVG path for each st
     tmp/demo leaf > leaf.svg    # or tree, or roots
 
 ## Speed
-With a sight of 10 steps, 100,000 points take 1 to 4 seconds on one core, and a million take up to about a minute and 450 MB. Finishing with 4 passes adds 0.2 to 0.5 seconds for 100,000, and about 3 seconds and 330 MB for a million. bench/ has the program that measures this.
+Times are for one core, with a reach of one step and points about two steps apart. bench/ and test/ have programs that measure most of them.
 
-**Set `sight` if obstacles hide many points,** since a hidden point is tested against every node in sight. With no limit on sight, 20,000 points take under a second in open space, but 10 to 30 seconds among stones or around a closed mesh, and twice as many take nearly four times as long. It also gives a cleaner drawing. With no limit, far points pull on whichever nodes they glimpse between the obstacles, which makes dead ends and branches that cross.
+| Job | Sight | Time |
+|-|-|-|
+| Growing 100,000 points, in the open, among stones or around a mesh | 10 steps | 1 to 4 seconds |
+| The same around a column of 4,000 long, thin triangles that leans | 10 steps | 5 to 10 seconds, against 3 or 4 upright |
+| Growing a million points | 10 steps | Up to about a minute, and 450 MB |
+| Finishing with 4 passes | Any | 0.2 to 0.5 seconds for 100,000 points. About 3 seconds and 330 MB for a million |
+| Growing 40,000 points in the open | Any | 1 to 2 seconds |
+| The same with 40,000 more behind one wall | Any | About 3 seconds, or 7 if the wall is slanted and close to the branches |
+| Adding that wall afterward | Any | Under 0.1 seconds, or up to about 1.5 if it's slanted |
+| Adding 1,000 discs of any size to a growth of 100,000 points | 10 steps | 0.1 to 0.2 seconds |
+| Adding 20,000 discs one at a time, before any points | Any | About 0.2 seconds |
 
-Adding 1,000 discs of any size to a growth of 100,000 points takes about 0.1 seconds. Each call goes through every node and point, so on a large growth add many obstacles in one batch. Before there are any points, 20,000 can be added one at a time in about 0.2 seconds.
+Each call of `add_obstacles` goes through every node and point, so on a large growth add many obstacles in one batch.
 
-Each round visits every point that's still to be reached, so a long, thin shape is slow too. A line of 40,000 points, a step apart, takes about 5 seconds.
+**Set `sight` if many obstacles together hide many points,** since such a point is tested against most of the nodes in sight. With no limit on sight, 20,000 points take under a second in open space, but 10 to 30 seconds among stones, in an outline or around a closed mesh, and twice as many take three or four times as long. In three dimensions, a wall is only quick if it's a single obstacle, such as a box. With no limit on sight, adding the wall above takes about 35 seconds if it's two triangles, and 10 if it's one that leans and has branches right up against it.
+
+A sight also gives a cleaner drawing. With no limit, far points pull on whichever nodes they glimpse between the obstacles, which makes dead ends and branches that cross.
+
+**Three other scenes are slow,** because each round visits every point that's still to be reached.
+
+- **A long, thin shape.** A line of 40,000 points, a step apart, takes about 9 seconds with a sight of 10 steps, and 30 with no limit.
+- **A far stray point, while many others are hidden.** With no limit on sight, 20,000 points of which an outline hides half take 13 seconds. One more point, 100,000 steps away, makes that about three minutes. A sight that leaves that point unseen avoids it.
+- **Thousands of roots that surround the points from afar.** 100,000 points in a disc, with 4,000 roots on a circle twice as wide, take about 90 seconds, against 10 with one of those roots. Those times are with no limit on sight, since a short one would grow nothing.
 
 ## What's proved
 Here a line or a point *touches* an obstacle if the package's crossing test says that it meets the obstacle or is inside it. A line is *clear* if it touches none of the growth's obstacles, whenever they were added. A point *sees* a node if the line between them is clear and no longer than `sight`.
@@ -136,11 +154,11 @@ Of a finished drawing, with any options and at any stage of growth:
 - Asking for it can't change the growth, since `drawing` can only read it.
 
 ### Where the proofs stop
-- They trust the crossing test for one segment and one obstacle. That it catches every real crossing, and blocks little else, is only tested.
+- They trust the crossing test for one segment and one obstacle. That it catches every real crossing, and blocks little else, is only tested. Where a search skips a group of obstacles or nodes, it's proved that testing each one would have given the same answer.
 - What happens in a round is proved of `grow_round`. `grow` only calls that until it returns false, but no proof says that it does nothing else.
 - Their distances and radii are the ones that floating point gives.
 - They don't say that every branch of a growth reaches a point. Another may get there first, or a later obstacle may cut the point off, and leave it as a dead end.
-- They don't say how soon growth ends, or rule out running out of memory or stack. Building and searching a tree of n obstacles or nodes recurses about log2(n) deep.
+- They don't say how soon growth ends, or rule out running out of memory or stack. Building and searching a tree of n obstacles or nodes recurses a small multiple of log2(n) deep.
 
 ## What's checked at run time
 A `Thickness` with a bad radius or exponent panics, and so does `reached_by` with an index that's too large.
@@ -148,6 +166,7 @@ A `Thickness` with a bad radius or exponent panics, and so does `reached_by` wit
 ## What's only tested
 - The crossing test, against a numerical search for the distance, and on segments that exactly touch a shape at sizes where the arithmetic rounds.
 - That it passes a segment with room to spare, however the scene is turned or moved, and one whose room is only 1e-13 of its coordinates, even beside a thin triangle or a nearly parallel rod.
+- That its shortcuts, which rule out a far segment or find one plainly hidden, agree with each shape's own test on close calls at many scales.
 - That grown segments really miss the obstacles, by geometry that shares no code with the package. That covers random worlds with every kind of obstacle in two and three dimensions, walls on a grid in exact arithmetic, and a field of 10,000 discs.
 - That closed meshes and outlines keep branches in or out, and can't be seen through at their seams.
 - That every point which can see a node is reached in the end, with a bounded number of nodes. Rounding can prevent that where coordinates are huge beside a step, or where a line of sight only just counts as clear.
@@ -155,7 +174,8 @@ A `Thickness` with a bad radius or exponent panics, and so does `reached_by` wit
 - The limits in the range checks.
 - That obstacles added before any round give exactly what they would have at the start, in any batches, and that an empty or far batch changes nothing that grows later. Random worlds check both.
 - Which obstacle a refusal names when several are at fault. Also which node reaches a point that's hidden from the one that had, when several are in reach.
-- That obstacles which are taken later really miss what has grown, in random worlds and on grids, and that adding 1,000 discs to a growth of 100,000 points takes no longer than growing it.
+- That obstacles which are taken later really miss what has grown, in random worlds and on grids, and that adding 1,000 discs of any size to a growth of 100,000 points takes no longer than growing it.
+- How long it takes to grow around a leaning mesh, to hide points behind one obstacle of each shape, and to add obstacles one at a time.
 - In a drawing, which twigs are cut, where smoothing moves a node, and which of two equally near nodes reaches a point. So are the child that a stroke carries on through, and the strokes' order, radii and parents. Examples and a slow version check these, and that a refusal names the right option.
 - That rounding doesn't decide which twigs are cut, against counting their steps, at many scales and up to the limit on coordinates.
 - That smoothed segments really miss the obstacles, in the same random worlds, grids and field of discs, and that finishing 100,000 points in that field takes no longer than growing them.
