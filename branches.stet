@@ -294,6 +294,7 @@ pub fn Growth.add_obstacles(edit self, obstacles: [Obstacle]) fails BadInput {
         and @targets[at].has_looked_at(@skeleton.joints, @settings, @scene)
     }
 
+    // A point that has no node, and wasn't open, is in an earlier obstacle.
     if covered[index] or (target.nearest is none and not was_open[index]) {
       target.nearest = none
       continue
@@ -319,7 +320,6 @@ fn Growth.find_on_branch(self, obstacles: [Obstacle], indexed: Scene) -> Size? {
   // The lots double in size, so that an obstacle on an old branch is refused quickly.
   var first: Size = 0
   while first < @skeleton.joints.size {
-    invariant first <= @skeleton.joints.size
     invariant every done in 0..first {
       misses_all(obstacles, @skeleton.segment_to(done).from, @skeleton.joints[done].position)
     }

@@ -1,6 +1,6 @@
-// A tree of nested envelopes around obstacles, which can be added to. Each part of it is built
-// again once it has doubled. So it stays balanced, and about as quick to search as if it were built
-// at once, and adding an obstacle takes little time on average.
+// A tree of nested boxes and envelopes around obstacles, which can be added to. Each part of it is
+// built again once it has doubled. So it stays balanced, and about as quick to search as if it were
+// built at once, and adding an obstacle takes little time on average.
 
 import ./beams { Beam }
 import ./box_tree { move_to_front, split_at_median }

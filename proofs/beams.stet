@@ -13,7 +13,6 @@ pub proof fn beam_includes(from: Bounds, segment: Segment) {
   ways_keep_order(from.low.z, segment.from.z, from.high.z, segment.to.z)
   prove beam.ways.holds(one.ways) and beam.ways.fits(1e53) and one.ways.is_single()
   prove one.span.holds(beam.span) and one.span.fits(1e50)
-  prove 0.0 <= beam.span.magnitude() <= one.span.magnitude() <= 1e50
   rooms_keep_order(beam.span.magnitude(), one.span.magnitude())
 }
 

@@ -39,7 +39,6 @@ pub proof fn touches_outer_envelope(outer: Envelope, inner: Envelope, beam: Beam
   if one.is_in_range {
     is_within_outer_radius(outer, inner, one.span, beam.span)
     (more, less) = (outer.radius + one.room, inner.radius + beam.room)
-    prove 0.0 <= less <= outer.radius + beam.room <= more <= 1e52
     toward_holds(outer.start, inner.start, more, less, one.to)
     toward_holds(outer.end, inner.end, more, less, one.to)
     meets_outer_lines(
@@ -66,13 +65,6 @@ proof fn meets_outer_lines(
   claim if meets_lines(inner_u, inner_v, beam) { meets_lines(u, v, one) }
 
   passes_outer_tests(u, inner_u, v, inner_v, beam.ways, one.ways)
-  prove if meets_leaning_lines(inner_u, inner_v, beam.ways) {
-    meets_flat_lines(inner_u, inner_v, beam.ways)
-  }
-
-  prove if u.x.is_apart_from(v.x) { inner_u.x.is_apart_from(inner_v.x) }
-  prove if u.y.is_apart_from(v.y) { inner_u.y.is_apart_from(inner_v.y) }
-  prove if u.z.is_apart_from(v.z) { inner_u.z.is_apart_from(inner_v.z) }
 }
 
 proof fn passes_outer_tests(

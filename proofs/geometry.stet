@@ -50,8 +50,6 @@ proof fn gaps_keep_order(low: F64, inner_low: F64, inner_high: F64, high: F64) {
   require -1e51 <= low <= inner_low <= 1e51, -1e51 <= inner_high <= high <= 1e51
 
   claim low - high <= inner_low - inner_high
-
-  prove low - high <= inner_low - high
 }
 
 pub proof fn lengths_keep_order(short: Point, long: Point) {
@@ -59,6 +57,7 @@ pub proof fn lengths_keep_order(short: Point, long: Point) {
 
   claim 0.0 <= short.length_squared() <= long.length_squared()
 
+  // Each square keeps its order, and so does each sum of them.
   (a, b) = (short * short, long * long)
   squares_keep_order(short.x, long.x)
   squares_keep_order(short.y, long.y)

@@ -58,7 +58,4 @@ pub proof fn stops_within_span(obstacle: Obstacle, segment: Segment) {
   require segment.from.is_finite(), segment.to.is_finite()
 
   claim if obstacle.stops(segment) { obstacle.envelope().may_meet(segment.span()) }
-
-  prove identical(Beam.along(segment).span, segment.span())
-  prove if segment.span().is_in_range() { Beam.along(segment).is_in_range }
 }

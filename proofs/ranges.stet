@@ -268,10 +268,6 @@ proof fn sides_hold(a: F64, b: F64, c: F64, d: F64, more: F64, less: F64, origin
     <= c - origin + less
     <= d - origin + more
     <= 1e53
-
-  prove a - origin <= b - origin <= c - origin <= d - origin
-  prove a - origin - more <= b - origin - more <= b - origin - less <= b - origin
-  prove c - origin <= c - origin + less <= d - origin + less <= d - origin + more
 }
 
 // A direction may be anything, so this allows for a sum that's a NaN or has overflowed.
@@ -293,10 +289,7 @@ proof fn sum_is_least(a: F64, other_a: F64, b: F64, other_b: F64) {
 
   claim is_least(a + b, other_a + other_b)
 
-  if a + b > -F64.infinity() {
-    prove a > -F64.infinity() and b > -F64.infinity()
-    prove a + b <= other_a + b <= other_a + other_b
-  }
+  if a + b > -F64.infinity() { prove a + b <= other_a + b <= other_a + other_b }
 }
 
 pub proof fn least_along_grows(outer: Ranges, inner: Ranges, direction: Point) {
@@ -319,6 +312,8 @@ pub proof fn least_along_grows(outer: Ranges, inner: Ranges, direction: Point) {
     inner.y.least_times(direction.y),
     inner.z.least_times(direction.z),
   )
+
+  // Each sum is rounded, so the third product is added by itself.
   sum_is_least(x, p, y, q)
   sum_is_least(x + y, p + q, z, r)
 }

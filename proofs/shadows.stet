@@ -36,6 +36,8 @@ pub proof fn rod_hides_each(a: Point, b: Point, radius: F64, ways: Ranges, one: 
 
   wall_hides_each(a, b, ways, one)
   shaft_hides_each(a, b, radius, ways, one)
+
+  // The round ends.
   ball_hides_each(a, radius, ways, one)
   ball_hides_each(b, radius, ways, one)
 }
@@ -126,6 +128,8 @@ proof fn each_is_beyond(ways: Ranges, one: Ranges, normal: Point, depth: F64, er
     product_shrinks(wrong.z, less.z, more.z)
     (a, b) = (wrong * less, wrong * more)
     prove b.x < F64.infinity() and b.y < F64.infinity() and b.z < F64.infinity()
+
+    // So the margin is no larger for the one way, a sum at a time.
     sums_keep_order(a.x, b.x, a.y, b.y)
     sums_keep_order(a.x + a.y, b.x + b.y, a.z, b.z)
     sums_keep_order(wrong.dot(less), wrong.dot(more), tiny, tiny)
