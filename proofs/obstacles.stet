@@ -10,12 +10,32 @@ pub proof fn hides_each(obstacle: Obstacle, from: Bounds, segment: Segment) {
   claim if obstacle.hides(Beam(from, segment.to)) { obstacle.stops(segment) }
 
   (beam, one) = (Beam(from, segment.to), Beam.along(segment))
-  if beam.is_in_range {
+  if from.is_in_range() and is_in_range(segment.to) {
     beam_includes(from, segment)
-    touches_outer_box(obstacle.bounds(), obstacle.bounds(), beam, one)
-    touches_outer_envelope(obstacle.envelope(), obstacle.envelope(), beam, one)
+    is_near_each(obstacle, beam, one)
     shades_each(obstacle, beam, one)
+    stops_what_it_hides(obstacle, segment)
+  } else {
+    prove not beam.is_in_range
+    prove not obstacle.shades(beam)
   }
+}
+
+// This is a lemma of its own so that the prover needn't look inside the tests while it has two
+// beams.
+proof fn stops_what_it_hides(obstacle: Obstacle, segment: Segment) {
+  spec one = Beam.along(segment)
+
+  claim if obstacle.shades(one) and obstacle.is_near(one) { obstacle.stops(segment) }
+}
+
+proof fn is_near_each(obstacle: Obstacle, beam: Beam, one: Beam) {
+  require obstacle.is_valid(), beam.includes(one)
+
+  claim if obstacle.is_near(beam) { obstacle.is_near(one) }
+
+  touches_outer_box(obstacle.bounds(), obstacle.bounds(), beam, one)
+  touches_outer_envelope(obstacle.envelope(), obstacle.envelope(), beam, one)
 }
 
 proof fn shades_each(obstacle: Obstacle, beam: Beam, one: Beam) {
