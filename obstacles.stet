@@ -80,6 +80,8 @@ inline fn shortest_edge_first(a: Point, b: Point, c: Point) -> (Point, Point, Po
 
 // Returns true if the segment touches the obstacle, and also if rounding leaves that in doubt.
 internal fn Obstacle.stops(self, segment: Segment) -> Bool {
+  claim if @hides(Beam.along(segment)) { result }
+
   beam = Beam.along(segment)
   @is_near(beam) and @is_hit_by(segment, beam)
 }
@@ -92,6 +94,8 @@ inline fn Obstacle.is_near(self, beam: Beam) -> Bool {
 // shadow settles most of those that are blocked, and either of the other tests can settle a case
 // that the other doubts.
 internal fn Obstacle.is_hit_by(self, segment: Segment, beam: Beam) -> Bool {
+  claim if @shades(beam) { result }
+
   @shades(beam) or (@blocks(segment) and @bounds().may_touch(segment))
 }
 

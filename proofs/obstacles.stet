@@ -14,19 +14,10 @@ pub proof fn hides_each(obstacle: Obstacle, from: Bounds, segment: Segment) {
     beam_includes(from, segment)
     is_near_each(obstacle, beam, one)
     shades_each(obstacle, beam, one)
-    stops_what_it_hides(obstacle, segment)
   } else {
     prove not beam.is_in_range
     prove not obstacle.shades(beam)
   }
-}
-
-// This is a lemma of its own so that the prover needn't look inside the tests while it has two
-// beams.
-proof fn stops_what_it_hides(obstacle: Obstacle, segment: Segment) {
-  spec one = Beam.along(segment)
-
-  claim if obstacle.shades(one) and obstacle.is_near(one) { obstacle.stops(segment) }
 }
 
 proof fn is_near_each(obstacle: Obstacle, beam: Beam, one: Beam) {
