@@ -158,7 +158,7 @@ Of a finished drawing, with any options and at any stage of growth:
 - What happens in a round is proved of `grow_round`. `grow` only calls that until it returns false, but no proof says that it does nothing else.
 - Their distances and radii are the ones that floating point gives.
 - They don't say that every branch of a growth reaches a point. Another may get there first, or a later obstacle may cut the point off, and leave it as a dead end.
-- They don't say how soon growth ends, or rule out running out of memory or stack. Building and searching a tree of n obstacles or nodes recurses a small multiple of log2(n) deep.
+- They don't say how soon growth ends, or rule out running out of memory or stack. Building and searching a tree of n obstacles or nodes recurses a small multiple of log2(n) deep. The three unproved guards that `stet add` mentions are the checks of that depth.
 
 ## What's checked at run time
 A `Thickness` with a bad radius or exponent panics, and so does `reached_by` with an index that's too large.
