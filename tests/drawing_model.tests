@@ -1,4 +1,4 @@
-// Compares drawings with a slow version, which follows the rules in NOTES.md word for word.
+// Compares drawings with a slow version, which follows README.md and NOTES.md word for word.
 
 import branches { Finish, Growth, Node, Point, Stroke, Thickness, Unreached }
 import ./worlds { World, changing_world, distance, is_clear, random_finish, random_world }
