@@ -4,10 +4,7 @@ part proofs/beams
 
 import ./geometry { Bounds, Point, Segment, is_in_range, larger, point, smaller }
 import ./ranges { Ranges, cross_each_covers, toward_holds }
-
-// The room to spare, as a part of the size of the coordinates. It's far more than an obstacle's own
-// test needs, so a search only skips what that test would pass.
-pub const spare = 1e-11
+import ./tolerances { max_extent, max_length, max_offset, search_rounding }
 
 // Every segment from somewhere in a box to one point. The other fields follow from those two, and
 // are kept because a search uses them many times.
@@ -32,7 +29,7 @@ pub inline fn Beam.new(from: Bounds, to: Point) -> Beam {
     to,
     ways: Ranges.between(from.low - to, from.high - to),
     span,
-    room: spare * span.magnitude(),
+    room: search_rounding * span.magnitude(),
     is_in_range: from.is_in_range() and is_in_range(to),
     is_level: from.low.z == from.high.z == to.z,
   }
@@ -47,11 +44,11 @@ pub spec fn Beam.includes(self, one: Beam) -> Bool {
     and identical(@to, one.to)
     and is_in_range(@to)
     and @ways.holds(one.ways)
-    and @ways.fits(1e53)
+    and @ways.fits(max_offset)
     and one.ways.is_single()
     and one.span.holds(@span)
-    and one.span.fits(1e50)
-    and 0.0 <= @room <= one.room <= 1e50
+    and one.span.fits(max_length)
+    and 0.0 <= @room <= one.room <= max_length
     and (one.is_level or not @is_level)
 }
 

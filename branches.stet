@@ -15,7 +15,7 @@ must only panic explicitly
 must terminate
 
 import ./crossings { find_stopped }
-import ./geometry { Segment, distance_squared, is_in_range, max_length }
+import ./geometry { Segment, distance_squared, is_in_range }
 import ./obstacles
 import ./pruning
 import ./scene { Scene, misses_all }
@@ -25,6 +25,7 @@ import ./smoothing
 import ./steering
 import ./strokes
 import ./targets { NodeRun, Target, are_consecutive, still_has_looked }
+import ./tolerances { max_length }
 
 pub type Exponent = skeleton.Exponent
 

@@ -4,23 +4,30 @@
 
 part proofs/envelopes
 
-import ./beams { Beam, spare }
-import ./geometry { Bounds, min_length, outer_boxes_are_no_further, squares_keep_order, underflow }
+import ./beams { Beam }
+import ./geometry { Bounds, outer_boxes_are_no_further, squares_keep_order }
 import ./ranges {
   Range, Ranges, cross_each_covers, cross_holds, dot_each_covers, minus_holds, sum_covers,
   toward_holds,
 }
+import ./tolerances { max_extent, max_length, max_offset, min_length, search_rounding, underflow }
+
+// A bundle of shapes counts as long and thin if it's this many times longer than its ends are wide.
+// A stubbier one fills much of its box. The number only affects speed.
+const long_bundle = 4.0
 
 // Everything that's within `radius` of some straight line from the box `start` to the box `end`.
 pub data Envelope { start: Bounds, end: Bounds, radius: F64 }
 
 pub inline fn Envelope.new(start: Bounds, end: Bounds, radius: F64) -> Envelope {
-  claim if start.fits(1e50) and end.fits(1e50) and 0.0 <= radius <= 1e50 { result.holds(result) }
+  claim if start.fits(max_length) and end.fits(max_length) and 0.0 <= radius <= max_length {
+    result.holds(result)
+  }
 
   Envelope {
     start,
     end,
-    radius: radius + spare * (start.join(end).magnitude() + radius + min_length),
+    radius: radius + search_rounding * (start.join(end).magnitude() + radius + min_length),
   }
 }
 
@@ -28,9 +35,9 @@ pub inline fn Envelope.new(start: Bounds, end: Bounds, radius: F64) -> Envelope 
 pub spec fn Envelope.holds(self, inner: Envelope) -> Bool {
   @start.holds(inner.start)
     and @end.holds(inner.end)
-    and 0.0 <= inner.radius <= @radius <= 1e51
-    and @start.fits(1e50)
-    and @end.fits(1e50)
+    and 0.0 <= inner.radius <= @radius <= max_extent
+    and @start.fits(max_length)
+    and @end.fits(max_length)
 }
 
 pub fn Envelope.join(self, other: Envelope) -> Envelope {
@@ -46,7 +53,7 @@ pub fn Envelope.join(self, other: Envelope) -> Envelope {
 // Whether it's likely to rule out enough more than its box does to be worth a search's time.
 pub fn Envelope.is_snug(self) -> Bool {
   width = (@start.high - @start.low).max(@end.high - @end.low).max_abs_component()
-  @radius > width or (@end.center() - @start.center()).max_abs_component() > 4.0 * width
+  @radius > width or (@end.center() - @start.center()).max_abs_component() > long_bundle * width
 }
 
 // Returns false only if nothing in the box can touch what's inside.
@@ -55,7 +62,7 @@ pub fn Envelope.may_meet(self, box: Bounds) -> Bool {
 }
 
 inline fn Envelope.is_within_radius(self, box: Bounds) -> Bool {
-  room = @radius + spare * box.magnitude()
+  room = @radius + search_rounding * box.magnitude()
   @start.join(@end).distance_squared_to(box) <= room * room
 }
 

@@ -3,13 +3,9 @@
 part proofs/geometry
 
 import vectors
+import ./tolerances { max_extent, max_length, rounding }
 
 pub type Point = vectors.Vec3<F64>
-
-// The geometry multiplies up to four lengths together. Between these sizes, such a product neither
-// overflows nor vanishes in an F64.
-pub const max_length = 1e50
-pub const min_length = 1e-50
 
 pub fn point(x: F64, y: F64, z: F64 = 0.0) -> Point { vectors.vec3(x, y, z) }
 
@@ -23,12 +19,6 @@ pub fn is_in_range(position: Point) -> Bool {
 pub fn distance_squared(a: Point, b: Point) -> F64 { (b - a).length_squared() }
 
 pub fn distance(a: Point, b: Point) -> F64 { distance_squared(a, b).sqrt() }
-
-// A relative error that's well over what the few operations in one test can add up to.
-pub const rounding = 1e-14
-
-// An absolute error that covers results which are too small for an F64 to hold in full.
-pub const underflow = 1e-290
 
 pub data Segment { from: Point, to: Point }
 
@@ -128,7 +118,7 @@ pub fn Bounds.widened(self, margin: F64) -> Bounds {
       and is_in_range(@low)
       and is_in_range(@high)
       and 0.0 <= margin <= max_length {
-    result.holds(self) and result.fits(1e51)
+    result.holds(self) and result.fits(max_extent)
   }
 
   extra = point(margin, margin, margin) * (1.0 + rounding)

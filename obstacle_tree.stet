@@ -7,6 +7,7 @@ import ./box_tree { move_to_front, split_at_median }
 import ./envelopes { Envelope }
 import ./geometry { Bounds, Segment, larger, smaller }
 import ./obstacles { Obstacle, stops_within_box, stops_within_envelope }
+import ./tolerances { max_extent }
 
 // Most visits of a search only read `bounds`, so the rest is kept out of its way.
 pub type ObstacleTree {
@@ -24,7 +25,7 @@ pub type ObstacleTree {
       identical(@obstacles, [obstacle.value]) and identical(@bounds, obstacle.bounds())
     :fork(fork) => is_permutation(fork.first.obstacles + fork.second.obstacles, @obstacles)
   }
-  claim not @obstacles.is_empty() and @bounds.fits(1e51)
+  claim not @obstacles.is_empty() and @bounds.fits(max_extent)
 
 type Content = one(Box<Obstacle>) | fork(Box<Fork>)
 
@@ -53,10 +54,14 @@ type Fork {
 type Place = [F64; 6]
 type Axis = Int where 0 <= it < 6
 
+// How much the lean counts. It's small so that neighbors are sorted together first. The number only
+// affects speed and isn't critical, but at 0 a leaning mesh takes several times as long.
+const lean_weight = 0.125
+
 fn place_of(obstacle: Obstacle) -> Place {
   envelope = obstacle.envelope()
   (start, end) = (envelope.start.center(), envelope.end.center())
-  (middle, lean) = (obstacle.bounds().center(), (end - start) / 8.0)
+  (middle, lean) = (obstacle.bounds().center(), (end - start) * lean_weight)
   [middle.x, middle.y, middle.z, lean.x, lean.y, lean.z]
 }
 

@@ -13,13 +13,12 @@ part proofs/obstacles
 
 import ./beams { Beam, beam_includes, touches_outer_box }
 import ./envelopes { Envelope, touches_outer_envelope }
-import ./geometry {
-  Bounds, Point, Segment, distance_squared, is_in_range, max_length, rounding, underflow,
-}
+import ./geometry { Bounds, Point, Segment, distance_squared, is_in_range }
 import ./shadows {
   ball_hides, ball_hides_each, box_hides, box_hides_each, rod_hides, rod_hides_each, triangle_hides,
   triangle_hides_each,
 }
+import ./tolerances { max_extent, max_length, rounding, underflow }
 
 // Every shape is solid, and includes its surface.
 pub type Obstacle =
@@ -38,7 +37,7 @@ internal fn Obstacle.is_valid(self) -> Bool {
 }
 
 internal inline fn Obstacle.bounds(self) -> Bounds {
-  claim if @is_valid() { result.fits(1e51) }
+  claim if @is_valid() { result.fits(max_extent) }
 
   match self {
     :ball(center, radius) => Bounds.at(center).widened(radius)
@@ -59,14 +58,19 @@ internal inline fn Obstacle.envelope(self) -> Envelope {
   }
 }
 
-// A thin triangle either has one short edge, or one corner that's close to its longest edge.
+// A triangle counts as flattened if its shortest edge is this many times its height. Either kind of
+// envelope holds any triangle, so the number only affects speed.
+const flattened = 4.0
+
+// A thin triangle either has one short edge, or is flattened, with a corner close to its longest
+// edge. The first fits a fan of lines from the short edge, and the second a rod along the long one.
 inline fn triangle_envelope(a: Point, b: Point, c: Point) -> Envelope {
   claim if is_in_range(a) and is_in_range(b) and is_in_range(c) { result.holds(result) }
 
   (p, q, tip) = shortest_edge_first(a, b, c)
   far = if distance_squared(p, tip) > distance_squared(q, tip) { p } else { q }
   height = ((q - p).cross(tip - far).length_squared() / distance_squared(far, tip)).sqrt()
-  if height <= max_length and 16.0 * height * height < distance_squared(p, q) {
+  if height <= max_length and flattened * flattened * height * height < distance_squared(p, q) {
     Envelope(Bounds.at(far), Bounds.at(tip), height)
   } else {
     Envelope(Bounds.between(p, q), Bounds.at(tip), 0.0)

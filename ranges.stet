@@ -3,7 +3,8 @@
 
 part proofs/ranges
 
-import ./geometry { Bounds, Point, is_in_range, larger, point, smaller, underflow }
+import ./geometry { Bounds, Point, is_in_range, larger, point, smaller }
+import ./tolerances { max_extent, max_length, max_offset, max_room, underflow }
 
 pub data Range { low: F64, high: F64 }
 

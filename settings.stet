@@ -1,6 +1,6 @@
 // The distances that shape a growth, in the same units as its points.
 
-import ./geometry { max_length, min_length }
+import ./tolerances { max_length, min_length }
 
 pub data Settings {
   step: F64,   // How far a branch grows in one round.

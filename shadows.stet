@@ -11,20 +11,15 @@ part proofs/shadows
 import ./beams { Beam }
 import ./geometry { Bounds, Point, lengths_keep_order, point, squares_keep_order, sums_keep_order }
 import ./ranges { Range, Ranges, cross_each_covers, cross_holds, least_along_grows, toward_holds }
-
-// A relative error that's well over what one of these tests can add up to.
-const doubt = 1e-13
-
-// An absolute error that covers a product which underflows, and is then multiplied by a length.
-const tiny = 1e-250
+import ./tolerances { max_length, max_offset, shadow_rounding, shadow_underflow }
 
 // A way is in a ball's shadow if it's inside the cone that touches the ball, and goes past where
 // they touch.
 pub fn ball_hides(center: Point, radius: F64, ways: Ranges) -> Bool {
-  inner = radius - doubt * (radius + center.max_abs_component())
+  inner = radius - shadow_rounding * (radius + center.max_abs_component())
   tangent_squared = center.length_squared() - inner * inner
   inner > 0.0
-    and tangent_squared > tiny
+    and tangent_squared > shadow_underflow
     and ways.least_along(center) > tangent_squared
     and is_in_cone(ways, center, tangent_squared / (inner * inner))
 }
@@ -33,7 +28,7 @@ pub fn ball_hides(center: Point, radius: F64, ways: Ranges) -> Bool {
 inline fn is_in_cone(ways: Ranges, axis: Point, narrowness: F64) -> Bool {
   along = ways.least_along(axis)
   across = ways.cross(Ranges.between(axis, axis)).magnitudes()
-  along > 0.0 and (across.length_squared() + tiny) * narrowness.abs() < along * along
+  along > 0.0 and (across.length_squared() + shadow_underflow) * narrowness.abs() < along * along
 }
 
 // A rod's shadow is that of its middle part and those of its two round ends.
@@ -80,16 +75,18 @@ fn stays_in(sides: Range, ways: Range) -> Bool {
   sides.low <= 0.0 <= sides.high and sides.low <= ways.low and ways.high <= sides.high
 }
 
-fn straddles_zero(range: Range) -> Bool { range.low < -tiny and range.high > tiny }
+fn straddles_zero(range: Range) -> Bool {
+  range.low < -shadow_underflow and range.high > shadow_underflow
+}
 
 // The same as `polygon_hides`, for a line in a flat drawing.
 inline fn wall_hides(a: Point, b: Point, ways: Ranges) -> Bool {
   size = a.abs() + b.abs()
-  error = point(size.y, size.x) * doubt
+  error = point(size.y, size.x) * shadow_rounding
   turn = a.x * b.y - a.y * b.x
   facing = if turn < 0.0 { -1.0 } else { 1.0 }
   ways.z.low == ways.z.high == 0.0
-    and turn.abs() > error.dot(size) + tiny
+    and turn.abs() > error.dot(size) + shadow_underflow
     and is_beyond(ways, point(b.y - a.y, a.x - b.x) * facing, turn.abs() + error.dot(size), error)
     and is_beyond(ways, point(-a.y, a.x) * facing, 0.0, error)
     and is_beyond(ways, point(b.y, -b.x) * facing, 0.0, error)
@@ -123,11 +120,11 @@ inline fn polygon_hides(
   size: Point,
   ways: Ranges,
 ) -> Bool {
-  error = point(size.y * size.z, size.z * size.x, size.x * size.y) * doubt
+  error = point(size.y * size.z, size.z * size.x, size.x * size.y) * shadow_rounding
   face = (b - a).cross(c - a)
   facing = if face.dot(a) < 0.0 { -1.0 } else { 1.0 }
   depth = face.dot(a).abs()
-  depth > error.dot(size) + tiny
+  depth > error.dot(size) + shadow_underflow
     and is_beyond(ways, face * facing, depth + error.dot(size), error)
     and is_beyond(ways, a.cross(b) * facing, 0.0, error)
     and is_beyond(ways, b.cross(c) * facing, 0.0, error)
@@ -138,5 +135,5 @@ inline fn polygon_hides(
 // Whether each of the ways ends beyond a plane, even if each part of its normal is wrong by
 // `error`.
 inline fn is_beyond(ways: Ranges, normal: Point, depth: F64, error: Point) -> Bool {
-  ways.least_along(normal) > depth.abs() + (error.abs().dot(ways.magnitudes()) + tiny)
+  ways.least_along(normal) > depth.abs() + (error.abs().dot(ways.magnitudes()) + shadow_underflow)
 }

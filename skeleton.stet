@@ -1,6 +1,7 @@
 // The branches that have grown so far, and how thick each one is.
 
-import ./geometry { Point, Segment, max_length }
+import ./geometry { Point, Segment }
+import ./tolerances { max_length }
 
 // What's fixed about a node when it's born.
 pub data Joint { position: Point, parent: Size?, root: Size, round: Size, grown_as: Size }

@@ -10,6 +10,7 @@ part proofs/steering
 import ./geometry { Point, distance, distance_squared, point }
 import ./scene { Scene, misses_all }
 import ./settings { Settings }
+import ./tolerances { max_length }
 
 // The part of a step by which a new node has to be closer to some point. This bounds how many nodes
 // a point can cause.

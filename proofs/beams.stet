@@ -11,25 +11,25 @@ pub proof fn beam_includes(from: Bounds, segment: Segment) {
   ways_keep_order(from.low.x, segment.from.x, from.high.x, segment.to.x)
   ways_keep_order(from.low.y, segment.from.y, from.high.y, segment.to.y)
   ways_keep_order(from.low.z, segment.from.z, from.high.z, segment.to.z)
-  prove beam.ways.holds(one.ways) and beam.ways.fits(1e53) and one.ways.is_single()
-  prove one.span.holds(beam.span) and one.span.fits(1e50)
+  prove beam.ways.holds(one.ways) and beam.ways.fits(max_offset) and one.ways.is_single()
+  prove one.span.holds(beam.span) and one.span.fits(max_length)
   rooms_keep_order(beam.span.magnitude(), one.span.magnitude())
 }
 
 proof fn rooms_keep_order(less: F64, more: F64) {
-  require 0.0 <= less <= more <= 1e50
+  require 0.0 <= less <= more <= max_length
 
-  claim 0.0 <= spare * less <= spare * more <= 1e50
+  claim 0.0 <= search_rounding * less <= search_rounding * more <= max_length
 }
 
 proof fn ways_keep_order(low: F64, from: F64, high: F64, to: F64) {
-  require -1e50 <= low <= from <= high <= 1e50, to.abs() <= 1e50
+  require -max_length <= low <= from <= high <= max_length, to.abs() <= max_length
 
-  claim -1e53 <= low - to <= from - to <= high - to <= 1e53
+  claim -max_offset <= low - to <= from - to <= high - to <= max_offset
 }
 
 pub proof fn touches_outer_box(outer: Bounds, inner: Bounds, beam: Beam, one: Beam) {
-  require outer.holds(inner), outer.fits(1e51)
+  require outer.holds(inner), outer.fits(max_extent)
   require beam.includes(one) or (identical(beam, one) and not beam.is_in_range)
 
   claim if beam.may_touch(inner) { one.may_touch(outer) }

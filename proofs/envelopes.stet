@@ -11,7 +11,7 @@ pub proof fn meets_outer_box(envelope: Envelope, outer: Bounds, inner: Bounds) {
 }
 
 proof fn is_within_outer_radius(outer: Envelope, inner: Envelope, box: Bounds, inner_box: Bounds) {
-  require outer.holds(inner), box.holds(inner_box), box.fits(1e50)
+  require outer.holds(inner), box.holds(inner_box), box.fits(max_length)
 
   claim if inner.is_within_radius(inner_box) { outer.is_within_radius(box) }
 
@@ -23,12 +23,12 @@ proof fn is_within_outer_radius(outer: Envelope, inner: Envelope, box: Bounds, i
   )
   (more, less) = (box.magnitude(), inner_box.magnitude())
   prove 0.0 <= less <= more
-  prove 0.0 <= spare * less <= spare * more
+  prove 0.0 <= search_rounding * less <= search_rounding * more
   prove 0.0
-    <= inner.radius + spare * less
-    <= outer.radius + spare * less
-    <= outer.radius + spare * more
-  squares_keep_order(inner.radius + spare * less, outer.radius + spare * more)
+    <= inner.radius + search_rounding * less
+    <= outer.radius + search_rounding * less
+    <= outer.radius + search_rounding * more
+  squares_keep_order(inner.radius + search_rounding * less, outer.radius + search_rounding * more)
 }
 
 pub proof fn touches_outer_envelope(outer: Envelope, inner: Envelope, beam: Beam, one: Beam) {
@@ -60,7 +60,11 @@ proof fn meets_outer_lines(
   beam: Beam,
   one: Beam,
 ) {
-  require u.holds(inner_u), v.holds(inner_v), u.fits(1e53), v.fits(1e53), beam.includes(one)
+  require u.holds(inner_u),
+    v.holds(inner_v),
+    u.fits(max_offset),
+    v.fits(max_offset),
+    beam.includes(one)
 
   claim if meets_lines(inner_u, inner_v, beam) { meets_lines(u, v, one) }
 
@@ -75,8 +79,8 @@ proof fn passes_outer_tests(
   ways: Ranges,
   one: Ranges,
 ) {
-  require u.holds(inner_u), v.holds(inner_v), u.fits(1e53), v.fits(1e53)
-  require ways.holds(one), one.is_single(), ways.fits(1e53)
+  require u.holds(inner_u), v.holds(inner_v), u.fits(max_offset), v.fits(max_offset)
+  require ways.holds(one), one.is_single(), ways.fits(max_offset)
 
   claim if meets_leaning_lines(inner_u, inner_v, ways) { meets_leaning_lines(u, v, one) }
   claim if meets_flat_lines(inner_u, inner_v, ways) { meets_flat_lines(u, v, one) }

@@ -33,7 +33,7 @@ proof fn gap_is_no_longer(x: F64, low: F64, inner: F64, high: F64) {
 }
 
 pub proof fn outer_boxes_are_no_further(a: Bounds, inner_a: Bounds, b: Bounds, inner_b: Bounds) {
-  require a.holds(inner_a), a.fits(1e51), b.holds(inner_b), b.fits(1e51)
+  require a.holds(inner_a), a.fits(max_extent), b.holds(inner_b), b.fits(max_extent)
 
   claim a.distance_squared_to(b) <= inner_a.distance_squared_to(inner_b)
 
@@ -47,7 +47,8 @@ pub proof fn outer_boxes_are_no_further(a: Bounds, inner_a: Bounds, b: Bounds, i
 }
 
 proof fn gaps_keep_order(low: F64, inner_low: F64, inner_high: F64, high: F64) {
-  require -1e51 <= low <= inner_low <= 1e51, -1e51 <= inner_high <= high <= 1e51
+  require -max_extent <= low <= inner_low <= max_extent,
+    -max_extent <= inner_high <= high <= max_extent
 
   claim low - high <= inner_low - inner_high
 }

@@ -45,7 +45,7 @@ proof fn shades_each(obstacle: Obstacle, beam: Beam, one: Beam) {
 
 // An obstacle only stops a segment that may touch each box around it.
 pub proof fn stops_within_box(obstacle: Obstacle, box: Bounds, segment: Segment) {
-  require box.holds(obstacle.bounds()), box.fits(1e51)
+  require box.holds(obstacle.bounds()), box.fits(max_extent)
 
   claim if obstacle.stops(segment) { Beam.along(segment).may_touch(box) }
 

@@ -3,6 +3,12 @@
 
 part of ranges
 
+// Like `max_offset`, each of these is a power of ten that's safely over what it stands for.
+const max_product = 1e107  // One offset times another.
+const max_cross = 1e110    // The difference of two products, as in a cross product.
+const max_triple = 1e164   // That times a third offset.
+const max_result = 1e200   // The sum of a few of those, which is the most that a test works out.
+
 proof fn products_keep_order(less: F64, more: F64, factor: F64) {
   require less <= more, less.is_finite(), more.is_finite(), factor.is_finite()
 
@@ -23,7 +29,7 @@ proof fn product_fits(a: F64, b: F64, most_a: F64, most_b: F64) {
 
 pub proof fn sum_covers(a: Range, inner_a: Range, b: Range, inner_b: Range) {
   require a.covers(inner_a), b.covers(inner_b)
-  require a.fits(1e200), inner_a.fits(1e200), b.fits(1e200), inner_b.fits(1e200)
+  require a.fits(max_result), inner_a.fits(max_result), b.fits(max_result), inner_b.fits(max_result)
 
   claim a.plus(b).covers(inner_a.plus(inner_b))
   claim a.minus(b).covers(inner_a.minus(inner_b))
@@ -59,7 +65,7 @@ proof fn sum_is_within(a: F64, b: F64, low: F64, high: F64) {
 }
 
 proof fn difference_holds(a: Range, inner_a: Range, b: Range, inner_b: Range) {
-  require a.holds(inner_a), b.holds(inner_b), a.fits(1e200), b.fits(1e200)
+  require a.holds(inner_a), b.holds(inner_b), a.fits(max_result), b.fits(max_result)
 
   claim a.minus(b).holds(inner_a.minus(inner_b))
 
@@ -68,7 +74,7 @@ proof fn difference_holds(a: Range, inner_a: Range, b: Range, inner_b: Range) {
 }
 
 proof fn scaled_holds(outer: Range, inner: Range, factor: F64) {
-  require outer.holds(inner), outer.fits(1e200), factor.is_finite()
+  require outer.holds(inner), outer.fits(max_result), factor.is_finite()
 
   claim outer.scaled(factor).holds(inner.scaled(factor))
 
@@ -91,7 +97,7 @@ proof fn scaled_fits(range: Range, factor: F64, most: F64, most_factor: F64) {
 
 // Multiplying by a factor that's in a range gives something between what its two ends give.
 proof fn product_is_between(a: F64, factors: Range, factor: F64) {
-  require a.is_finite(), factors.fits(1e200), factors.low <= factor <= factors.high
+  require a.is_finite(), factors.fits(max_result), factors.low <= factor <= factors.high
 
   claim if a >= 0.0 { a * factors.low <= a * factor <= a * factors.high }
   claim if a <= 0.0 { a * factors.high <= a * factor <= a * factors.low }
@@ -101,7 +107,7 @@ proof fn product_is_between(a: F64, factors: Range, factor: F64) {
 }
 
 proof fn times_holds_scaled(range: Range, factors: Range, factor: F64) {
-  require range.fits(1e200), factors.fits(1e200), factors.low <= factor <= factors.high
+  require range.fits(max_result), factors.fits(max_result), factors.low <= factor <= factors.high
 
   claim range.times(factors).holds(range.scaled(factor))
 
@@ -110,22 +116,22 @@ proof fn times_holds_scaled(range: Range, factors: Range, factor: F64) {
 }
 
 proof fn times_holds(a: Range, inner_a: Range, b: Range, inner_b: Range) {
-  require a.holds(inner_a), b.holds(inner_b), a.fits(1e53), b.fits(1e53)
+  require a.holds(inner_a), b.holds(inner_b), a.fits(max_offset), b.fits(max_offset)
 
-  claim a.times(b).holds(inner_a.times(inner_b)) and a.times(b).fits(1e107)
+  claim a.times(b).holds(inner_a.times(inner_b)) and a.times(b).fits(max_product)
 
   scaled_holds(a, inner_a, inner_b.low)
   scaled_holds(a, inner_a, inner_b.high)
   times_holds_scaled(a, b, inner_b.low)
   times_holds_scaled(a, b, inner_b.high)
-  scaled_fits(a, b.low, 1e53, 1e53)
-  scaled_fits(a, b.high, 1e53, 1e53)
+  scaled_fits(a, b.low, max_offset, max_offset)
+  scaled_fits(a, b.high, max_offset, max_offset)
 }
 
 proof fn scaled_covers_times_each(range: Range, factors: Range, factor: F64) {
   require range.holds(range),
-    range.fits(1e200),
-    factors.fits(1e200),
+    range.fits(max_result),
+    factors.fits(max_result),
     factors.low <= factor <= factors.high
 
   claim range.scaled(factor).covers(range.times_each(factors))
@@ -141,25 +147,25 @@ proof fn scaled_covers_times_each(range: Range, factors: Range, factor: F64) {
 
 proof fn times_each_covers(outer: Range, inner: Range, factors: Range, one: Range) {
   require outer.holds(inner),
-    outer.fits(1e110),
+    outer.fits(max_cross),
     factors.holds(one),
     one.low == one.high,
-    factors.fits(1e53)
+    factors.fits(max_offset)
 
   claim outer.times_each(one).covers(inner.times_each(factors))
-  claim outer.times_each(one).fits(1e164) and inner.times_each(factors).fits(1e164)
+  claim outer.times_each(one).fits(max_triple) and inner.times_each(factors).fits(max_triple)
 
   scaled_holds(outer, inner, one.low)
   scaled_covers_times_each(inner, factors, one.low)
-  scaled_fits(outer, one.low, 1e110, 1e53)
-  scaled_fits(inner, factors.low, 1e110, 1e53)
-  scaled_fits(inner, factors.high, 1e110, 1e53)
+  scaled_fits(outer, one.low, max_cross, max_offset)
+  scaled_fits(inner, factors.low, max_cross, max_offset)
+  scaled_fits(inner, factors.high, max_cross, max_offset)
 }
 
 pub proof fn minus_holds(a: Ranges, inner_a: Ranges, b: Ranges, inner_b: Ranges) {
-  require a.holds(inner_a), b.holds(inner_b), a.fits(1e53), b.fits(1e53)
+  require a.holds(inner_a), b.holds(inner_b), a.fits(max_offset), b.fits(max_offset)
 
-  claim a.minus(b).holds(inner_a.minus(inner_b)) and a.minus(b).fits(1e110)
+  claim a.minus(b).holds(inner_a.minus(inner_b)) and a.minus(b).fits(max_cross)
 
   difference_holds(a.x, inner_a.x, b.x, inner_b.x)
   difference_holds(a.y, inner_a.y, b.y, inner_b.y)
@@ -167,13 +173,13 @@ pub proof fn minus_holds(a: Ranges, inner_a: Ranges, b: Ranges, inner_b: Ranges)
 }
 
 proof fn turn_holds(a: Ranges, inner_a: Ranges, b: Ranges, inner_b: Ranges) {
-  require a.holds(inner_a), b.holds(inner_b), a.fits(1e53), b.fits(1e53)
+  require a.holds(inner_a), b.holds(inner_b), a.fits(max_offset), b.fits(max_offset)
 
-  claim a.turn(b).holds(inner_a.turn(inner_b)) and a.turn(b).fits(1e110)
+  claim a.turn(b).holds(inner_a.turn(inner_b)) and a.turn(b).fits(max_cross)
 
   times_holds(a.x, inner_a.x, b.y, inner_b.y)
   times_holds(a.y, inner_a.y, b.x, inner_b.x)
-  sum_fits(a.x.times(b.y), a.y.times(b.x), 1e107, 1e110)
+  sum_fits(a.x.times(b.y), a.y.times(b.x), max_product, max_cross)
   difference_holds(
     a.x.times(b.y),
     inner_a.x.times(inner_b.y),
@@ -183,9 +189,9 @@ proof fn turn_holds(a: Ranges, inner_a: Ranges, b: Ranges, inner_b: Ranges) {
 }
 
 pub proof fn cross_holds(a: Ranges, inner_a: Ranges, b: Ranges, inner_b: Ranges) {
-  require a.holds(inner_a), b.holds(inner_b), a.fits(1e53), b.fits(1e53)
+  require a.holds(inner_a), b.holds(inner_b), a.fits(max_offset), b.fits(max_offset)
 
-  claim a.cross(b).holds(inner_a.cross(inner_b)) and a.cross(b).fits(1e110)
+  claim a.cross(b).holds(inner_a.cross(inner_b)) and a.cross(b).fits(max_cross)
 
   turn_holds(a, inner_a, b, inner_b)
   turn_holds(a.rotated(), inner_a.rotated(), b.rotated(), inner_b.rotated())
@@ -198,15 +204,19 @@ pub proof fn cross_holds(a: Ranges, inner_a: Ranges, b: Ranges, inner_b: Ranges)
 }
 
 proof fn turn_each_covers(outer: Ranges, inner: Ranges, ways: Ranges, one: Ranges) {
-  require outer.holds(inner), outer.fits(1e110), ways.holds(one), one.is_single(), ways.fits(1e53)
+  require outer.holds(inner),
+    outer.fits(max_cross),
+    ways.holds(one),
+    one.is_single(),
+    ways.fits(max_offset)
 
   claim outer.turn_each(one).covers(inner.turn_each(ways))
-  claim outer.turn_each(one).fits(1e200) and inner.turn_each(ways).fits(1e200)
+  claim outer.turn_each(one).fits(max_result) and inner.turn_each(ways).fits(max_result)
 
   times_each_covers(outer.x, inner.x, ways.y, one.y)
   times_each_covers(outer.y, inner.y, ways.x, one.x)
-  sum_fits(outer.x.times_each(one.y), outer.y.times_each(one.x), 1e164, 1e200)
-  sum_fits(inner.x.times_each(ways.y), inner.y.times_each(ways.x), 1e164, 1e200)
+  sum_fits(outer.x.times_each(one.y), outer.y.times_each(one.x), max_triple, max_result)
+  sum_fits(inner.x.times_each(ways.y), inner.y.times_each(ways.x), max_triple, max_result)
   sum_covers(
     outer.x.times_each(one.y),
     inner.x.times_each(ways.y),
@@ -216,10 +226,14 @@ proof fn turn_each_covers(outer: Ranges, inner: Ranges, ways: Ranges, one: Range
 }
 
 pub proof fn cross_each_covers(outer: Ranges, inner: Ranges, ways: Ranges, one: Ranges) {
-  require outer.holds(inner), outer.fits(1e110), ways.holds(one), one.is_single(), ways.fits(1e53)
+  require outer.holds(inner),
+    outer.fits(max_cross),
+    ways.holds(one),
+    one.is_single(),
+    ways.fits(max_offset)
 
   claim outer.cross_each(one).covers(inner.cross_each(ways))
-  claim outer.cross_each(one).fits(1e200) and inner.cross_each(ways).fits(1e200)
+  claim outer.cross_each(one).fits(max_result) and inner.cross_each(ways).fits(max_result)
 
   turn_each_covers(outer, inner, ways, one)
   turn_each_covers(outer.rotated(), inner.rotated(), ways.rotated(), one.rotated())
@@ -232,7 +246,11 @@ pub proof fn cross_each_covers(outer: Ranges, inner: Ranges, ways: Ranges, one: 
 }
 
 pub proof fn dot_each_covers(outer: Ranges, inner: Ranges, ways: Ranges, one: Ranges) {
-  require outer.holds(inner), outer.fits(1e110), ways.holds(one), one.is_single(), ways.fits(1e53)
+  require outer.holds(inner),
+    outer.fits(max_cross),
+    ways.holds(one),
+    one.is_single(),
+    ways.fits(max_offset)
 
   claim outer.dot_each(one).covers(inner.dot_each(ways))
 
@@ -241,17 +259,20 @@ pub proof fn dot_each_covers(outer: Ranges, inner: Ranges, ways: Ranges, one: Ra
   times_each_covers(outer.z, inner.z, ways.z, one.z)
   (x, y, z) = (outer.x.times_each(one.x), outer.y.times_each(one.y), outer.z.times_each(one.z))
   (p, q, r) = (inner.x.times_each(ways.x), inner.y.times_each(ways.y), inner.z.times_each(ways.z))
-  sum_fits(x, y, 1e164, 1e200)
-  sum_fits(p, q, 1e164, 1e200)
+  sum_fits(x, y, max_triple, max_result)
+  sum_fits(p, q, max_triple, max_result)
   sum_covers(x, p, y, q)
   sum_covers(x.plus(y), p.plus(q), z, r)
 }
 
 pub proof fn toward_holds(outer: Bounds, inner: Bounds, more: F64, less: F64, origin: Point) {
-  require outer.holds(inner), outer.fits(1e51), 0.0 <= less <= more <= 1e52, is_in_range(origin)
+  require outer.holds(inner),
+    outer.fits(max_extent),
+    0.0 <= less <= more <= max_room,
+    is_in_range(origin)
 
   claim Ranges.toward(outer, more, origin).holds(Ranges.toward(inner, less, origin))
-  claim Ranges.toward(outer, more, origin).fits(1e53)
+  claim Ranges.toward(outer, more, origin).fits(max_offset)
 
   sides_hold(outer.low.x, inner.low.x, inner.high.x, outer.high.x, more, less, origin.x)
   sides_hold(outer.low.y, inner.low.y, inner.high.y, outer.high.y, more, less, origin.y)
@@ -260,21 +281,23 @@ pub proof fn toward_holds(outer: Bounds, inner: Bounds, more: F64, less: F64, or
 
 // The sides a and d are around b and c.
 proof fn sides_hold(a: F64, b: F64, c: F64, d: F64, more: F64, less: F64, origin: F64) {
-  require -1e51 <= a <= b <= c <= d <= 1e51, 0.0 <= less <= more <= 1e52, origin.abs() <= 1e50
+  require -max_extent <= a <= b <= c <= d <= max_extent,
+    0.0 <= less <= more <= max_room,
+    origin.abs() <= max_length
 
-  claim -1e53
+  claim -max_offset
     <= a - origin - more
     <= b - origin - less
     <= c - origin + less
     <= d - origin + more
-    <= 1e53
+    <= max_offset
 }
 
 // A direction may be anything, so this allows for a sum that's a NaN or has overflowed.
 spec fn is_least(least: F64, other: F64) -> Bool { not least > -F64.infinity() or least <= other }
 
 proof fn least_times_grows(outer: Range, inner: Range, factor: F64) {
-  require outer.holds(inner), outer.fits(1e53)
+  require outer.holds(inner), outer.fits(max_offset)
 
   claim is_least(outer.least_times(factor), inner.least_times(factor))
 
@@ -293,7 +316,7 @@ proof fn sum_is_least(a: F64, other_a: F64, b: F64, other_b: F64) {
 }
 
 pub proof fn least_along_grows(outer: Ranges, inner: Ranges, direction: Point) {
-  require outer.holds(inner), outer.fits(1e53)
+  require outer.holds(inner), outer.fits(max_offset)
 
   claim if outer.least_along(direction) > -F64.infinity() {
     outer.least_along(direction) <= inner.least_along(direction)

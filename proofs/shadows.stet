@@ -3,17 +3,17 @@
 part of shadows
 
 pub proof fn ball_hides_each(center: Point, radius: F64, ways: Ranges, one: Ranges) {
-  require ways.holds(one), ways.fits(1e53), Ranges.between(center, center).fits(1e53)
+  require ways.holds(one), ways.fits(max_offset), Ranges.between(center, center).fits(max_offset)
 
   claim if ball_hides(center, radius, ways) { ball_hides(center, radius, one) }
 
-  inner = radius - doubt * (radius + center.max_abs_component())
+  inner = radius - shadow_rounding * (radius + center.max_abs_component())
   least_along_grows(ways, one, center)
   each_is_in_cone(ways, one, center, (center.length_squared() - inner * inner) / (inner * inner))
 }
 
 proof fn each_is_in_cone(ways: Ranges, one: Ranges, axis: Point, narrowness: F64) {
-  require ways.holds(one), ways.fits(1e53), Ranges.between(axis, axis).fits(1e53)
+  require ways.holds(one), ways.fits(max_offset), Ranges.between(axis, axis).fits(max_offset)
 
   claim if is_in_cone(ways, axis, narrowness) { is_in_cone(one, axis, narrowness) }
 
@@ -24,13 +24,22 @@ proof fn each_is_in_cone(ways: Ranges, one: Ranges, axis: Point, narrowness: F64
     cross_holds(ways, one, axes, axes)
     (wide, narrow) = (ways.cross(axes).magnitudes(), one.cross(axes).magnitudes())
     lengths_keep_order(narrow, wide)
-    sums_keep_order(narrow.length_squared(), wide.length_squared(), tiny, tiny)
-    product_shrinks(narrowness.abs(), narrow.length_squared() + tiny, wide.length_squared() + tiny)
+    sums_keep_order(
+      narrow.length_squared(),
+      wide.length_squared(),
+      shadow_underflow,
+      shadow_underflow,
+    )
+    product_shrinks(
+      narrowness.abs(),
+      narrow.length_squared() + shadow_underflow,
+      wide.length_squared() + shadow_underflow,
+    )
   }
 }
 
 pub proof fn rod_hides_each(a: Point, b: Point, radius: F64, ways: Ranges, one: Ranges) {
-  require ways.holds(one), ways.fits(1e53), Ranges.between(a, b).fits(1e53)
+  require ways.holds(one), ways.fits(max_offset), Ranges.between(a, b).fits(max_offset)
 
   claim if rod_hides(a, b, radius, ways) { rod_hides(a, b, radius, one) }
 
@@ -43,7 +52,7 @@ pub proof fn rod_hides_each(a: Point, b: Point, radius: F64, ways: Ranges, one: 
 }
 
 pub proof fn triangle_hides_each(a: Point, b: Point, c: Point, ways: Ranges, one: Ranges) {
-  require ways.holds(one), ways.fits(1e53)
+  require ways.holds(one), ways.fits(max_offset)
 
   claim if triangle_hides(a, b, c, ways) { triangle_hides(a, b, c, one) }
 
@@ -52,7 +61,7 @@ pub proof fn triangle_hides_each(a: Point, b: Point, c: Point, ways: Ranges, one
 }
 
 pub proof fn box_hides_each(box: Bounds, beam: Beam, one: Beam) {
-  require beam.includes(one), box.fits(1e50)
+  require beam.includes(one), box.fits(max_length)
 
   claim if box_hides(box, beam) { box_hides(box, one) }
 
@@ -62,7 +71,7 @@ pub proof fn box_hides_each(box: Bounds, beam: Beam, one: Beam) {
 }
 
 proof fn shaft_hides_each(a: Point, b: Point, radius: F64, ways: Ranges, one: Ranges) {
-  require ways.holds(one), ways.fits(1e53)
+  require ways.holds(one), ways.fits(max_offset)
 
   claim if shaft_hides(a, b, radius, ways) { shaft_hides(a, b, radius, one) }
 
@@ -73,12 +82,12 @@ proof fn shaft_hides_each(a: Point, b: Point, radius: F64, ways: Ranges, one: Ra
 }
 
 proof fn wall_hides_each(a: Point, b: Point, ways: Ranges, one: Ranges) {
-  require ways.holds(one), ways.fits(1e53)
+  require ways.holds(one), ways.fits(max_offset)
 
   claim if wall_hides(a, b, ways) { wall_hides(a, b, one) }
 
   size = a.abs() + b.abs()
-  error = point(size.y, size.x) * doubt
+  error = point(size.y, size.x) * shadow_rounding
   turn = a.x * b.y - a.y * b.x
   facing = if turn < 0.0 { -1.0 } else { 1.0 }
   each_is_beyond(
@@ -101,11 +110,11 @@ proof fn polygon_hides_each(
   ways: Ranges,
   one: Ranges,
 ) {
-  require ways.holds(one), ways.fits(1e53)
+  require ways.holds(one), ways.fits(max_offset)
 
   claim if polygon_hides(a, b, c, d, size, ways) { polygon_hides(a, b, c, d, size, one) }
 
-  error = point(size.y * size.z, size.z * size.x, size.x * size.y) * doubt
+  error = point(size.y * size.z, size.z * size.x, size.x * size.y) * shadow_rounding
   face = (b - a).cross(c - a)
   facing = if face.dot(a) < 0.0 { -1.0 } else { 1.0 }
   each_is_beyond(ways, one, face * facing, face.dot(a).abs() + error.dot(size), error)
@@ -116,7 +125,7 @@ proof fn polygon_hides_each(
 }
 
 proof fn each_is_beyond(ways: Ranges, one: Ranges, normal: Point, depth: F64, error: Point) {
-  require ways.holds(one), ways.fits(1e53)
+  require ways.holds(one), ways.fits(max_offset)
 
   claim if is_beyond(ways, normal, depth, error) { is_beyond(one, normal, depth, error) }
 
@@ -132,8 +141,13 @@ proof fn each_is_beyond(ways: Ranges, one: Ranges, normal: Point, depth: F64, er
     // So the margin is no larger for the one way, a sum at a time.
     sums_keep_order(a.x, b.x, a.y, b.y)
     sums_keep_order(a.x + a.y, b.x + b.y, a.z, b.z)
-    sums_keep_order(wrong.dot(less), wrong.dot(more), tiny, tiny)
-    sums_keep_order(depth.abs(), depth.abs(), wrong.dot(less) + tiny, wrong.dot(more) + tiny)
+    sums_keep_order(wrong.dot(less), wrong.dot(more), shadow_underflow, shadow_underflow)
+    sums_keep_order(
+      depth.abs(),
+      depth.abs(),
+      wrong.dot(less) + shadow_underflow,
+      wrong.dot(more) + shadow_underflow,
+    )
     least_along_grows(ways, one, normal)
   }
 }

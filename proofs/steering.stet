@@ -9,7 +9,7 @@ proof fn gain_is_finite(before: F64, after: F64, settings: Settings) {
   claim if before.sqrt() - after.sqrt() >= least_gain * settings.step { after < F64.infinity() }
 
   prove least_gain * settings.step > 0.0
-  prove settings.reach * settings.reach <= settings.reach * 1e50 <= F64(1e50) * 1e50
+  prove settings.reach * settings.reach <= settings.reach * max_length <= max_length * max_length
 }
 
 proof fn finite_distance_has_finite_end(from: Point, to: Point) {
