@@ -1,4 +1,5 @@
-// Many lines of sight to one point, taken together.
+// Many lines of sight to one point, taken together, so that the shortcuts in crossing.stet can
+// settle them all at once.
 
 part proofs/beams
 

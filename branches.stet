@@ -330,7 +330,7 @@ fn Growth.find_on_branch(self, obstacles: [Obstacle], indexed: Scene) -> Size? {
     for node in first..end { segments.push(@skeleton.segment_to(node)) }
     if find_stopped(segments, obstacles, indexed).find(true) is some(at) {
       segment = segments[at]
-      return obstacles.find_where(obstacle => obstacle.stops(segment))
+      return obstacles.find_where(obstacle => obstacle.touches(segment))
     }
 
     first = end
@@ -342,7 +342,7 @@ fn Growth.find_on_branch(self, obstacles: [Obstacle], indexed: Scene) -> Size? {
 // Whether every root and every segment passes the obstacle's test.
 spec fn Growth.is_missed_by(self, obstacle: Obstacle) -> Bool {
   every joint in @skeleton.joints {
-    not obstacle.stops(Segment {
+    not obstacle.touches(Segment {
       from: if joint.parent is some(parent) {
         @skeleton.joints[parent].position
       } else {

@@ -7,7 +7,7 @@
 import ./box_tree { split_at_median }
 import ./envelopes { Envelope, meets_outer_box }
 import ./geometry { Bounds, Segment }
-import ./obstacles { Obstacle, stops_within_span }
+import ./obstacles { Obstacle, touches_within_span }
 import ./scene { Scene, misses_all }
 
 // With so few obstacles left, testing each is quicker than halving again.
@@ -26,10 +26,10 @@ pub fn find_stopped(segments: [Segment], obstacles: [Obstacle], indexed: Scene) 
   envelopes = obstacles.map(obstacle => obstacle.envelope())
   prove every segment in segments {
     every obstacle in obstacles {
-      if obstacle.stops(segment) { obstacle.envelope().may_meet(segment.span()) }
+      if obstacle.touches(segment) { obstacle.envelope().may_meet(segment.span()) }
     }
   } by {
-    stops_within_span(obstacle, segment)
+    touches_within_span(obstacle, segment)
   }
 
   group: List<Size> = List.filled_by(segments.size, at => at)

@@ -15,5 +15,5 @@ test "just the segments that an obstacle stops are found" (seed: u32, is_flat: B
   })
 
   expect find_stopped(segments, obstacles, Scene(obstacles))
-    == segments.map(segment => obstacles.any(obstacle => obstacle.stops(segment)))
+    == segments.map(segment => obstacles.any(obstacle => obstacle.touches(segment)))
 }

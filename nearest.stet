@@ -3,7 +3,7 @@
 import ./beams { Beam }
 import ./box_tree { Bounded, BoxTree, Subtree }
 import ./geometry { Bounds, Point, Segment, box_is_no_further, distance_squared }
-import ./obstacles { Obstacle, hides_each }
+import ./obstacles { Obstacle, surely_touches_each }
 import ./scene { Scene, misses_all }
 
 // So few nodes are quicker to test one by one than to try as a box.
@@ -98,11 +98,11 @@ fn Search.improve(edit self, sites: Subtree<Site>, away: F64, target: Point, sce
 
   if sites.items.size > few
       and @last_blocker is some(blocker)
-      and blocker.hides(Beam(sites.bounds(), target)) {
+      and blocker.surely_touches(Beam(sites.bounds(), target)) {
     prove every site in sites.items {
-      blocker.stops(Segment { from: site.position, to: target })
+      blocker.touches(Segment { from: site.position, to: target })
     } by {
-      hides_each(blocker, sites.bounds(), Segment { from: site.position, to: target })
+      surely_touches_each(blocker, sites.bounds(), Segment { from: site.position, to: target })
     }
 
     return

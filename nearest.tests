@@ -16,7 +16,7 @@ test "the nearest is the one that a scan finds" (
   obstacles = walls.map(((a, b)) => Obstacle.rod(a.point(), b.point(), 0.0))
   to = target.point()
   allowed = sites
-    .filter(site => not obstacles.any(wall => wall.stops(Segment { from: site.position, to })))
+    .filter(site => not obstacles.any(wall => wall.touches(Segment { from: site.position, to })))
     .map(site => Sighting {
       node: site.node,
       distance_squared: distance_squared(site.position, to),

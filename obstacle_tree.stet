@@ -6,7 +6,7 @@ import ./beams { Beam }
 import ./box_tree { move_to_front, split_at_median }
 import ./envelopes { Envelope }
 import ./geometry { Bounds, Segment, larger, smaller }
-import ./obstacles { Obstacle, stops_within_box, stops_within_envelope }
+import ./obstacles { Obstacle, touches_within_box, touches_within_envelope }
 import ./tolerances { max_extent }
 
 // Most visits of a search only read `bounds`, so the rest is kept out of its way.
@@ -172,7 +172,7 @@ fn ObstacleTree.gather(self, edit all: List<Obstacle>) {
   }
 }
 
-// Returns an obstacle that stops the segment, if any does.
+// Returns an obstacle that touches the segment, if any does.
 pub fn ObstacleTree.find_blocker(self, segment: Segment) -> Obstacle? {
   claim @is_answer(result, segment)
 
@@ -181,9 +181,9 @@ pub fn ObstacleTree.find_blocker(self, segment: Segment) -> Obstacle? {
 
 pub spec fn ObstacleTree.is_answer(self, blocker: Obstacle?, segment: Segment) -> Bool {
   if blocker is some(found) {
-    found.stops(segment) and any obstacle in @obstacles { identical(obstacle, found) }
+    found.touches(segment) and any obstacle in @obstacles { identical(obstacle, found) }
   } else {
-    every obstacle in @obstacles { not obstacle.stops(segment) }
+    every obstacle in @obstacles { not obstacle.touches(segment) }
   }
 }
 
@@ -193,8 +193,8 @@ inline fn ObstacleTree.enter(self, segment: Segment, beam: Beam) -> Obstacle? {
   claim @is_answer(result, segment)
 
   if beam.may_touch(@bounds) { return @search(segment, beam) }
-  prove every obstacle in @obstacles { not obstacle.stops(segment) } by {
-    stops_within_box(obstacle, @bounds, segment)
+  prove every obstacle in @obstacles { not obstacle.touches(segment) } by {
+    touches_within_box(obstacle, @bounds, segment)
   }
 
   none
@@ -206,13 +206,14 @@ fn ObstacleTree.search(self, segment: Segment, beam: Beam) -> Obstacle? {
 
   match @content {
     :one(obstacle) => {
-      is_stopped = obstacle.envelope().may_touch(beam) and obstacle.is_hit_by(segment, beam)
-      if is_stopped { obstacle.value } else { none }
+      // This is `touches`, less the test of the box that `enter` has already made.
+      is_touched = obstacle.envelope().may_touch(beam) and obstacle.touches_nearby(segment, beam)
+      if is_touched { obstacle.value } else { none }
     }
     :fork(fork) => {
       if fork.is_snug and not fork.envelope.may_touch(beam) {
-        prove every obstacle in @obstacles { not obstacle.stops(segment) } by {
-          stops_within_envelope(obstacle, fork.envelope, segment)
+        prove every obstacle in @obstacles { not obstacle.touches(segment) } by {
+          touches_within_envelope(obstacle, fork.envelope, segment)
         }
 
         return none

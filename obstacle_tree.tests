@@ -25,7 +25,7 @@ test "a segment finds a box that it touches, in whatever batches they came" (
     added = batch.map(((a, b)) => Obstacle.box(a.point(), b.point()))
     boxes.extend(added)
     tree.add(added)
-    touched = boxes.filter(box => box.stops(segment))
+    touched = boxes.filter(box => box.touches(segment))
     expect if tree.find_blocker(segment) is some(box) {
       touched.has(box)
     } else {

@@ -1,5 +1,6 @@
 // Arithmetic on ranges of numbers (interval arithmetic). A result holds whatever floating point
-// would give for numbers within the ranges, since rounding keeps numbers in order.
+// would give for numbers within the ranges, since rounding keeps numbers in order. Beams, envelopes
+// and shadows use it to work on a whole box of places at once.
 
 part proofs/ranges
 

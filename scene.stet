@@ -13,7 +13,7 @@ pub type Scene { tree: ObstacleTree?, pub readonly obstacles: ProofOnly<List<Obs
 
 // Whether the straight way between two points passes the test of each obstacle.
 pub spec fn misses_all(obstacles: [Obstacle], from: Point, to: Point) -> Bool {
-  every obstacle in obstacles { not obstacle.stops(Segment { from, to }) }
+  every obstacle in obstacles { not obstacle.touches(Segment { from, to }) }
 }
 
 pub fn Scene.new(obstacles: [Obstacle]) -> Scene {
@@ -62,7 +62,7 @@ pub fn Scene.is_clear_with_hint(
   claim @is_hint(last_blocker)
   claim result == misses_all(@obstacles, from, to)
 
-  if last_blocker is some(obstacle) and obstacle.stops(Segment { from, to }) { return false }
+  if last_blocker is some(obstacle) and obstacle.touches(Segment { from, to }) { return false }
   last_blocker = @find_blocker(from, to)
   last_blocker is none
 }

@@ -1,38 +1,37 @@
-// The two ways in which a search may skip segments, without changing what `stops` would say of
-// them.
+// The ways in which a search may skip tests, without changing what `touches` would say.
 
 part of obstacles
 
-// An obstacle that hides a box stops the line from anywhere in it.
-pub proof fn hides_each(obstacle: Obstacle, from: Bounds, segment: Segment) {
+// An obstacle that surely touches a beam touches the line from anywhere in its box.
+pub proof fn surely_touches_each(obstacle: Obstacle, from: Bounds, segment: Segment) {
   require obstacle.is_valid(), from.holds(Bounds.at(segment.from))
 
-  claim if obstacle.hides(Beam(from, segment.to)) { obstacle.stops(segment) }
+  claim if obstacle.surely_touches(Beam(from, segment.to)) { obstacle.touches(segment) }
 
   (beam, one) = (Beam(from, segment.to), Beam.along(segment))
   if from.is_in_range() and is_in_range(segment.to) {
     beam_includes(from, segment)
-    is_near_each(obstacle, beam, one)
-    shades_each(obstacle, beam, one)
+    may_touch_each(obstacle, beam, one)
+    casts_shadow_on_each(obstacle, beam, one)
   } else {
     prove not beam.is_in_range
-    prove not obstacle.shades(beam)
+    prove not obstacle.casts_shadow_on(beam)
   }
 }
 
-proof fn is_near_each(obstacle: Obstacle, beam: Beam, one: Beam) {
+proof fn may_touch_each(obstacle: Obstacle, beam: Beam, one: Beam) {
   require obstacle.is_valid(), beam.includes(one)
 
-  claim if obstacle.is_near(beam) { obstacle.is_near(one) }
+  claim if obstacle.may_touch(beam) { obstacle.may_touch(one) }
 
   touches_outer_box(obstacle.bounds(), obstacle.bounds(), beam, one)
   touches_outer_envelope(obstacle.envelope(), obstacle.envelope(), beam, one)
 }
 
-proof fn shades_each(obstacle: Obstacle, beam: Beam, one: Beam) {
+proof fn casts_shadow_on_each(obstacle: Obstacle, beam: Beam, one: Beam) {
   require obstacle.is_valid(), beam.includes(one)
 
-  claim if obstacle.shades(beam) { obstacle.shades(one) }
+  claim if obstacle.casts_shadow_on(beam) { obstacle.casts_shadow_on(one) }
 
   match obstacle {
     :ball(center, radius) => ball_hides_each(center - beam.to, radius, beam.ways, one.ways)
@@ -43,11 +42,11 @@ proof fn shades_each(obstacle: Obstacle, beam: Beam, one: Beam) {
   }
 }
 
-// An obstacle only stops a segment that may touch each box around it.
-pub proof fn stops_within_box(obstacle: Obstacle, box: Bounds, segment: Segment) {
+// An obstacle only touches a segment that may touch each box around it.
+pub proof fn touches_within_box(obstacle: Obstacle, box: Bounds, segment: Segment) {
   require box.holds(obstacle.bounds()), box.fits(max_extent)
 
-  claim if obstacle.stops(segment) { Beam.along(segment).may_touch(box) }
+  claim if obstacle.touches(segment) { Beam.along(segment).may_touch(box) }
 
   beam = Beam.along(segment)
   if beam.is_in_range { beam_includes(Bounds.at(segment.from), segment) }
@@ -55,18 +54,19 @@ pub proof fn stops_within_box(obstacle: Obstacle, box: Bounds, segment: Segment)
 }
 
 // The same goes for each envelope around it.
-pub proof fn stops_within_envelope(obstacle: Obstacle, envelope: Envelope, segment: Segment) {
+pub proof fn touches_within_envelope(obstacle: Obstacle, envelope: Envelope, segment: Segment) {
   require envelope.holds(obstacle.envelope())
 
-  claim if obstacle.stops(segment) { envelope.may_touch(Beam.along(segment)) }
+  claim if obstacle.touches(segment) { envelope.may_touch(Beam.along(segment)) }
 
   beam = Beam.along(segment)
   if beam.is_in_range { beam_includes(Bounds.at(segment.from), segment) }
   touches_outer_envelope(envelope, obstacle.envelope(), beam, beam)
 }
 
-pub proof fn stops_within_span(obstacle: Obstacle, segment: Segment) {
+// And its envelope may meet the box around that segment.
+pub proof fn touches_within_span(obstacle: Obstacle, segment: Segment) {
   require segment.from.is_finite(), segment.to.is_finite()
 
-  claim if obstacle.stops(segment) { obstacle.envelope().may_meet(segment.span()) }
+  claim if obstacle.touches(segment) { obstacle.envelope().may_meet(segment.span()) }
 }

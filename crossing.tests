@@ -15,13 +15,13 @@ test "in a flat drawing, each shape blocks what crosses it, touches it or lies i
     Obstacle.triangle(point(0.0, -1.0), point(0.0, 0.0), point(0.0, 1.0)),
   )
 
-  expect obstacle.blocks(line(-9.0, 0.0, 9.0, 0.0))
-  expect obstacle.blocks(line(-9.0, 1.0, 9.0, 1.0))
-  expect obstacle.blocks(line(0.0, 9.0, 0.0, 1.0))
-  expect obstacle.blocks(line(0.0, 0.0, 0.0, 0.0))
-  expect not obstacle.blocks(line(-9.0, 1.000001, 9.0, 1.000001))
-  expect not obstacle.blocks(line(0.0, 9.0, 0.0, 1.000001))
-  expect not obstacle.blocks(line(2.0, 0.0, 2.0, 0.0))
+  expect not obstacle.is_apart_from(line(-9.0, 0.0, 9.0, 0.0))
+  expect not obstacle.is_apart_from(line(-9.0, 1.0, 9.0, 1.0))
+  expect not obstacle.is_apart_from(line(0.0, 9.0, 0.0, 1.0))
+  expect not obstacle.is_apart_from(line(0.0, 0.0, 0.0, 0.0))
+  expect obstacle.is_apart_from(line(-9.0, 1.000001, 9.0, 1.000001))
+  expect obstacle.is_apart_from(line(0.0, 9.0, 0.0, 1.000001))
+  expect obstacle.is_apart_from(line(2.0, 0.0, 2.0, 0.0))
 }
 
 test "a vast floor doesn't block what's just above it" {
@@ -31,8 +31,8 @@ test "a vast floor doesn't block what's just above it" {
     Obstacle.triangle(point(-1e30, 0.0, -1e30), point(3e30, 0.0, -1e30), point(0.0, 0.0, 1e30)),
   )
 
-  expect not floor.blocks(line(0.3, 0.001, 0.7, 1.0))
-  expect floor.blocks(line(0.3, -0.001, 0.7, 1.0))
+  expect floor.is_apart_from(line(0.3, 0.001, 0.7, 1.0))
+  expect not floor.is_apart_from(line(0.3, -0.001, 0.7, 1.0))
 }
 
 // Whole coordinates from -limit to limit.
@@ -55,10 +55,10 @@ test "rounding never lets through a segment that only just touches" (seed: u32) 
     ahead = F64(rng.below(8))
     behind = F64(rng.below(8))
     segment = Segment { from: touch - u * behind, to: touch + u * ahead }
-    expect Obstacle.rod(touch - v * 3.0, touch + v * 5.0, 0.0).stops(segment)
-    expect Obstacle.triangle(touch - v * 3.0, touch + v * 5.0, touch + w).stops(segment)
-    expect Obstacle.triangle(touch + v, touch, touch + w).stops(segment)
-    expect Obstacle.box(touch, touch + v).stops(segment)
+    expect Obstacle.rod(touch - v * 3.0, touch + v * 5.0, 0.0).touches(segment)
+    expect Obstacle.triangle(touch - v * 3.0, touch + v * 5.0, touch + w).touches(segment)
+    expect Obstacle.triangle(touch + v, touch, touch + w).touches(segment)
+    expect Obstacle.box(touch, touch + v).touches(segment)
 
     // (2, 3, 6) has a length of 7, and both (3, -2, 0) and (0, 2, -1) are square to it.
     k = F64(rng.between(1, 1 << 40)) * scale
@@ -66,8 +66,8 @@ test "rounding never lets through a segment that only just touches" (seed: u32) 
     along = point(3.0, -2.0, 0.0) * u.x + point(0.0, 2.0, -1.0) * u.y
     tangent = Segment { from: touch - along * behind, to: touch + along * ahead }
     across = point(3.0, -2.0, 0.0) * v.x
-    expect Obstacle.ball(center, 7.0 * k).stops(tangent)
-    expect Obstacle.rod(center - across, center + across * 2.0, 7.0 * k).stops(tangent)
+    expect Obstacle.ball(center, 7.0 * k).touches(tangent)
+    expect Obstacle.rod(center - across, center + across * 2.0, 7.0 * k).touches(tangent)
   }
 }
 
@@ -113,7 +113,7 @@ test "a segment is blocked just when a search finds no room" (seed: u32, is_flat
     radius = F64(rng.below(3))
     for obstacle in shapes(p[2], p[3], p[4], radius) {
       is_touching = least(t => room(obstacle, p[0].mix(p[1], t))) < 1e-5
-      expect if is_touching { obstacle.stops(segment) } else { not obstacle.blocks(segment) }
+      expect if is_touching { obstacle.touches(segment) } else { obstacle.is_apart_from(segment) }
     }
   }
 }
@@ -140,7 +140,7 @@ test "a segment with plenty of room is clear, however the scene is turned and mo
     frame = random_frame(edit rng)
     p = List.filled_by(5, _ => frame.place(whole_point(edit rng, 2) * depth))
     for obstacle in shapes(p[2], p[3], p[4], F64(rng.below(3))) {
-      if obstacle.blocks(Segment { from: p[0], to: p[1] }) {
+      if not obstacle.is_apart_from(Segment { from: p[0], to: p[1] }) {
         expect least(t => room(obstacle, p[0].mix(p[1], t))) < 1e-4
       }
     }
@@ -163,7 +163,7 @@ test "a segment is clear if its room is 1e-13 of its coordinates" (seed: u32) {
 
     // A box follows the axes, so it can't be turned with the rest.
     for obstacle in shapes(p[2], p[3], p[4], radius * scale) {
-      expect obstacle is :box(_, _) or not obstacle.blocks(Segment { from: p[0], to: p[1] })
+      expect obstacle is :box(_, _) or obstacle.is_apart_from(Segment { from: p[0], to: p[1] })
     }
   }
 }
@@ -194,20 +194,20 @@ fn close_call(edit rng: Rng, is_flat: Bool) -> (List<Obstacle>, Segment) {
 }
 
 fn is_blocked(obstacle: Obstacle, segment: Segment) -> Bool {
-  obstacle.bounds().may_touch(segment) and obstacle.blocks(segment)
+  obstacle.bounds().may_touch(segment) and not obstacle.is_apart_from(segment)
 }
 
-test "the shortcuts never change what an obstacle's own test says" (seed: u32, is_flat: Bool) {
+test "the shortcuts never change what the full check says" (seed: u32, is_flat: Bool) {
   var rng = random.new(seed)
   for _ in 0..100 {
     (obstacles, segment) = close_call(edit rng, is_flat)
     for obstacle in obstacles {
-      expect obstacle.stops(segment) == is_blocked(obstacle, segment)
+      expect obstacle.touches(segment) == is_blocked(obstacle, segment)
     }
   }
 }
 
-test "a box is only hidden if the obstacle's own test blocks each of its corners" (
+test "a box is only hidden if the full check blocks each of its corners" (
   seed: u32,
   is_flat: Bool,
 ) {
@@ -218,7 +218,10 @@ test "a box is only hidden if the obstacle's own test blocks each of its corners
     other =
       segment.from + whole_point(edit rng, 1) * point(size, size, if is_flat { 0.0 } else { size })
     for obstacle in obstacles {
-      if not obstacle.hides(Beam(Bounds.between(segment.from, other), segment.to)) { continue }
+      if not obstacle.surely_touches(Beam(Bounds.between(segment.from, other), segment.to)) {
+        continue
+      }
+
       hidden += 1
       for corner in 0..8 {
         from = point(
@@ -241,6 +244,7 @@ test "a vast wall hides a box that's just behind it" {
     Obstacle.triangle(point(-1e30, 0.0, -1e30), point(3e30, 0.0, -1e30), point(0.0, 0.0, 1e30)),
   )
 
-  expect wall.hides(Beam(Bounds.between(point(-9.0, -9.0), point(9.0, -0.001)), point(0.7, 1.0)))
-  expect not wall.hides(Beam(Bounds.between(point(-9.0, -9.0), point(9.0, 0.001)), point(0.7, 1.0)))
+  (far_corner, eye) = (point(-9.0, -9.0), point(0.7, 1.0))
+  expect wall.surely_touches(Beam(Bounds.between(far_corner, point(9.0, -0.001)), eye))
+  expect not wall.surely_touches(Beam(Bounds.between(far_corner, point(9.0, 0.001)), eye))
 }
