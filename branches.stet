@@ -14,8 +14,8 @@ part drawing
 must only panic explicitly
 must terminate
 
-import ./crossings { find_stopped }
 import ./geometry { Segment, distance_squared, is_in_range }
+import ./obstacle_batch { ObstacleBatch }
 import ./obstacles
 import ./pruning
 import ./scene { Scene, misses_all }
@@ -235,16 +235,15 @@ pub fn Growth.add_obstacles(edit self, obstacles: [Obstacle]) fails BadInput {
     fail :bad_obstacle(at)
   }
 
-  added = Scene(obstacles)
-  if @find_on_branch(obstacles, added) is some(at) { fail :obstacle_on_branch(at) }
+  batch = ObstacleBatch(obstacles)
+  if @find_on_branch(batch) is some(at) { fail :obstacle_on_branch(at) }
 
-  covered = find_stopped(
-    @targets.map(target => Segment { from: target.position, to: target.position }),
-    obstacles,
-    added,
-  )
-  hidden =
-    find_stopped(@targets.map(target => target.line_of_sight(@skeleton.joints)), obstacles, added)
+  covered = batch.find_touched(@targets.map(target => Segment {
+    from: target.position,
+    to: target.position,
+  }))
+
+  hidden = batch.find_touched(@targets.map(target => target.line_of_sight(@skeleton.joints)))
   var was_open = List.filled(@targets.size, false)
   for index in @open { was_open[index] = true }
   prove every index, is_open in was_open { is_open == @open.has(index) }
@@ -310,27 +309,26 @@ pub fn Growth.add_obstacles(edit self, obstacles: [Obstacle]) fails BadInput {
 }
 
 // Returns the first of the obstacles that touches the oldest root or segment that any of them does.
-fn Growth.find_on_branch(self, obstacles: [Obstacle], indexed: Scene) -> Size? {
-  proved require identical(indexed.obstacles, obstacles)
+fn Growth.find_on_branch(self, batch: ObstacleBatch) -> Size? {
   claim if result is some(at) {
-    at < obstacles.size and not @is_missed_by(obstacles[at])
+    at < batch.obstacles.size and not @is_missed_by(batch.obstacles[at])
   } else {
-    every obstacle in obstacles { @is_missed_by(obstacle) }
+    every obstacle in batch.obstacles { @is_missed_by(obstacle) }
   }
 
   // The lots double in size, so that an obstacle on an old branch is refused quickly.
   var first: Size = 0
   while first < @skeleton.joints.size {
     invariant every done in 0..first {
-      misses_all(obstacles, @skeleton.segment_to(done).from, @skeleton.joints[done].position)
+      misses_all(batch.obstacles, @skeleton.segment_to(done).from, @skeleton.joints[done].position)
     }
 
     end = min(2 * first + 1, @skeleton.joints.size)
     var segments = List<Segment>()
     for node in first..end { segments.push(@skeleton.segment_to(node)) }
-    if find_stopped(segments, obstacles, indexed).find(true) is some(at) {
+    if batch.find_touched(segments).find(true) is some(at) {
       segment = segments[at]
-      return obstacles.find_where(obstacle => obstacle.touches(segment))
+      return batch.obstacles.find_where(obstacle => obstacle.touches(segment))
     }
 
     first = end

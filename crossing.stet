@@ -14,8 +14,8 @@
 //
 // - obstacle_tree.stet tests one segment against many obstacles, and skips those whose shared box
 //   or envelope is too far away.
-// - crossings.stet tests many segments against new obstacles, and drops the envelopes that are too
-//   far from a whole group of segments.
+// - obstacle_batch.stet tests many segments against new obstacles, and drops the envelopes that are
+//   too far from a whole group of segments.
 // - nearest.stet tests many nodes from one point, and skips a box of them that one obstacle
 //   `surely_touches`.
 //

@@ -1,4 +1,4 @@
-// Tests many segments against a batch of obstacles together.
+// A batch of new obstacles, which can be tested against many segments together.
 //
 // Large obstacles overlap, so a tree of them can't keep them apart, and each segment would be
 // tested against hundreds. But neighboring segments are near the same few. So this halves the
@@ -16,16 +16,28 @@ const few = 8
 // With this many obstacles left for each segment, the batch's tree is quicker.
 const crowded = 4
 
-// Returns whether any of the obstacles stops each segment.
-pub fn find_stopped(segments: [Segment], obstacles: [Obstacle], indexed: Scene) -> List<Bool> {
-  proved require identical(indexed.obstacles, obstacles)
+pub type ObstacleBatch { pub readonly obstacles: [Obstacle], indexed: Scene }
+  claim identical(@indexed.obstacles, @obstacles)
+  claim every obstacle in @obstacles { obstacle.is_valid() }
+
+pub fn ObstacleBatch.new(obstacles: [Obstacle]) -> ObstacleBatch {
+  proved require every obstacle in obstacles { obstacle.is_valid() }
+  claim identical(result.obstacles, obstacles)
+
+  ObstacleBatch { obstacles, indexed: Scene(obstacles) }
+}
+
+// Returns whether any of the obstacles touches each segment.
+pub fn ObstacleBatch.find_touched(self, segments: [Segment]) -> List<Bool> {
   proved require every segment in segments { segment.from.is_finite() and segment.to.is_finite() }
   claim result.size == segments.size
-  claim every at, segment in segments { result[at] == is_stopped(segment, indexed) }
+  claim every at, segment in segments {
+    result[at] == not misses_all(@obstacles, segment.from, segment.to)
+  }
 
-  envelopes = obstacles.map(obstacle => obstacle.envelope())
+  envelopes = @obstacles.map(obstacle => obstacle.envelope())
   prove every segment in segments {
-    every obstacle in obstacles {
+    every obstacle in @obstacles {
       if obstacle.touches(segment) { obstacle.envelope().may_meet(segment.span()) }
     }
   } by {
@@ -33,29 +45,29 @@ pub fn find_stopped(segments: [Segment], obstacles: [Obstacle], indexed: Scene) 
   }
 
   group: List<Size> = List.filled_by(segments.size, at => at)
-  var stopped = List.filled(segments.size, false)
-  mark(edit stopped, group, segments, envelopes, indexed)
-  stopped
+  var touched = List.filled(segments.size, false)
+  mark(edit touched, group, segments, envelopes, @indexed)
+  touched
 }
 
-pub spec fn is_stopped(segment: Segment, scene: Scene) -> Bool {
+spec fn is_touched(segment: Segment, scene: Scene) -> Bool {
   not misses_all(scene.obstacles, segment.from, segment.to)
 }
 
-// Marks those of a group of segments that are stopped, each of which comes near one of the
+// Marks those of a group of segments that are touched, each of which comes near one of the
 // envelopes.
 fn mark(
-  edit stopped: [Bool],
+  edit touched: [Bool],
   group: [Size],
   segments: [Segment],
   envelopes: [Envelope],
   indexed: Scene,
 ) {
-  proved require stopped.size == segments.size
+  proved require touched.size == segments.size
   proved require every envelope in envelopes { envelope.holds(envelope) }
   proved require every at in group { at < segments.size and segments[at].span().is_proper() }
   proved require every at in group {
-    if is_stopped(segments[at], indexed) {
+    if is_touched(segments[at], indexed) {
       any envelope in envelopes { envelope.may_meet(segments[at].span()) }
     }
   }
@@ -63,11 +75,11 @@ fn mark(
   decreases group.size
 
   claim every at, segment in segments {
-    stopped[at] == (old stopped)[at] or (stopped[at] and is_stopped(segment, indexed))
+    touched[at] == (old touched)[at] or (touched[at] and is_touched(segment, indexed))
   }
 
   claim every at in group {
-    if is_stopped(segments[at], indexed) { stopped[at] }
+    if is_touched(segments[at], indexed) { touched[at] }
   }
 
   if group.is_empty() { return }
@@ -87,15 +99,15 @@ fn mark(
     _ = split_at_median(edit places, place => place.1)
     sorted = places.map(place => place.0)
     half = group.size / 2
-    mark(edit stopped, sorted[..half], segments, near, indexed)
-    mark(edit stopped, sorted[half..], segments, near, indexed)
+    mark(edit touched, sorted[..half], segments, near, indexed)
+    mark(edit touched, sorted[half..], segments, near, indexed)
     return
   }
 
   for at in group {
     segment = segments[at]
     is_near = near.size > few or near.any(envelope => envelope.may_meet(segment.span()))
-    if is_near and not indexed.is_clear(segment.from, segment.to) { stopped[at] = true }
+    if is_near and not indexed.is_clear(segment.from, segment.to) { touched[at] = true }
   }
 }
 

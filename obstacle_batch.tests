@@ -1,7 +1,7 @@
 import random
 import ./geometry { point }
 
-test "just the segments that an obstacle stops are found" (seed: u32, is_flat: Bool) {
+test "just the segments that an obstacle touches are found" (seed: u32, is_flat: Bool) {
   var rng = random.new(seed)
   depth = point(1.0, 1.0, if is_flat { 0.0 } else { 1.0 })
   places = List.filled_by(
@@ -14,6 +14,6 @@ test "just the segments that an obstacle stops are found" (seed: u32, is_flat: B
     Segment { from, to: from.mix(places[350 + at], [0.0, 0.05, 1.0][rng.below(3)]) }
   })
 
-  expect find_stopped(segments, obstacles, Scene(obstacles))
+  expect ObstacleBatch(obstacles).find_touched(segments)
     == segments.map(segment => obstacles.any(obstacle => obstacle.touches(segment)))
 }
