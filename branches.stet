@@ -119,24 +119,17 @@ pub type Growth {
   claim every target in @targets {
     target.position.is_finite() and target.agrees_with(@skeleton.joints, @settings, @scene)
   }
+  claim every target in @targets {
+    target.is_in_obstacle() == not misses_all(@scene.obstacles, target.position, target.position)
+  }
   // Each open target pulls on the nearest node that it can see, if there is one.
   claim every index in @open {
     index < @targets.size
-      and @targets[index].reached_by(@settings) is none
+      and @targets[index].is_open(@settings)
       and @targets[index].has_looked_at(@skeleton.joints, @settings, @scene)
   }
-  // A target that's in an obstacle is neither open nor reached, and pulls on nothing.
-  claim every index, target in @targets {
-    misses_all(@scene.obstacles, target.position, target.position)
-      or (target.nearest is none and not @open.has(index))
-  }
   // A target is only dropped if it's reached, or is in an obstacle.
-  claim every index, target in @targets {
-    @open.has(index)
-      or target.reached_by(@settings) is not none
-      or (target.nearest is none
-        and not misses_all(@scene.obstacles, target.position, target.position))
-  }
+  claim every index, target in @targets { @open.has(index) or not target.is_open(@settings) }
   claim are_consecutive(@runs, @skeleton.joints)
   claim every pub method except [add_obstacles] { identical(@scene, old @scene) }
   // No call changes the settings, or moves or removes a node or a point.
@@ -198,11 +191,13 @@ pub fn Growth.add_points(edit self, points: [Point]) fails BadInput {
   @update_runs()
   for position in points {
     var target = Target { position }
-    if not @scene.covers(position) {
+    if @scene.covers(position) {
+      target.view = :in_obstacle
+    } else {
       target.look_afresh(@runs, @skeleton.joints, @settings, @scene)
-      if target.reached_by(@settings) is none { @open.push(@targets.size) }
     }
 
+    if target.is_open(@settings) { @open.push(@targets.size) }
     @targets.push(target)
   }
 }
@@ -244,41 +239,24 @@ pub fn Growth.add_obstacles(edit self, obstacles: [Obstacle]) fails BadInput {
   }))
 
   hidden = batch.find_touched(@targets.map(target => target.line_of_sight(@skeleton.joints)))
-  var was_open = List.filled(@targets.size, false)
-  for index in @open { was_open[index] = true }
-  prove every index, is_open in was_open { is_open == @open.has(index) }
-  prove every index, target in @targets {
-    misses_all(@scene.obstacles, target.position, target.position)
-      == (target.nearest is not none or was_open[index])
-  }
-
   prove every index, target in @targets {
     covered[index] == not misses_all(obstacles, target.position, target.position)
   }
 
   prove every index, target in @targets {
-    if target.nearest is some(nearest) {
+    if target.nearest() is some(nearest) {
       hidden[index]
         == not misses_all(obstacles, @skeleton.joints[nearest.node].position, target.position)
     }
   }
 
   @update_runs()
-  prove every index, target in @targets {
-    if was_open[index] { target.has_looked_at(@skeleton.joints, @settings, @scene) }
-  }
-
   spec before = @scene
   @scene.add(obstacles)
   prove every index, target in @targets {
-    if was_open[index] { target.has_looked_at(@skeleton.joints, @settings, @scene) }
+    if target.is_open(@settings) { target.has_looked_at(@skeleton.joints, @settings, @scene) }
   } by {
     still_has_looked(target, @skeleton.joints, @settings, before, @scene, obstacles)
-  }
-
-  prove every index, target in @targets {
-    misses_all(@scene.obstacles, target.position, target.position)
-      == (not covered[index] and (target.nearest is not none or was_open[index]))
   }
 
   // A point that was reached may be cut off too, so all of them are gone through. One that still
@@ -290,21 +268,17 @@ pub fn Growth.add_obstacles(edit self, obstacles: [Obstacle]) fails BadInput {
     // Each point that's open again pulls on the nearest node that it still sees, if any.
     invariant every at in @open {
       at < index
-        and @targets[at].reached_by(@settings) is none
+        and @targets[at].is_open(@settings)
         and @targets[at].has_looked_at(@skeleton.joints, @settings, @scene)
     }
 
-    // A point that has no node, and wasn't open, is in an earlier obstacle.
-    if covered[index] or (target.nearest is none and not was_open[index]) {
-      target.nearest = none
-      continue
-    }
-
-    if hidden[index] {
+    if covered[index] {
+      target.view = :in_obstacle
+    } else if hidden[index] {
       target.look_afresh(@runs, @skeleton.joints, @settings, @scene)
     }
 
-    if target.reached_by(@settings) is none { @open.push(index) }
+    if target.is_open(@settings) { @open.push(index) }
   }
 }
 
@@ -402,7 +376,7 @@ pub fn Growth.grow_round(edit self) -> Bool {
   claim every target in old @targets {
     if (old self).is_waiting(target) {
       any node in old @skeleton.joints.size..@skeleton.joints.size {
-        @skeleton.joints[node].parent == target.nearest?.node
+        @skeleton.joints[node].parent == target.nearest()?.node
       }
     }
   }
@@ -452,7 +426,7 @@ pub fn Growth.grow_round(edit self) -> Bool {
     prove every index in @open { @targets[index].can_ignore(first, @settings, @scene) }
   }
 
-  @open.retain(index => @targets[index].reached_by(@settings) is none)
+  @open.retain(index => @targets[index].is_open(@settings))
   is_closer
 }
 
@@ -466,7 +440,7 @@ spec fn Growth.is_finished(self) -> Bool {
 // Whether the point pulls on a node that can step toward it.
 spec fn Growth.is_waiting(self, target: Target) -> Bool {
   target.reached_by(@settings) is none
-    and target.nearest is some(nearest)
+    and target.nearest() is some(nearest)
     and not steering.is_stuck(
       @skeleton.joints[nearest.node].position,
       target.position,
@@ -479,7 +453,7 @@ spec fn Growth.is_waiting(self, target: Target) -> Bool {
 // now.
 spec fn Growth.is_wanted(self, parent: Size, position: Point) -> Bool {
   any index in @open {
-    @targets[index].nearest?.node == parent
+    @targets[index].nearest()?.node == parent
       and not @targets[index].can_ignore(position, @settings, @scene)
   }
 }
@@ -495,7 +469,7 @@ fn Growth.plan_sprouts(self) -> List<(Size, Point)> {
   claim every sprout in result { @is_wanted(sprout.0, sprout.1) }
   claim every target in @targets {
     if @is_waiting(target) {
-      any sprout in result { sprout.0 == target.nearest?.node }
+      any sprout in result { sprout.0 == target.nearest()?.node }
     }
   }
 
@@ -538,7 +512,7 @@ fn Growth.pulls(self) -> List<(Size, Point)> {
   }
 
   claim every index in @open {
-    if @targets[index].nearest is not none {
+    if @targets[index].nearest() is not none {
       any pull in result { @targets[index].makes(pull) }
     }
   }
@@ -546,7 +520,7 @@ fn Growth.pulls(self) -> List<(Size, Point)> {
   var pulls = List<(Size, Point)>()
   for index in @open {
     target = @targets[index]
-    if target.nearest is some(nearest) { pulls.push((nearest.node, target.position)) }
+    if target.nearest() is some(nearest) { pulls.push((nearest.node, target.position)) }
   }
 
   pulls.sort_by_int(pull => pull.0)
@@ -591,7 +565,7 @@ pub fn Growth.reached_by(self, index: Size) -> Size? {
 
 // Lists the points that haven't been reached, in the order that they were added.
 pub fn Growth.unreached(self) -> List<Unreached> {
-  claim never panics except ["deep recursion"]
+  claim never panics
   claim every index in 0..@point_count() {
     result.count(listed => listed.index == index) == if @reached_by(index) is none { 1 } else { 0 }
   }
@@ -611,19 +585,18 @@ pub fn Growth.unreached(self) -> List<Unreached> {
     invariant every entry in listed { entry.index < index }
 
     if target.reached_by(@settings) is not none { continue }
-    listed.push(Unreached { index, position: target.position, reason: @why_unreached(target) })
+    listed.push(Unreached { index, position: target.position, reason: why_unreached(target) })
   }
 
   listed
 }
 
-fn Growth.why_unreached(self, target: Target) -> Reason {
-  if target.nearest is not none {
-    :pulling
-  } else if @scene.covers(target.position) {
-    :in_obstacle
-  } else {
-    :unseen
+// This is only for a target that isn't reached.
+fn why_unreached(target: Target) -> Reason {
+  match target.view {
+    :in_obstacle => :in_obstacle
+    :unseen => :unseen
+    :seeing(_) => :pulling
   }
 }
 

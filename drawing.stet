@@ -209,11 +209,11 @@ fn Growth.account(self, drawn: Skeleton) -> (List<Size?>, List<Unreached>) {
       unreached.count(listed => listed.index == done) == Int(found is none)
     }
 
-    reason = @reason_if_missed(target)
     var fresh = Target { position: target.position }
-    if reason != :in_obstacle { _ = fresh.look(run, drawn.joints, only_in_reach, @scene) }
-    reached_by.push(fresh.nearest?.node)
-    if fresh.nearest is none {
+    if not target.is_in_obstacle() { _ = fresh.look(run, drawn.joints, only_in_reach, @scene) }
+    reached_by.push(fresh.nearest()?.node)
+    if fresh.nearest() is none {
+      reason = @reason_if_missed(target)
       unreached.push(Unreached { index, position: target.position, reason })
     }
   }
@@ -222,7 +222,7 @@ fn Growth.account(self, drawn: Skeleton) -> (List<Size?>, List<Unreached>) {
 }
 
 fn Growth.reason_if_missed(self, target: Target) -> Reason {
-  if target.reached_by(@settings) is none { @why_unreached(target) } else { :trimmed }
+  if target.reached_by(@settings) is none { why_unreached(target) } else { :trimmed }
 }
 
 // Whether each point is either reached by one of the nodes at these places or listed once, in

@@ -38,7 +38,23 @@ pub fn NodeRun.new(joints: [Joint], first: Size) -> NodeRun {
   NodeRun { first, end: joints.size, tree: BoxTree(sites) }
 }
 
-pub data Target { position: Point, nearest: Sighting? = none }
+pub data Target { position: Point, view: View = :unseen }
+
+pub type View =
+  | in_obstacle       // It's inside an obstacle or touches one, so it never looks for a node.
+  | unseen            // It sees no node.
+  | seeing(Sighting)  // It pulls on this node, or is reached by it if that's near enough.
+
+pub inline fn Target.nearest(self) -> Sighting? {
+  if @view is :seeing(sighting) { sighting } else { none }
+}
+
+pub inline fn Target.is_in_obstacle(self) -> Bool { @view is :in_obstacle }
+
+// Whether it's still to be reached, and could be.
+pub fn Target.is_open(self, settings: Settings) -> Bool {
+  not @is_in_obstacle() and @reached_by(settings) is none
+}
 
 // Whether a node at this position is in sight, with nothing in between.
 pub spec fn Target.sees(self, node: Point, settings: Settings, scene: Scene) -> Bool {
@@ -48,7 +64,7 @@ pub spec fn Target.sees(self, node: Point, settings: Settings, scene: Scene) -> 
 
 // Whether the target's nearest node exists, is visible, and is as far away as it has recorded.
 pub spec fn Target.agrees_with(self, joints: [Joint], settings: Settings, scene: Scene) -> Bool {
-  if @nearest is some(nearest) {
+  if @nearest() is some(nearest) {
     nearest.node < joints.size
       and @sees(joints[nearest.node].position, settings, scene)
       and identical(
@@ -61,7 +77,7 @@ pub spec fn Target.agrees_with(self, joints: [Joint], settings: Settings, scene:
 // Whether a node at this position would be no better than the nearest that the target knows of.
 pub spec fn Target.can_ignore(self, node: Point, settings: Settings, scene: Scene) -> Bool {
   if @sees(node, settings, scene) {
-    @nearest is some(nearest) and nearest.distance_squared <= distance_squared(node, @position)
+    @nearest() is some(nearest) and nearest.distance_squared <= distance_squared(node, @position)
   }
 }
 
@@ -89,33 +105,33 @@ pub proof fn still_has_looked(
 // Whether one of the obstacles touches the target, or hides its nearest node.
 pub spec fn Target.is_cut_off(self, joints: [Joint], obstacles: [Obstacle]) -> Bool {
   not misses_all(obstacles, @position, @position)
-    or (@nearest is some(nearest)
+    or (@nearest() is some(nearest)
       and nearest.node < joints.size
       and not misses_all(obstacles, joints[nearest.node].position, @position))
 }
 
 // Whether a pull is this target's, on its nearest node.
 pub spec fn Target.makes(self, pull: (Size, Point)) -> Bool {
-  @nearest is some(nearest) and nearest.node == pull.0 and identical(@position, pull.1)
+  @nearest() is some(nearest) and nearest.node == pull.0 and identical(@position, pull.1)
 }
 
 // A whole number that falls whenever the target finds a nearer node, which shows that growth ends.
 pub spec fn Target.remoteness(self) -> Int {
-  if @nearest is some(nearest) { Int(nearest.distance_squared.ordered_bits()) } else { 1 << 64 }
+  if @nearest() is some(nearest) { Int(nearest.distance_squared.ordered_bits()) } else { 1 << 64 }
 }
 
 // The way from the target's nearest node to it. If it has none, that's just the place where it is.
 pub fn Target.line_of_sight(self, joints: [Joint]) -> Segment {
-  proved require if @nearest is some(nearest) { nearest.node < joints.size }
+  proved require if @nearest() is some(nearest) { nearest.node < joints.size }
 
   Segment {
-    from: if @nearest is some(nearest) { joints[nearest.node].position } else { @position },
+    from: if @nearest() is some(nearest) { joints[nearest.node].position } else { @position },
     to: @position,
   }
 }
 
 pub fn Target.reached_by(self, settings: Settings) -> Size? {
-  nearest = try @nearest
+  nearest = try @nearest()
   if settings.is_in_reach(nearest.distance_squared) { nearest.node } else { none }
 }
 
@@ -131,8 +147,9 @@ pub fn Target.look(
 ) -> Bool {
   proved require run.agrees_with(joints),
     @agrees_with(joints, settings, scene),
-    @position.is_finite()
-  claim identical(@position, old @position)
+    @position.is_finite(),
+    not @is_in_obstacle()
+  claim identical(@position, old @position) and not @is_in_obstacle()
   claim @agrees_with(joints, settings, scene)
   claim every node, joint in joints {
     if run.first <= node < run.end or (old self).can_ignore(joint.position, settings, scene) {
@@ -142,13 +159,13 @@ pub fn Target.look(
 
   claim if result { @remoteness() < (old self).remoteness() } else { identical(self, old self) }
 
-  limit = @nearest?.distance_squared else settings.sight * settings.sight
+  limit = @nearest()?.distance_squared else settings.sight * settings.sight
   found = find_nearest(run.tree, @position, limit, scene) else return false
-  if @nearest is some(nearest) and not found.distance_squared < nearest.distance_squared {
+  if @nearest() is some(nearest) and not found.distance_squared < nearest.distance_squared {
     return false
   }
 
-  @nearest = found
+  @view = :seeing(found)
   true
 }
 
@@ -164,10 +181,10 @@ pub fn Target.look_afresh(
   proved require are_consecutive(runs, joints),
     (runs.last()?.end else 0) == joints.size,
     @position.is_finite()
-  claim identical(@position, old @position)
+  claim identical(@position, old @position) and not @is_in_obstacle()
   claim @agrees_with(joints, settings, scene) and @has_looked_at(joints, settings, scene)
 
-  @nearest = none
+  @view = :unseen
   for done, run in runs {
     invariant if done > 0 {
       every node in 0..runs[done - 1].end { @can_ignore(joints[node].position, settings, scene) }
