@@ -24,7 +24,7 @@ import ./skeleton { Skeleton, describes, is_tip, leads_to_roots, tips_add_up }
 import ./smoothing
 import ./steering
 import ./strokes
-import ./targets { NodeRun, Target, are_consecutive, still_has_looked }
+import ./targets { NodeRun, Target, are_consecutive, find_effects, still_has_looked }
 import ./tolerances { max_length }
 
 pub type Exponent = skeleton.Exponent
@@ -162,9 +162,7 @@ pub fn Growth.new(roots: [Point], settings: Settings, obstacles: [Obstacle] = []
     fail BadInput.root_out_of_range(at)
   }
 
-  if obstacles.find_where(obstacle => not obstacle.is_valid()) is some(at) {
-    fail BadInput.bad_obstacle(at)
-  }
+  validate_obstacles(obstacles)
 
   // Such a root could never grow, and the caller would get a bare skeleton with no hint of why.
   scene = Scene(obstacles)
@@ -226,41 +224,42 @@ pub fn Growth.add_obstacles(edit self, obstacles: [Obstacle]) fails BadInput {
     target.is_cut_off(@skeleton.joints, obstacles) or identical(@targets[index], target)
   }
 
+  validate_obstacles(obstacles)
+  batch = ObstacleBatch(obstacles)
+  if @find_on_branch(batch) is some(at) { fail :obstacle_on_branch(at) }
+  @update_runs()
+  @admit(batch)
+}
+
+fn validate_obstacles(obstacles: [Obstacle]) fails BadInput {
   if obstacles.find_where(obstacle => not obstacle.is_valid()) is some(at) {
     fail :bad_obstacle(at)
   }
+}
 
-  batch = ObstacleBatch(obstacles)
-  if @find_on_branch(batch) is some(at) { fail :obstacle_on_branch(at) }
-
-  covered = batch.find_touched(@targets.map(target => Segment {
-    from: target.position,
-    to: target.position,
-  }))
-
-  hidden = batch.find_touched(@targets.map(target => target.line_of_sight(@skeleton.joints)))
-  prove every index, target in @targets {
-    covered[index] == not misses_all(obstacles, target.position, target.position)
+// Adds a batch that misses every branch, and brings the points up to date with it. That includes
+// those that were reached. One that still sees its node keeps it, since an obstacle can't bring
+// another into view.
+fn Growth.admit(edit self, batch: ObstacleBatch) {
+  proved require every obstacle in batch.obstacles { @is_missed_by(obstacle) }
+  proved require (@runs.last()?.end else 0) == @skeleton.joints.size
+  claim identical(@scene.obstacles, old @scene.obstacles + batch.obstacles)
+  claim @targets.size == old @targets.size
+  claim every index, target in old @targets {
+    identical(@targets[index].position, target.position)
+      and (target.is_cut_off(@skeleton.joints, batch.obstacles)
+        or identical(@targets[index], target))
   }
 
-  prove every index, target in @targets {
-    if target.nearest() is some(nearest) {
-      hidden[index]
-        == not misses_all(obstacles, @skeleton.joints[nearest.node].position, target.position)
-    }
-  }
-
-  @update_runs()
+  effects = find_effects(batch, @targets, @skeleton.joints)
   spec before = @scene
-  @scene.add(obstacles)
-  prove every index, target in @targets {
+  @scene.add(batch.obstacles)
+  prove every target in @targets {
     if target.is_open(@settings) { target.has_looked_at(@skeleton.joints, @settings, @scene) }
   } by {
-    still_has_looked(target, @skeleton.joints, @settings, before, @scene, obstacles)
+    still_has_looked(target, @skeleton.joints, @settings, before, @scene, batch.obstacles)
   }
 
-  // A point that was reached may be cut off too, so all of them are gone through. One that still
-  // sees its node keeps it, since an obstacle can't bring another into view.
   @open.clear()
   for index, edit target in @targets {
     invariant every at in index..@targets.size { identical(@targets[at], (old @targets)[at]) }
@@ -272,10 +271,10 @@ pub fn Growth.add_obstacles(edit self, obstacles: [Obstacle]) fails BadInput {
         and @targets[at].has_looked_at(@skeleton.joints, @settings, @scene)
     }
 
-    if covered[index] {
-      target.view = :in_obstacle
-    } else if hidden[index] {
-      target.look_afresh(@runs, @skeleton.joints, @settings, @scene)
+    match effects[index] {
+      :covered => target.view = :in_obstacle
+      :hidden => target.look_afresh(@runs, @skeleton.joints, @settings, @scene)
+      :unaffected => {}
     }
 
     if target.is_open(@settings) { @open.push(index) }

@@ -3,6 +3,7 @@
 import ./box_tree { BoxTree }
 import ./geometry { Point, Segment, distance_squared }
 import ./nearest { Sighting, Site, find_nearest }
+import ./obstacle_batch { ObstacleBatch }
 import ./obstacles { Obstacle }
 import ./scene { Scene, misses_all }
 import ./settings { Settings }
@@ -120,16 +121,6 @@ pub spec fn Target.remoteness(self) -> Int {
   if @nearest() is some(nearest) { Int(nearest.distance_squared.ordered_bits()) } else { 1 << 64 }
 }
 
-// The way from the target's nearest node to it. If it has none, that's just the place where it is.
-pub fn Target.line_of_sight(self, joints: [Joint]) -> Segment {
-  proved require if @nearest() is some(nearest) { nearest.node < joints.size }
-
-  Segment {
-    from: if @nearest() is some(nearest) { joints[nearest.node].position } else { @position },
-    to: @position,
-  }
-}
-
 pub fn Target.reached_by(self, settings: Settings) -> Size? {
   nearest = try @nearest()
   if settings.is_in_reach(nearest.distance_squared) { nearest.node } else { none }
@@ -191,5 +182,45 @@ pub fn Target.look_afresh(
     }
 
     _ = @look(run, joints, settings, scene)
+  }
+}
+
+// What a batch of new obstacles does to a target.
+pub type Effect =
+  | covered  // One of them touches it.
+  | hidden   // None does, but one touches its line to its nearest node.
+  | unaffected
+
+pub fn find_effects(batch: ObstacleBatch, targets: [Target], joints: [Joint]) -> List<Effect> {
+  proved require every joint in joints { joint.position.is_finite() }
+  proved require every target in targets {
+    target.position.is_finite()
+      and if target.nearest() is some(nearest) { nearest.node < joints.size }
+  }
+
+  claim result.size == targets.size
+  claim every at, target in targets {
+    (result[at] == :covered) == not misses_all(batch.obstacles, target.position, target.position)
+      and (result[at] == :unaffected) == not target.is_cut_off(joints, batch.obstacles)
+  }
+
+  covered = batch.find_touched(targets.map(target => Segment {
+    from: target.position,
+    to: target.position,
+  }))
+
+  hidden = batch.find_touched(targets.map(target => target.line_of_sight(joints)))
+  List.filled_by(targets.size, at => {
+    if covered[at] { :covered } else if hidden[at] { :hidden } else { :unaffected }
+  })
+}
+
+// The way from the target's nearest node to it. If it has none, that's just the place where it is.
+fn Target.line_of_sight(self, joints: [Joint]) -> Segment {
+  proved require if @nearest() is some(nearest) { nearest.node < joints.size }
+
+  Segment {
+    from: if @nearest() is some(nearest) { joints[nearest.node].position } else { @position },
+    to: @position,
   }
 }
