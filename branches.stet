@@ -24,7 +24,7 @@ import ./skeleton { Skeleton, describes, is_tip, leads_to_roots, tips_add_up }
 import ./smoothing
 import ./steering
 import ./strokes
-import ./targets { NodeRun, Target, are_consecutive, find_effects, still_has_looked }
+import ./targets { NodeRun, Pull, Target, are_consecutive, find_effects, still_has_looked }
 import ./tolerances { max_length }
 
 pub type Exponent = skeleton.Exponent
@@ -383,18 +383,18 @@ pub fn Growth.grow_round(edit self) -> Bool {
   first_new = @skeleton.joints.size
   round: Size = @rounds + 1
   sprouts = @plan_sprouts()
-  for done, (parent, position) in sprouts {
+  for done, sprout in sprouts {
     invariant @skeleton.joints.size == first_new + done
     invariant every at in 0..done {
-      @skeleton.joints[first_new + at].parent == sprouts[at].0
-        and identical(@skeleton.joints[first_new + at].position, sprouts[at].1)
+      @skeleton.joints[first_new + at].parent == sprouts[at].parent
+        and identical(@skeleton.joints[first_new + at].position, sprouts[at].position)
     }
 
-    @skeleton.sprout(parent, position, round)
+    @skeleton.sprout(sprout.parent, sprout.position, round)
   }
 
   prove every sprout in sprouts {
-    any node in first_new..@skeleton.joints.size { @skeleton.joints[node].parent == sprout.0 }
+    any node in first_new..@skeleton.joints.size { @skeleton.joints[node].parent == sprout.parent }
   }
 
   if @skeleton.joints.size == first_new { return false }
@@ -421,7 +421,7 @@ pub fn Growth.grow_round(edit self) -> Bool {
   // Some point wanted the first new node, and has now looked at it.
   prove is_closer by {
     spec first = @skeleton.joints[first_new].position
-    prove (old self).is_wanted(sprouts[0].0, first)
+    prove (old self).is_wanted(sprouts[0].parent, first)
     prove every index in @open { @targets[index].can_ignore(first, @settings, @scene) }
   }
 
@@ -457,36 +457,39 @@ spec fn Growth.is_wanted(self, parent: Size, position: Point) -> Bool {
   }
 }
 
-// Returns the parent and the position of each node that this round adds, oldest parent first.
-fn Growth.plan_sprouts(self) -> List<(Size, Point)> {
+// A node that's about to grow.
+data Sprout { parent: Size, position: Point }
+
+// Returns the nodes that this round adds, oldest parent first.
+fn Growth.plan_sprouts(self) -> List<Sprout> {
   claim every sprout in result {
-    sprout.0 < @skeleton.joints.size
-      and sprout.1.is_finite()
-      and misses_all(@scene.obstacles, @skeleton.joints[sprout.0].position, sprout.1)
+    sprout.parent < @skeleton.joints.size
+      and sprout.position.is_finite()
+      and misses_all(@scene.obstacles, @skeleton.joints[sprout.parent].position, sprout.position)
   }
 
-  claim every sprout in result { @is_wanted(sprout.0, sprout.1) }
+  claim every sprout in result { @is_wanted(sprout.parent, sprout.position) }
   claim every target in @targets {
     if @is_waiting(target) {
-      any sprout in result { sprout.0 == target.nearest()?.node }
+      any sprout in result { sprout.parent == target.nearest()?.node }
     }
   }
 
   pulls = @pulls()
-  var sprouts = List<(Size, Point)>()
-  groups = pulls.chunks_by(pull => pull.0)
+  var sprouts = List<Sprout>()
+  groups = pulls.chunks_by(pull => pull.node)
   for done, group in groups {
     invariant every at in 0..done {
       every pull in groups[at] {
-        steering.is_stuck(@skeleton.joints[pull.0].position, pull.1, @settings, @scene)
-          or any sprout in sprouts { sprout.0 == pull.0 }
+        steering.is_stuck(@skeleton.joints[pull.node].position, pull.toward, @settings, @scene)
+          or any sprout in sprouts { sprout.parent == pull.node }
       }
     }
 
-    parent = group[0].0
+    parent = group[0].node
     from = @skeleton.joints[parent].position
-    if steering.next_position(from, group.map(pull => pull.1), @settings, @scene) is some(to) {
-      sprouts.push((parent, to))
+    if steering.next_position(from, group.map(pull => pull.toward), @settings, @scene) is some(to) {
+      sprouts.push(Sprout { parent, position: to })
     }
   }
 
@@ -497,17 +500,17 @@ fn Growth.plan_sprouts(self) -> List<(Size, Point)> {
   }
 
   prove every pull in pulls {
-    steering.is_stuck(@skeleton.joints[pull.0].position, pull.1, @settings, @scene)
-      or any sprout in sprouts { sprout.0 == pull.0 }
+    steering.is_stuck(@skeleton.joints[pull.node].position, pull.toward, @settings, @scene)
+      or any sprout in sprouts { sprout.parent == pull.node }
   }
 
   sprouts
 }
 
-// Returns each point that pulls, beside the node that it pulls on, oldest node first.
-fn Growth.pulls(self) -> List<(Size, Point)> {
+// Returns the pull of each open point that sees a node, oldest node first.
+fn Growth.pulls(self) -> List<Pull> {
   claim every pull in result {
-    pull.0 < @skeleton.joints.size and any index in @open { @targets[index].makes(pull) }
+    pull.node < @skeleton.joints.size and any index in @open { @targets[index].makes(pull) }
   }
 
   claim every index in @open {
@@ -516,13 +519,15 @@ fn Growth.pulls(self) -> List<(Size, Point)> {
     }
   }
 
-  var pulls = List<(Size, Point)>()
+  var pulls = List<Pull>()
   for index in @open {
     target = @targets[index]
-    if target.nearest() is some(nearest) { pulls.push((nearest.node, target.position)) }
+    if target.nearest() is some(nearest) {
+      pulls.push(Pull { node: nearest.node, toward: target.position })
+    }
   }
 
-  pulls.sort_by_int(pull => pull.0)
+  pulls.sort_by_int(pull => pull.node)
   pulls
 }
 

@@ -111,9 +111,12 @@ pub spec fn Target.is_cut_off(self, joints: [Joint], obstacles: [Obstacle]) -> B
       and not misses_all(obstacles, joints[nearest.node].position, @position))
 }
 
+// A point that pulls on a node.
+pub data Pull { node: Size, toward: Point }
+
 // Whether a pull is this target's, on its nearest node.
-pub spec fn Target.makes(self, pull: (Size, Point)) -> Bool {
-  @nearest() is some(nearest) and nearest.node == pull.0 and identical(@position, pull.1)
+pub spec fn Target.makes(self, pull: Pull) -> Bool {
+  @nearest() is some(nearest) and nearest.node == pull.node and identical(@position, pull.toward)
 }
 
 // A whole number that falls whenever the target finds a nearer node, which shows that growth ends.
