@@ -23,6 +23,6 @@ test "the nearest is the one that a scan finds" (
     })
     .filter(seen => seen.distance_squared <= F64(limit))
 
-  found = find_nearest(BoxTree(sites), to, F64(limit), Scene(obstacles))
+  found = find_nearest(NodeTree(sites), to, F64(limit), Scene(obstacles))
   expect found == allowed.min_by(seen => (seen.distance_squared, seen.node))
 }

@@ -4,11 +4,11 @@
 // tested against hundreds. But neighboring segments are near the same few. So this halves the
 // segments again and again, and drops the obstacles that come nowhere near each half.
 
-import ./box_tree { split_at_median }
 import ./envelopes { Envelope, meets_outer_box }
 import ./geometry { Bounds, Segment }
 import ./obstacles { Obstacle, touches_within_span }
 import ./scene { Scene, misses_all }
+import ./splitting { split_at_median }
 
 // With so few obstacles left, testing each is quicker than halving again.
 const few = 8

@@ -3,10 +3,10 @@
 // built at once, and adding an obstacle takes little time on average.
 
 import ./beams { Beam }
-import ./box_tree { move_to_front, split_at_median }
 import ./envelopes { Envelope }
 import ./geometry { Bounds, Segment, larger, smaller }
 import ./obstacles { Obstacle, touches_within_box, touches_within_envelope }
+import ./splitting { move_to_front, split_at_median }
 import ./tolerances { max_extent }
 
 // Most visits of a search only read `bounds`, so the rest is kept out of its way.

@@ -1,8 +1,8 @@
 // Attraction points, each of which keeps track of the nearest node that it can see.
 
-import ./box_tree { BoxTree }
 import ./geometry { Point, Segment, distance_squared }
-import ./nearest { Sighting, Site, find_nearest }
+import ./nearest { Sighting, find_nearest }
+import ./node_tree { NodeTree, Site }
 import ./obstacle_batch { ObstacleBatch }
 import ./obstacles { Obstacle }
 import ./scene { Scene, misses_all }
@@ -10,14 +10,14 @@ import ./settings { Settings }
 import ./skeleton { Joint }
 
 // A search tree over a run of nodes.
-pub type NodeRun { pub readonly first: Size, pub readonly end: Size, tree: BoxTree<Site> }
+pub type NodeRun { pub readonly first: Size, pub readonly end: Size, tree: NodeTree }
   claim every node in @first..@end {
-    any site in @tree.items { site.node == node }
+    any site in @tree.sites { site.node == node }
   }
 
 // Whether each of the run's nodes exists, and is where the run has it.
 pub spec fn NodeRun.agrees_with(self, joints: [Joint]) -> Bool {
-  @end <= joints.size and every site in @tree.items {
+  @end <= joints.size and every site in @tree.sites {
     site.node < joints.size and identical(site.position, joints[site.node].position)
   }
 }
@@ -36,7 +36,7 @@ pub fn NodeRun.new(joints: [Joint], first: Size) -> NodeRun {
 
   var sites = List<Site>()
   for node in first..joints.size { sites.push(Site { node, position: joints[node].position }) }
-  NodeRun { first, end: joints.size, tree: BoxTree(sites) }
+  NodeRun { first, end: joints.size, tree: NodeTree(sites) }
 }
 
 pub data Target { position: Point, view: View = :unseen }
