@@ -26,8 +26,9 @@ pub fn leading_to(skeleton: Skeleton, goals: [Size]) -> List<Bool> {
   kept
 }
 
-// Drops each child that's shorter than `shortest`, with all that it carries, unless it's its
-// parent's longest. So no node becomes a tip that wasn't one.
+// Drops each child that's shorter than `shortest` by more than the slack, with all that it carries.
+// But a node always keeps its heir, which is its oldest child that's within the slack of the
+// longest. So no node becomes a tip that wasn't one.
 pub fn cut_twigs(skeleton: Skeleton, edit kept: List<Bool>, shortest: F64, step: F64) {
   proved require skeleton.can_keep(kept), step > 0.0
   claim skeleton.can_keep(kept)
@@ -38,44 +39,38 @@ pub fn cut_twigs(skeleton: Skeleton, edit kept: List<Bool>, shortest: F64, step:
   claim if shortest == 0.0 { kept == old kept }
 
   slack = slack_in_steps * step
-  (lengths, longest) = measure(skeleton, kept, slack)
+  (lengths, longest) = measure(skeleton, kept)
+  heirs = choose_heirs(skeleton, kept, lengths, longest, slack)
   for at, joint in skeleton.joints {
     invariant every node, other in skeleton.joints {
       kept[node]
         == ((old kept)[node]
           and if node < at and other.parent is some(parent) {
-            kept[parent] and not (lengths[node] < shortest - slack and longest[parent] != node)
+            kept[parent]
+              and not (is_shorter(lengths[node], shortest, slack) and heirs[parent] != node)
           })
     }
 
     parent = joint.parent else continue
-    is_twig = lengths[at] < shortest - slack and longest[parent] != at
+    is_twig = is_shorter(lengths[at], shortest, slack) and heirs[parent] != at
     if is_twig or not kept[parent] { kept[at] = false }
   }
 }
 
+fn is_shorter(length: F64, other: F64, slack: F64) -> Bool { length < other - slack }
+
 // Returns each node's length, which is the longest way from its parent, through it, to a tip. Also
-// returns each node's longest child, or rather the oldest that's within the slack of that. Only
-// kept nodes count.
-fn measure(skeleton: Skeleton, kept: [Bool], slack: F64) -> (List<F64>, List<Size?>) {
+// returns each node's longest child. Only kept nodes count.
+fn measure(skeleton: Skeleton, kept: [Bool]) -> (List<F64>, List<Size?>) {
   proved require kept.size == skeleton.joints.size
-  claim result.0.size == kept.size and result.1.size == kept.size
+  claim result.0.size == kept.size and are_children(result.1, skeleton, kept)
   claim every length in result.0 { not length < 0.0 }
-  claim every at, longest in result.1 {
-    if longest is some(child) {
-      child < kept.size and kept[child] and skeleton.joints[child].parent == at
-    } else {
-      not kept[at] or skeleton.is_kept_tip(kept, at)
-    }
-  }
 
   joints = skeleton.joints
   var lengths = List.filled(joints.size, 0.0)
-  var beyond = List.filled(joints.size, 0.0)  // The greatest length of each node's children so far.
   var longest: List<Size?> = List.filled(joints.size, none)
   for at, joint in reverse joints {
     invariant every length in lengths { not length < 0.0 }
-    invariant every length in beyond { not length < 0.0 }
     invariant every node, entry in longest {
       if entry is some(child) {
         child < joints.size and kept[child] and joints[child].parent == node
@@ -88,13 +83,49 @@ fn measure(skeleton: Skeleton, kept: [Bool], slack: F64) -> (List<F64>, List<Siz
 
     if not kept[at] { continue }
     parent = joint.parent else continue
-    lengths[at] = distance(joints[parent].position, joint.position) + beyond[at]
-    beyond[parent] = max(beyond[parent], lengths[at])
-
-    // Children come youngest first, so the last one to get past this is the oldest.
-    if longest[parent] is not none and lengths[at] < beyond[parent] - slack { continue }
+    beyond = if longest[at] is some(child) { lengths[child] } else { 0.0 }
+    lengths[at] = distance(joints[parent].position, joint.position) + beyond
+    if longest[parent] is some(other) and lengths[other] > lengths[at] { continue }
     longest[parent] = at
   }
 
   (lengths, longest)
+}
+
+// Returns each node's oldest kept child whose length is within the slack of its longest child's.
+fn choose_heirs(
+  skeleton: Skeleton,
+  kept: [Bool],
+  lengths: [F64],
+  longest: [Size?],
+  slack: F64,
+) -> List<Size?> {
+  proved require lengths.size == kept.size, are_children(longest, skeleton, kept)
+  claim are_children(result, skeleton, kept)
+
+  // Children come youngest first, so the last to be chosen is the oldest.
+  var heirs = copy longest
+  for at, joint in reverse skeleton.joints {
+    invariant are_children(heirs, skeleton, kept)
+
+    parent = joint.parent else continue
+    if kept[at]
+        and longest[parent] is some(best)
+        and not is_shorter(lengths[at], lengths[best], slack) {
+      heirs[parent] = at
+    }
+  }
+
+  heirs
+}
+
+// Whether a kept child has been chosen for each kept node that has one.
+spec fn are_children(chosen: [Size?], skeleton: Skeleton, kept: [Bool]) -> Bool {
+  kept.size == skeleton.joints.size and chosen.size == kept.size and every at, entry in chosen {
+    if entry is some(child) {
+      child < kept.size and kept[child] and skeleton.joints[child].parent == at
+    } else {
+      not kept[at] or skeleton.is_kept_tip(kept, at)
+    }
+  }
 }
