@@ -211,6 +211,14 @@ fn Growth.account(self, drawn: Skeleton) -> (List<Size?>, List<Unreached>) {
 
     var fresh = Target { position: target.position }
     if not target.is_in_obstacle() { _ = fresh.look(run, drawn.joints, only_in_reach, @scene) }
+
+    // This step isn't needed, but it shortens one of the slowest proofs in a user's first build.
+    prove @is_nearest_in_reach(
+      fresh.nearest()?.node,
+      target,
+      drawn.joints.map(joint => joint.position),
+    )
+
     reached_by.push(fresh.nearest()?.node)
     if fresh.nearest() is none {
       reason = @reason_if_missed(target)
