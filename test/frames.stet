@@ -3,7 +3,10 @@
 import branches { Growth, Obstacle, Point, Settings, point }
 import math { tau }
 import random
-import ./timing { Timing, check, check_time, have_same_answers, scatter, time }
+import ./helpers/answers { have_same_answers }
+import ./helpers/checks { check }
+import ./helpers/space { scatter }
+import ./helpers/timing { Timing, check_time, time }
 
 // The discs are evenly spaced, and each has its edge this far from the middle.
 fn frame(middle: Point, inner: F64, radii: [F64]) -> List<Obstacle> {

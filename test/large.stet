@@ -1,19 +1,11 @@
 // Grows toward 200,000 points around a ball, and checks the rules at that size.
 
-import branches { Growth, Obstacle, Point, Settings, Thickness, point }
+import branches { Growth, Obstacle, Settings, Thickness, point }
 import random
+import ./helpers/checks { check }
+import ./helpers/space { distance_to_segment }
 
-data Broken { rule: Text }
-
-fn check(holds: Bool, rule: Str) {
-  if not holds { fail Broken { rule } }
-}
-
-// The distance from the origin to a segment.
-fn clearance(from: Point, to: Point) -> F64 {
-  along = to - from
-  from.mix(to, (-from.dot(along) / along.length_squared()).clamp(0.0, 1.0)).length()
-}
+const center = point(0.0, 0.0)
 
 fn main() {
   var rng = random.new(1)
@@ -22,7 +14,7 @@ fn main() {
   var growth = Growth(
     [point(0.0, -60.0), point(0.0, 60.0)],
     Settings { step: 1.0, reach: 1.0, sight: 8.0 },
-    [Obstacle.ball(point(0.0, 0.0), 30.0)],
+    [Obstacle.ball(center, 30.0)],
   )
 
   growth.add_points(points)
@@ -34,7 +26,8 @@ fn main() {
     parent = node.parent else continue
     is_tip[parent] = false
     check(node.root == nodes[parent].root, "a node has its parent's root")
-    check(clearance(nodes[parent].position, node.position) > 30.0, "no segment enters the ball")
+    clearance = distance_to_segment(center, nodes[parent].position, node.position)
+    check(clearance > 30.0, "no segment enters the ball")
   }
 
   check(nodes[0].tips + nodes[1].tips == is_tip.count(flag => flag), "the roots carry every tip")

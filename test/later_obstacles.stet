@@ -2,23 +2,15 @@
 
 import branches { Growth, Node, Obstacle, Point, Settings, Thickness, point }
 import random
+import ./helpers/checks { check }
+import ./helpers/space { distance_to_segment }
 
 const thickness = Thickness { tip_radius: 0.1 }
 const radius = 0.4
 
-data Broken { rule: Text }
-
-fn check(holds: Bool, rule: Str) {
-  if not holds { fail Broken { rule } }
-}
-
 // Whether a segment that's at most two steps long touches the disc around `center`.
 fn touches(center: Point, from: Point, to: Point) -> Bool {
-  offset = center - from
-  along = to - from
-  if offset.length_squared() > 9.0 { return false }
-  part = if from == to { 0.0 } else { (offset.dot(along) / along.length_squared()).clamp(0.0, 1.0) }
-  (offset - along * part).length() <= radius
+  (center - from).length_squared() <= 9.0 and distance_to_segment(center, from, to) <= radius
 }
 
 fn is_on_branch(center: Point, nodes: [Node]) -> Bool {

@@ -3,19 +3,9 @@
 import branches { Growth, Obstacle, Point, Settings, point }
 import math { pi, tau }
 import random
-import ./timing { Timing, check, check_time, scatter, time }
-
-// A turn from z toward x, and then about z.
-data Lean { tilt: F64, swing: F64 = 0.0 }
-
-fn Lean.turn(self, p: Point) -> Point {
-  x = p.x * @tilt.cos() + p.z * @tilt.sin()
-  point(
-    x * @swing.cos() - p.y * @swing.sin(),
-    x * @swing.sin() + p.y * @swing.cos(),
-    p.z * @tilt.cos() - p.x * @tilt.sin(),
-  )
-}
+import ./helpers/checks { check }
+import ./helpers/space { Lean, scatter }
+import ./helpers/timing { Timing, check_time, time }
 
 fn rim(lean: Lean, side: Int, height: F64) -> Point {
   angle = tau * F64(side % 1000) / 1000.0
@@ -63,7 +53,7 @@ fn time_column(lean: Lean, count: Size) -> Duration {
 
 // A flat drawing of 2,000 walls that are 200 long and 0.01 apart, turned about z.
 fn time_hatching(swing: F64) -> Duration {
-  lean = Lean { tilt: 0.0, swing }
+  lean = Lean { swing }
   walls = List.filled_by(2000, at => {
     y = 10.0 + 0.01 * F64(at)
     Obstacle.rod(lean.turn(point(-100.0, y)), lean.turn(point(100.0, y)), 0.0)

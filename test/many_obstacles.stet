@@ -3,17 +3,13 @@
 
 import branches { Drawing, Finish, Growth, Obstacle, Point, Settings, Thickness, point }
 import random
+import ./helpers/checks { check }
+import ./helpers/space { distance_to_segment }
 
 // The discs' centers are on a square grid, with this many in each row.
 const row = 100
 const spacing = 6.0
 const radius = 1.5
-
-data Broken { rule: Text }
-
-fn check(holds: Bool, rule: Str) {
-  if not holds { fail Broken { rule } }
-}
 
 // The least distance from a segment to the nine centers around its start. A segment that's no
 // longer than their spacing can't touch any other disc.
@@ -26,13 +22,6 @@ fn clearance(from: Point, to: Point) -> F64 {
   }
 
   least
-}
-
-fn distance_to_segment(center: Point, from: Point, to: Point) -> F64 {
-  offset = center - from
-  along = to - from
-  if from == to { return offset.length() }
-  (offset - along * (offset.dot(along) / along.length_squared()).clamp(0.0, 1.0)).length()
 }
 
 fn check_drawing(drawing: Drawing, points: [Point]) {

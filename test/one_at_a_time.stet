@@ -2,7 +2,10 @@
 
 import branches { Growth, Obstacle, Point, Settings, point }
 import random { Rng }
-import ./timing { Timing, check, check_time, have_same_answers, scatter, time }
+import ./helpers/answers { have_same_answers }
+import ./helpers/checks { check }
+import ./helpers/space { scatter }
+import ./helpers/timing { Timing, check_time, time }
 
 const settings = Settings { step: 1.0, reach: 1.0, sight: 10.0 }
 
