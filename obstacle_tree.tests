@@ -1,10 +1,5 @@
-import ./geometry { Point, point }
-
-// So few coordinates make for many ties and repeats.
-type Coordinate = u8 where it < 6
-data Spot { x: Coordinate, y: Coordinate, z: Coordinate }
-
-fn Spot.point(self) -> Point { point(F64(@x), F64(@y), F64(@z)) }
+import ./geometry { point }
+import ./tests/spots { Spot }
 
 fn ObstacleTree.depth(self) -> Int {
   match @content {

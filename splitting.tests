@@ -1,5 +1,4 @@
-// So few coordinates make for many ties and repeats.
-type Coordinate = u8 where it < 6
+import ./tests/spots { Coordinate }
 
 // No proof depends on this, but searches would be slow without it.
 test "a split puts the lower half first, even if keys tie" (

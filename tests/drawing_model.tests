@@ -1,6 +1,7 @@
 // Compares drawings with a slow version, which follows README.md and NOTES.md word for word.
 
 import branches { Finish, Growth, Node, Point, Stroke, Thickness, Unreached }
+import ../test/helpers/answers { reachers }
 import ./worlds { World, changing_world, distance, is_clear, random_finish, random_world }
 
 const thickness = Thickness { tip_radius: 0.5, exponent: 3.0 }
@@ -115,8 +116,7 @@ fn compare(world: World, growth: Growth, points: [Point], finish: Finish) {
   nodes = growth.nodes(thickness)
   var model = Model { world, nodes, kept: List.filled_by(nodes.size, node => node) }
   if finish.cut_dead_ends {
-    goals = List.filled_by(points.size, index => growth.reached_by(index))
-    model.cut_dead_ends(goals.filter_map(goal => goal))
+    model.cut_dead_ends(reachers(growth).filter_map(goal => goal))
   }
 
   model.cut_twigs(finish.shortest_twig)

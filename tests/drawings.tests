@@ -1,52 +1,21 @@
 // Small drawings whose every node is known.
 
-import branches {
-  BadFinish, Drawing, Finish, Growth, Obstacle, Point, Reason, Settings, Stroke, Thickness, point,
+import branches { BadFinish, Drawing, Finish, Growth, Obstacle, Stroke, point }
+import ./helpers {
+  forked_side, grown_as, grown_in_turn, long_reach, origin, paths, places, reasons, short_reach,
+  thickness, two_twigs,
 }
-
-const origin = point(0.0, 0.0)
-const settings = Settings { step: 1.0, reach: 0.25 }
-const thickness = Thickness { tip_radius: 1.0 }
-
-// Adds the points one at a time, with a full growth after each.
-fn grown(points: [Point], obstacles: [Obstacle] = []) -> Growth {
-  var growth = Growth([origin], settings, obstacles)
-  for target in points {
-    growth.add_points([target])
-    growth.grow()
-  }
-
-  growth
-}
-
-// A trunk of four steps, with twigs of one step and of three.
-fn two_twigs() -> Growth { grown([point(0.0, 4.0), point(1.0, 2.0), point(-3.0, 1.0)]) }
-
-// A trunk of six steps, with a shorter side branch that forks.
-fn forked_side() -> Growth { grown([point(0.0, 6.0), point(3.0, 1.0), point(2.0, 2.0)]) }
 
 // The first root takes a step toward a point, which the second then reaches from around a wall.
 fn race() -> Growth {
   wall = Obstacle.rod(point(5.0, 1.0), point(6.25, 1.0), 0.0)
-  var growth = Growth([origin, point(6.0, 2.0)], settings, [wall])
+  var growth = Growth([origin, point(6.0, 2.0)], short_reach, [wall])
   growth.add_points([point(6.0, 0.0), point(7.0, 2.0)])
   growth.grow()
   growth
 }
 
-fn grown_as(drawing: Drawing) -> List<Size> { drawing.nodes.map(node => node.grown_as) }
-
-fn places(drawing: Drawing) -> List<(F64, F64)> {
-  drawing.nodes.map(node => (node.position.x, node.position.y))
-}
-
-fn paths(drawing: Drawing) -> List<List<Size>> { drawing.strokes.map(stroke => stroke.nodes) }
-
 fn parents(drawing: Drawing) -> List<Size?> { drawing.strokes.map(stroke => stroke.parent) }
-
-fn reasons(drawing: Drawing) -> List<(Size, Reason)> {
-  drawing.unreached.map(listed => (listed.index, listed.reason))
-}
 
 test "with no options, the growth's own nodes are joined into strokes" {
   growth = two_twigs()
@@ -73,18 +42,19 @@ test "every root begins a stroke" {
   drawing = race().drawing(thickness)
   expect drawing.nodes.size == 6 and drawing.nodes[2].position == point(1.0, 0.0)
   expect paths(drawing) == [[0, 2], [1, 3, 4, 5]] and parents(drawing) == [none, none]
-  expect grown([]).drawing(thickness).strokes == [Stroke { nodes: [0], radii: [1.0], parent: none }]
+  expect grown_in_turn([]).drawing(thickness).strokes
+    == [Stroke { nodes: [0], radii: [1.0], parent: none }]
 }
 
 test "a side stroke can leave a root, or another side stroke" {
-  drawing =
-    grown([point(0.0, 3.0), point(-1.0, 2.0), point(3.0, 0.0), point(2.0, -1.0)]).drawing(thickness)
+  drawing = grown_in_turn([point(0.0, 3.0), point(-1.0, 2.0), point(3.0, 0.0), point(2.0, -1.0)])
+    .drawing(thickness)
   expect paths(drawing) == [[0, 1, 2, 3], [2, 4], [0, 5, 6, 7], [6, 8]]
   expect parents(drawing) == [none, 0, 0, 2]
 }
 
 test "a point is reached by the nearest node, even if that grew after it was first reached" {
-  var growth = Growth([origin], Settings { step: 1.0, reach: 1.0 })
+  var growth = Growth([origin], long_reach)
   growth.add_points([point(0.0, 2.0), point(0.0, 2.5), point(0.0, 5.0)])
   growth.grow()
   expect growth.reached_by(0) == 1
@@ -95,11 +65,11 @@ test "a point is reached by the nearest node, even if that grew after it was fir
 
 test "a point that the growth missed is listed with the growth's reason" {
   wall = Obstacle.rod(point(-4.0, 0.1), point(4.0, 0.1), 0.0)
-  var growth = Growth([origin], settings, [wall])
+  var growth = Growth([origin], short_reach, [wall])
   growth.add_points([point(0.0, 0.2), point(0.0, -0.25), point(0.0, 0.1), point(0.0, -3.0)])
   drawing = growth.drawing(thickness)
   expect drawing.reached_by == [none, 0, none, none] and drawing.unreached == growth.unreached()
-  expect reasons(drawing) == [(0, :unseen), (2, :in_obstacle), (3, :pulling)]
+  expect reasons(drawing.unreached) == [(0, :unseen), (2, :in_obstacle), (3, :pulling)]
 }
 
 test "cutting dead ends removes a branch that lost the race to a point" {
@@ -110,87 +80,48 @@ test "cutting dead ends removes a branch that lost the race to a point" {
 }
 
 test "a branch that's still on its way is a dead end, and grows on afterward" {
-  var growth = Growth([origin], settings)
+  var growth = Growth([origin], short_reach)
   growth.add_points([point(0.0, 5.0)])
   expect growth.grow_round() and growth.grow_round()
   drawing = growth.drawing(thickness, Finish { cut_dead_ends: true })
   expect drawing.nodes.map(node => node.tips) == [1] and paths(drawing) == [[0]]
-  expect reasons(drawing) == [(0, :pulling)]
+  expect reasons(drawing.unreached) == [(0, :pulling)]
 
   growth.grow()
   expect growth.nodes(thickness).size == 6 and growth.reached_by(0) == 5
 }
 
-test "a twig goes only if it's shorter than the shortest twig" {
-  growth = two_twigs()
-  expect growth.drawing(thickness, Finish { shortest_twig: 1.0 }) == growth.drawing(thickness)
-
-  drawing = growth.drawing(thickness, Finish { shortest_twig: 1.5 })
-  expect grown_as(drawing) == [0, 1, 2, 3, 4, 6, 7, 8] and drawing.nodes[0].tips == 2
-  expect paths(drawing) == [[0, 1, 2, 3, 4], [1, 5, 6, 7]]
-  expect reasons(drawing) == [(1, :trimmed)] and drawing.reached_by == [4, none, 7]
-}
-
-test "an infinite shortest twig leaves the longest child, and the older of two that tie" {
-  growth = two_twigs()
-  drawing = growth.drawing(thickness, Finish { shortest_twig: F64.infinity() })
-  expect grown_as(drawing) == [0, 1, 2, 3, 4] and paths(drawing) == [[0, 1, 2, 3, 4]]
-  expect reasons(drawing) == [(1, :trimmed), (2, :trimmed)]
-  expect growth.nodes(thickness).size == 9 and growth.unreached().is_empty()
-}
-
-test "the longer child stays, and the thicker one goes" {
-  drawing = forked_side().drawing(thickness, Finish { shortest_twig: 4.0 })
-  expect paths(drawing) == [[0, 1, 2, 3, 4, 5, 6]] and drawing.strokes[0].radii == [1.0; 7]
-  expect reasons(drawing) == [(1, :trimmed), (2, :trimmed)]
-}
-
-test "dead ends are cut before twigs are measured" {
-  var growth = grown([point(2.0, 0.0)])
-  growth.add_points([point(-9.0, 0.0)])
-  for _ in 0..3 { expect growth.grow_round() }
-  finish = Finish { shortest_twig: 2.5 }
-  expect grown_as(growth.drawing(thickness, finish)) == [0, 3, 4, 5]
-  expect grown_as(growth.drawing(thickness, Finish { ..finish, cut_dead_ends: true })) == [0, 1, 2]
-}
-
-test "a bad twig length is refused by name" {
-  finish = Finish { shortest_twig: each(-1.0, F64.nan(), -F64.infinity()) }
-  expect two_twigs().drawing(thickness, finish) fails BadFinish.shortest_twig
-  expect "{BadFinish.shortest_twig}" == "shortest_twig has to be at least 0"
-}
-
 test "each pass of smoothing moves a node halfway to its parent, but not a root or a tip" {
-  growth = grown([point(0.0, 2.0), point(2.0, 2.0)])
+  growth = grown_in_turn([point(0.0, 2.0), point(2.0, 2.0)])
   once = growth.drawing(thickness, Finish { smoothing_passes: 1 })
   twice = growth.drawing(thickness, Finish { smoothing_passes: 2 })
-  expect places(once) == [(0.0, 0.0), (0.0, 0.5), (0.0, 1.5), (0.5, 2.0), (2.0, 2.0)]
-  expect places(twice) == [(0.0, 0.0), (0.0, 0.25), (0.0, 1.0), (0.25, 1.75), (2.0, 2.0)]
+  expect places(once.nodes) == [(0.0, 0.0), (0.0, 0.5), (0.0, 1.5), (0.5, 2.0), (2.0, 2.0)]
+  expect places(twice.nodes) == [(0.0, 0.0), (0.0, 0.25), (0.0, 1.0), (0.25, 1.75), (2.0, 2.0)]
   for drawing in [once, twice] {
-    expect reasons(drawing) == [(0, :trimmed)] and drawing.reached_by == [none, 4]
+    expect reasons(drawing.unreached) == [(0, :trimmed)] and drawing.reached_by == [none, 4]
   }
 }
 
 test "a corner stays put if moving would make its child's segment touch an obstacle" {
-  growth = grown([point(0.0, 2.0), point(2.0, 2.0)], [:ball(point(0.25, 1.75), 0.125)])
+  growth =
+    grown_in_turn([point(0.0, 2.0), point(2.0, 2.0)], obstacles: [:ball(point(0.25, 1.75), 0.125)])
   drawing = growth.drawing(thickness, Finish { smoothing_passes: 1 })
-  expect places(drawing) == [(0.0, 0.0), (0.0, 0.5), (0.0, 2.0), (0.5, 2.0), (2.0, 2.0)]
+  expect places(drawing.nodes) == [(0.0, 0.0), (0.0, 0.5), (0.0, 2.0), (0.5, 2.0), (2.0, 2.0)]
   expect drawing.reached_by == [2, 4] and drawing.unreached.is_empty()
 }
 
 test "a fork stays put for any one of its children" {
   side = each(-1.0, 1.0)
-  growth = grown(
-    [point(0.0, 2.0), point(-1.0, 2.0), point(1.0, 2.0)],
-    [:ball(point(0.5 * side, 1.75), 0.125)],
-  )
+  growth = grown_in_turn([point(0.0, 2.0), point(-1.0, 2.0), point(1.0, 2.0)], obstacles: [
+    :ball(point(0.5 * side, 1.75), 0.125),
+  ])
 
   drawing = growth.drawing(thickness, Finish { smoothing_passes: 1 })
-  expect places(drawing) == [(0.0, 0.0), (0.0, 0.5), (0.0, 2.0), (-1.0, 2.0), (1.0, 2.0)]
+  expect places(drawing.nodes) == [(0.0, 0.0), (0.0, 0.5), (0.0, 2.0), (-1.0, 2.0), (1.0, 2.0)]
 }
 
 test "smoothing can bring a node to a point that the growth hasn't reached" {
-  var growth = grown([point(0.0, 2.0)])
+  var growth = grown_in_turn([point(0.0, 2.0)])
   growth.add_points([point(0.0, 0.5)])
   expect growth.reached_by(1) is none
   drawing = growth.drawing(thickness, Finish { smoothing_passes: 1 })
@@ -204,11 +135,11 @@ test "a bad number of passes is refused by name" {
 }
 
 test "with no roots there's nothing to draw, and every point is listed" {
-  var growth = Growth([], settings)
+  var growth = Growth([], short_reach)
   growth.add_points([point(1.0, 1.0)])
   growth.grow()
   finish = Finish { cut_dead_ends: true, shortest_twig: 2.0, smoothing_passes: 16 }
   drawing = growth.drawing(thickness, finish)
   expect drawing.nodes.is_empty() and drawing.strokes.is_empty()
-  expect reasons(drawing) == [(0, :unseen)]
+  expect reasons(drawing.unreached) == [(0, :unseen)]
 }

@@ -1,6 +1,7 @@
 // Compares the package with a slow version, which remembers nothing from one round to the next.
 
 import branches { Growth, Point, Thickness, point }
+import ../test/helpers/answers { reachers }
 import ./worlds { World, changing_world, distance, is_clear, random_world }
 
 data Model { world: World, nodes: List<(Point, Size?)>, points: List<Point> = [] }
@@ -81,7 +82,7 @@ fn compare(world: World) {
     model.points.extend(batch.points)
     for _ in 0..batch.rounds { expect growth.grow_round() == model.grow_round() }
     for offer in batch.offers {
-      before = List.filled_by(model.points.size, index => growth.reached_by(index))
+      before = reachers(growth)
       model.world.offer(edit growth, [offer])
       for index, p in model.points {
         expect growth.reached_by(index) == model.reached_by(p, before[index])

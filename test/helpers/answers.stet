@@ -1,4 +1,4 @@
-// Reads back what a growth says.
+// Reads back what a growth says. The tests in tests/ use this too.
 
 import branches { Growth, Thickness }
 
