@@ -1,8 +1,8 @@
 // Compares drawings with a slow version, which follows README.md and NOTES.md word for word.
 
-import branches { Finish, Growth, Node, Point, Stroke, Thickness, Unreached }
+import branches { Finish, Node, Point, Stroke, Thickness, Unreached }
 import ../test/helpers/answers { reachers }
-import ./worlds { World, changing_world, distance, is_clear, random_finish, random_world }
+import ./worlds { Game, World, changing_world, distance, is_clear, random_finish, random_world }
 
 const thickness = Thickness { tip_radius: 0.5, exponent: 3.0 }
 
@@ -112,7 +112,8 @@ fn Model.reached_by(self, target: Point) -> Size? {
     .map(node => @number(node))
 }
 
-fn compare(world: World, growth: Growth, points: [Point], finish: Finish) {
+fn compare(game: Game, finish: Finish) {
+  Game { world, growth, points } = game
   nodes = growth.nodes(thickness)
   var model = Model { world, nodes, kept: List.filled_by(nodes.size, node => node) }
   if finish.cut_dead_ends {
@@ -147,15 +148,8 @@ test "a drawing matches the slow version after obstacles are added" (seed: u32, 
   grow_and_compare(changing_world(seed, is_flat), random_finish(seed))
 }
 
-fn grow_and_compare(start: World, finish: Finish) {
-  var world = copy start
-  var growth = Growth(world.roots, world.settings, world.obstacles), points = List<Point>()
-  for batch in start.batches {
-    growth.add_points(batch.points)
-    points.extend(batch.points)
-    for _ in 0..batch.rounds { _ = growth.grow_round() }
-    world.offer(edit growth, batch.offers)
-  }
-
-  compare(world, growth, points, finish)
+fn grow_and_compare(world: World, finish: Finish) {
+  var game = Game(world)
+  for batch in world.batches { game.play(batch) }
+  compare(game, finish)
 }

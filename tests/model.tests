@@ -1,8 +1,9 @@
 // Compares the package with a slow version, which remembers nothing from one round to the next.
 
-import branches { Growth, Point, Thickness, point }
+import branches { Point, point }
 import ../test/helpers/answers { reachers }
-import ./worlds { World, changing_world, distance, is_clear, random_world }
+import ./helpers { thickness }
+import ./worlds { Game, World, changing_world, distance, is_clear, random_world }
 
 data Model { world: World, nodes: List<(Point, Size?)>, points: List<Point> = [] }
 
@@ -75,26 +76,26 @@ test "growth matches the slow version as obstacles are added" (seed: u32, is_fla
 }
 
 fn compare(world: World) {
-  var growth = Growth(world.roots, world.settings, world.obstacles)
+  var game = Game(world)
   var model = Model { world, nodes: world.roots.map(root => (root, none)) }
   for batch in world.batches {
-    growth.add_points(batch.points)
     model.points.extend(batch.points)
-    for _ in 0..batch.rounds { expect growth.grow_round() == model.grow_round() }
+    for has_grown in game.grow(batch) { expect has_grown == model.grow_round() }
     for offer in batch.offers {
-      before = reachers(growth)
-      model.world.offer(edit growth, [offer])
+      before = reachers(game.growth)
+      game.offer([offer])
+      model.world = game.world
       for index, p in model.points {
-        expect growth.reached_by(index) == model.reached_by(p, before[index])
+        expect game.growth.reached_by(index) == model.reached_by(p, before[index])
       }
     }
 
     for index, p in model.points {
-      expect (growth.reached_by(index) is not none) == model.is_reached(p)
+      expect (game.growth.reached_by(index) is not none) == model.is_reached(p)
     }
   }
 
-  nodes = growth.nodes(Thickness { tip_radius: 1.0 })
+  nodes = game.growth.nodes(thickness)
   expect nodes.map(node => node.parent) == model.nodes.map(node => node.1)
   for at, node in nodes { expect distance(node.position, model.nodes[at].0) < 1e-9 }
 }

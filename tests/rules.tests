@@ -1,9 +1,8 @@
 // Checks the rules in NOTES.md on random worlds, using only what a caller can see.
 
-import branches { Drawing, Finish, Growth, Node, Point, Thickness }
-import ./worlds { World, changing_world, distance, is_clear, random_finish, random_world }
-
-const thickness = Thickness { tip_radius: 1.0 }
+import branches { Drawing, Finish, Node, Point }
+import ./helpers { thickness }
+import ./worlds { Game, World, changing_world, distance, is_clear, random_finish, random_world }
 
 test "the rules hold while growing, and at the end" (seed: u32, is_flat: Bool) {
   check_growing(random_world(seed, is_flat), is_flat)
@@ -14,40 +13,36 @@ test "the rules hold as obstacles are added" (seed: u32, is_flat: Bool) {
 }
 
 fn check_growing(start: World, is_flat: Bool) {
-  var world = copy start
-  var growth = Growth(world.roots, world.settings, world.obstacles), points = List<Point>()
+  var game = Game(start)
   for batch in start.batches {
-    before = growth.nodes(thickness)
-    growth.add_points(batch.points)
-    points.extend(batch.points)
-    for _ in 0..batch.rounds { _ = growth.grow_round() }
-    world.offer(edit growth, batch.offers)
-    nodes = growth.nodes(thickness)
+    before = game.growth.nodes(thickness)
+    game.play(batch)
+    nodes = game.growth.nodes(thickness)
     for at, node in before {
       expect nodes[at] == Node { ..node, tips: nodes[at].tips, radius: nodes[at].radius }
     }
 
-    check_points(world, growth, points)
+    check_points(game)
   }
 
-  growth.grow()
-  nodes = growth.nodes(thickness)
-  check_skeleton(world, nodes)
+  game.growth.grow()
+  nodes = game.growth.nodes(thickness)
+  check_skeleton(game.world, nodes)
   for node in nodes {
     from = nodes[node.parent else continue].position
-    expect 0.0 < distance(from, node.position) <= world.settings.step + 1e-12
+    expect 0.0 < distance(from, node.position) <= start.settings.step + 1e-12
   }
 
-  check_points(world, growth, points)
+  check_points(game)
   expect not is_flat or nodes.all(node => node.position.z == 0.0)
 
   // Every point that a branch could see has been reached, and there's nothing more to do.
-  expect growth.unreached().all(listed => listed.reason != :pulling)
-  expect not growth.grow_round() and growth.nodes(thickness) == nodes
+  expect game.growth.unreached().all(listed => listed.reason != :pulling)
+  expect not game.growth.grow_round() and game.growth.nodes(thickness) == nodes
 
   // No two points are 28 apart, and each node but a point's last gains it a quarter of a step.
-  expect F64(nodes.size - world.roots.size)
-    <= F64(points.size) * (4.0 * 28.0 / world.settings.step + 1.0)
+  expect F64(nodes.size - start.roots.size)
+    <= F64(game.points.size) * (4.0 * 28.0 / start.settings.step + 1.0)
 }
 
 fn check_skeleton(world: World, nodes: [Node]) {
@@ -64,7 +59,8 @@ fn check_skeleton(world: World, nodes: [Node]) {
   }
 }
 
-fn check_points(world: World, growth: Growth, points: [Point]) {
+fn check_points(game: Game) {
+  Game { world, growth, points } = game
   nodes = growth.nodes(thickness)
   unreached = growth.unreached()
   expect growth.point_count() == points.size
@@ -96,18 +92,16 @@ test "a drawing keeps the rules as obstacles are added" (seed: u32, is_flat: Boo
 }
 
 fn check_drawings(start: World, finish: Finish, is_flat: Bool) {
-  var world = copy start
-  var growth = Growth(world.roots, world.settings, world.obstacles), points = List<Point>()
-  var never_drawn = Growth(world.roots, world.settings, world.obstacles)
+  var game = Game(start), never_drawn = Game(start)
   for batch in start.batches {
-    growth.add_points(batch.points)
-    never_drawn.add_points(batch.points)
-    points.extend(batch.points)
-    for _ in 0..batch.rounds { expect growth.grow_round() == never_drawn.grow_round() }
-    taken = world.obstacles.size
-    world.offer(edit growth, batch.offers)
-    if not batch.offers.is_empty() { never_drawn.add_obstacles(world.obstacles[taken..]) }
+    expect game.grow(batch) == never_drawn.grow(batch)
+    taken = game.world.obstacles.size
+    game.offer(batch.offers)
+    if not batch.offers.is_empty() {
+      never_drawn.growth.add_obstacles(game.world.obstacles[taken..])
+    }
 
+    Game { world, growth, points } = game
     drawing = growth.drawing(thickness, finish)
     check_skeleton(world, drawing.nodes)
     check_strokes(drawing)
@@ -119,8 +113,8 @@ fn check_drawings(start: World, finish: Finish, is_flat: Bool) {
       }
     }
 
-    expect growth.nodes(thickness) == never_drawn.nodes(thickness)
-    expect growth.unreached() == never_drawn.unreached()
+    expect growth.nodes(thickness) == never_drawn.growth.nodes(thickness)
+    expect growth.unreached() == never_drawn.growth.unreached()
   }
 }
 

@@ -1,15 +1,9 @@
 // Obstacles that should make no difference: by when they come, or by coming at all.
 
-import branches { Finish, Growth, Obstacle, Point, Thickness, point }
+import branches { Finish, Growth, Obstacle, Point, point }
 import random
-import ./worlds { Batch, random_finish, random_world }
-
-const thickness = Thickness { tip_radius: 1.0 }
-
-fn play(edit growth: Growth, batch: Batch) {
-  growth.add_points(batch.points)
-  for _ in 0..batch.rounds { _ = growth.grow_round() }
-}
+import ./helpers { thickness }
+import ./worlds { Game, World, random_finish, random_world }
 
 // Every number has to be exactly the same.
 fn expect_same(a: Growth, b: Growth, finish: Finish) {
@@ -26,27 +20,27 @@ test "obstacles added before any round give what they would have at the start, i
 ) {
   world = random_world(seed, is_flat)
   var rng = random.new(seed), left = copy world.obstacles
-  var at_start = Growth(world.roots, world.settings, world.obstacles)
-  var later = Growth(world.roots, world.settings, left.split_off(rng.below(left.size + 1)))
+  var at_start = Game(world)
+  var later = Game(World { ..world, obstacles: left.split_off(rng.below(left.size + 1)) })
   if is_after_points {
-    at_start.add_points(world.batches[0].points)
-    later.add_points(world.batches[0].points)
+    at_start.growth.add_points(world.batches[0].points)
+    later.growth.add_points(world.batches[0].points)
   }
 
   rng.shuffle(edit left)
   while not left.is_empty() {
-    later.add_obstacles(left.split_off(rng.below(left.size + 1)))
+    later.growth.add_obstacles(left.split_off(rng.below(left.size + 1)))
   }
 
   for batch in world.batches {
-    expect_same(at_start, later, random_finish(seed))
-    play(edit at_start, batch)
-    play(edit later, batch)
+    expect_same(at_start.growth, later.growth, random_finish(seed))
+    at_start.play(batch)
+    later.play(batch)
   }
 
-  at_start.grow()
-  later.grow()
-  expect_same(at_start, later, random_finish(seed))
+  at_start.growth.grow()
+  later.growth.grow()
+  expect_same(at_start.growth, later.growth, random_finish(seed))
 }
 
 // One of each kind of obstacle, well outside a random world.
@@ -64,28 +58,29 @@ test "a batch that's refused, empty or far away changes no answer, then or later
   is_flat: Bool,
 ) {
   world = random_world(seed, is_flat)
-  var left_alone = Growth(world.roots, world.settings, world.obstacles)
-  var disturbed = Growth(world.roots, world.settings, world.obstacles)
+  var left_alone = Game(world)
+  var disturbed = Game(world)
   for batch in world.batches {
-    play(edit left_alone, batch)
-    play(edit disturbed, batch)
+    left_alone.play(batch)
+    disturbed.play(batch)
 
     // These would cover the latest points, if their batch were taken.
     covers = batch.points.map(target => Obstacle.ball(target, 0.01))
     bad = Obstacle.ball(point(9.0, 9.0), -1.0)
-    expect disturbed.add_obstacles(covers + [bad]) fails :bad_obstacle(at) and at == covers.size
-    if disturbed.nodes(thickness).last() is some(newest) {
+    expect disturbed.growth.add_obstacles(covers + [bad]) fails :bad_obstacle(at)
+      and at == covers.size
+    if disturbed.growth.nodes(thickness).last() is some(newest) {
       on_branch = Obstacle.ball(newest.position, 0.0)
-      expect disturbed.add_obstacles(covers + [on_branch]) fails :obstacle_on_branch(_)
+      expect disturbed.growth.add_obstacles(covers + [on_branch]) fails :obstacle_on_branch(_)
     }
 
-    disturbed.add_obstacles([])
-    disturbed.add_obstacles(far_from_everything(point(100.0, 50.0)))
-    disturbed.add_obstacles(far_from_everything(point(-1e49, 1e49)))
-    expect_same(left_alone, disturbed, random_finish(seed))
+    disturbed.growth.add_obstacles([])
+    disturbed.growth.add_obstacles(far_from_everything(point(100.0, 50.0)))
+    disturbed.growth.add_obstacles(far_from_everything(point(-1e49, 1e49)))
+    expect_same(left_alone.growth, disturbed.growth, random_finish(seed))
   }
 
-  left_alone.grow()
-  disturbed.grow()
-  expect_same(left_alone, disturbed, random_finish(seed))
+  left_alone.growth.grow()
+  disturbed.growth.grow()
+  expect_same(left_alone.growth, disturbed.growth, random_finish(seed))
 }

@@ -1,7 +1,9 @@
-// Random worlds to grow in, and a textbook test for crossing that shares no code with the package.
+// Random worlds, a way to play them, and a textbook test for crossing that shares no code with the
+// package.
 
-import branches { Finish, Growth, Obstacle, Point, Settings, Thickness, point }
+import branches { Finish, Growth, Obstacle, Point, Settings, point }
 import random { Rng }
+import ./helpers { thickness }
 
 pub data World {
   settings: Settings,
@@ -48,11 +50,30 @@ pub fn changing_world(seed: u32, is_flat: Bool) -> World {
   world
 }
 
+// A growth in a world, and all that it has been given so far.
+pub data Game { world: World, growth: Growth, points: List<Point> = [] }
+
+pub fn Game.new(world: World) -> Game {
+  Game { world, growth: Growth(world.roots, world.settings, world.obstacles) }
+}
+
+pub fn Game.play(edit self, batch: Batch) {
+  _ = @grow(batch)
+  @offer(batch.offers)
+}
+
+// Adds the batch's points and grows its rounds. Returns whether each of those grew anything.
+pub fn Game.grow(edit self, batch: Batch) -> List<Bool> {
+  @growth.add_points(batch.points)
+  @points.extend(batch.points)
+  List.filled_by(batch.rounds, _ => @growth.grow_round())
+}
+
 // Offers each batch of obstacles to the growth, which has to take just those that miss all of it.
 // The world gains those too.
-pub fn World.offer(edit self, edit growth: Growth, offers: [List<Obstacle>]) {
-  nodes = growth.nodes(Thickness { tip_radius: 1.0 })
-  rounds = growth.rounds
+pub fn Game.offer(edit self, offers: [List<Obstacle>]) {
+  nodes = @growth.nodes(thickness)
+  rounds = @growth.rounds
   for offer in offers {
     at_fault = nodes.filter_map(node => {
       from = if node.parent is some(parent) { nodes[parent].position } else { node.position }
@@ -60,14 +81,14 @@ pub fn World.offer(edit self, edit growth: Growth, offers: [List<Obstacle>]) {
     })
 
     if at_fault.first() is some(expected) {
-      expect growth.add_obstacles(offer) fails :obstacle_on_branch(at) and at == expected
+      expect @growth.add_obstacles(offer) fails :obstacle_on_branch(at) and at == expected
     } else {
-      growth.add_obstacles(offer)
-      @obstacles.extend(offer)
+      @growth.add_obstacles(offer)
+      @world.obstacles.extend(offer)
     }
   }
 
-  expect growth.nodes(Thickness { tip_radius: 1.0 }) == nodes and growth.rounds == rounds
+  expect @growth.nodes(thickness) == nodes and @growth.rounds == rounds
 }
 
 // Any mix of the options, each of which is often off.
