@@ -425,7 +425,7 @@ pub fn Growth.grow_round(edit self) -> Bool {
     prove every index in @open { @targets[index].can_ignore(first, @settings, @scene) }
   }
 
-  @open.retain(index => @targets[index].is_open(@settings))
+  @open.retain(index => @targets[index].reached_by(@settings) is none)
   is_closer
 }
 
