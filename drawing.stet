@@ -198,6 +198,7 @@ fn Growth.account(self, drawn: Skeleton) -> (List<Size?>, List<Unreached>) {
   only_in_reach = Settings { ..@settings, sight: @settings.reach }
   var reached_by = List<Size?>(), unreached = List<Unreached>()
   for index, target in @targets {
+    // These are the parts of `is_true_account`, for the points so far.
     invariant reached_by.size == index
     invariant every done, found in reached_by {
       @is_nearest_in_reach(found, @targets[done], drawn.joints.map(joint => joint.position))

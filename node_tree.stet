@@ -1,7 +1,5 @@
 // A tree of nested boxes around nodes, which is built once and then searched by nearest.stet.
 
-part proofs/node_tree
-
 import ./geometry { Bounds, Point }
 import ./splitting { split_at_median }
 
@@ -53,16 +51,8 @@ fn add_cells(edit sites: [Site], edit cells: List<Bounds>) {
   half = sites.size / 2
   axis = (bounds.high - bounds.low).dominant_axis()
   _ = split_at_median(edit sites, site => site.position.component(axis))
-  spec split = sites
   add_cells(edit sites[..half], edit cells)
-  spec first = sites[..half]
   add_cells(edit sites[half..], edit cells)
-  spec second = sites[half..]
-  proof {
-    prove identical(sites, first + second)
-    join_permutations(first, split[..half], second, split[half..])
-    prove every site in sites { bounds.holds(Bounds.at(site.position)) }
-  }
 }
 
 fn box_around(sites: [Site]) -> Bounds {

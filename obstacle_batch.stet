@@ -36,6 +36,8 @@ pub fn ObstacleBatch.find_touched(self, segments: [Segment]) -> List<Bool> {
   }
 
   envelopes = @obstacles.map(obstacle => obstacle.envelope())
+
+  // So an obstacle can be dropped if its envelope is far from the segments.
   prove every segment in segments {
     every obstacle in @obstacles {
       if obstacle.touches(segment) { obstacle.envelope().may_meet(segment.span()) }

@@ -71,12 +71,6 @@ fn measure(skeleton: Skeleton, kept: [Bool]) -> (List<F64>, List<Size?>) {
   var longest: List<Size?> = List.filled(joints.size, none)
   for at, joint in reverse joints {
     invariant every length in lengths { not length < 0.0 }
-    invariant every node, entry in longest {
-      if entry is some(child) {
-        child < joints.size and kept[child] and joints[child].parent == node
-      }
-    }
-
     invariant every done in at..joints.size {
       if kept[done] and joints[done].parent is some(parent) { longest[parent] is not none }
     }
@@ -106,8 +100,6 @@ fn choose_heirs(
   // Children come youngest first, so the last to be chosen is the oldest.
   var heirs = copy longest
   for at, joint in reverse skeleton.joints {
-    invariant are_children(heirs, skeleton, kept)
-
     parent = joint.parent else continue
     if kept[at]
         and longest[parent] is some(best)

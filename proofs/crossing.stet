@@ -14,6 +14,7 @@ pub proof fn surely_touches_each(obstacle: Obstacle, from: Bounds, segment: Segm
     may_touch_each(obstacle, beam, one)
     casts_shadow_on_each(obstacle, beam, one)
   } else {
+    // Nothing casts a shadow on a beam that's out of range.
     prove not beam.is_in_range
     prove not obstacle.casts_shadow_on(beam)
   }
