@@ -5,7 +5,7 @@ This Stet package grows trees, roots and veins that fill a shape of your choosin
 You give it roots, obstacles, and points scattered through the shape. It grows branches from the roots toward the points, by a method called space colonization. You get back the branches with their thicknesses, and a list of the points that they couldn't reach.
 
 ## A first drawing
-Add the package to your program with `stet add PATH/TO/THIS/FOLDER plants/branches`. The first time on each machine, that checks the package's proofs. It takes about five minutes of processor time, so expect to wait from a minute and a half on four cores to two and a half or more on fewer. Builds then take a few seconds.
+Add the package to your program with `stet add PATH/TO/THIS/FOLDER plants/branches`. The first time on each machine, that checks the package's proofs. It takes about two and a half minutes on two cores, and one and a half to two on four. Builds then take a few seconds.
 
 Put this in src/main.stet, and run it with `stet run src/main.stet`. It grows from one root toward three points, the last of which is inside a stone.
 
